@@ -1,0 +1,108 @@
+// Which items appear under which. An item may appear in several places, and none of those is the
+// original, so a mirror is just one more appearance.
+part nesting_proofs
+
+pub type Id = Size
+
+// The item that stands for the whole outline.
+pub const root: Id = 0
+
+pub data Appearance { item: Id, is_folded: Bool = false }
+
+// The refusal of a change that would put a branch inside itself.
+pub data InsideItself {}
+
+spec fn listed(lists: Map<Id, List<Appearance>>, parent: Id) -> [Appearance] {
+  lists.get(parent) else []
+}
+
+pub type Nesting {
+  lists: Map<Id, List<Appearance>> = Map(),
+  lifts: ProofOnly<List<Lift>> = proof_only([]),
+}
+  // Each item is higher than its children, so there can be no loop.
+  claim every parent: Id {
+    every child in listed(@lists, parent) { height(@lifts, child.item) < height(@lifts, parent) }
+  }
+
+pub fn Nesting.new() -> Nesting { Nesting {} }
+
+pub fn Nesting.children(self, parent: Id) -> [Appearance] {
+  claim result == listed(@lists, parent)
+
+  @lists.get(parent) else []
+}
+
+// Whether `inner` is beneath `outer` at any depth, by way of any appearances. The rules are all
+// stated in these terms.
+pub spec fn Nesting.holds(self, outer: Id, inner: Id) -> Bool {
+  decreases height(@lifts, outer)
+
+  any child in @children(outer) { child.item == inner or @holds(child.item, inner) }
+}
+
+// Whether `item` is one of `tops`, or beneath one.
+pub spec fn Nesting.covers(self, tops: [Appearance], item: Id) -> Bool {
+  any top in tops { top.item == item or @holds(top.item, item) }
+}
+
+// The items of these branches, once each, in the order in which a reader first meets them.
+pub fn Nesting.items_in(self, tops: [Appearance]) -> Set<Id> {
+  claim every item: Id { result.has(item) == @covers(tops, item) }
+
+  var found = Set<Id>(), waiting = tops.reversed()
+  while waiting.pop() is some(next) {
+    invariant every item: Id {
+      if found.has(item) { @covers(tops, item) }
+    }
+
+    invariant every each in waiting { @covers(tops, each.item) }
+    invariant every top in tops { found.has(top.item) or waiting.has(top) }
+    invariant every item: Id {
+      if found.has(item) {
+        every child in @children(item) { found.has(child.item) or waiting.has(child) }
+      }
+    }
+
+    proof covers_children(self, tops, next.item)
+    if found.add(next.item) { waiting.append(@children(next.item).reversed()) }
+  }
+
+  prove every top in tops {
+    every item: Id {
+      if @holds(top.item, item) { found.has(item) }
+    }
+  } by {
+    closed_set_has_branch(self, found, top.item)
+  }
+
+  found
+}
+
+// Makes these branches appear under `parent`, before its child number `at`.
+pub fn Nesting.insert(edit self, parent: Id, at: Int, added: [Appearance]) {
+  require 0 <= at <= @children(parent).size
+  spec before = (old self).children(parent)
+  claim fails == (old self).covers(added, parent)
+  claim if fails { identical(self, old self) }
+  claim if succeeds { @children(parent) == before[..at] + added + before[at..] }
+  claim every other: Id {
+    other == parent or @children(other) == (old self).children(other)
+  }
+
+  inside = @items_in(added)
+  if inside.has(parent) { fail InsideItself {} }
+
+  prove every item: Id {
+    if inside.has(item) {
+      every child in @children(item) { inside.has(child.item) }
+    }
+  } by {
+    covers_children(self, added, item)
+  }
+
+  prove every top in added { inside.has(top.item) }
+  siblings = @children(parent)
+  @lists[parent] = siblings[..at] + added + siblings[at..]
+  @lifts = proof_only(@lifts + [Lift { except: inside, amount: height_above(@lifts, added) }],)
+}
