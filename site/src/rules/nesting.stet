@@ -46,6 +46,14 @@ pub spec fn Nesting.covers(self, tops: [Appearance], item: Id) -> Bool {
   any top in tops { top.item == item or @holds(top.item, item) }
 }
 
+// Whether `top` has the same items beneath it in both, in the same arrangement.
+pub spec fn keeps_branch(before: Nesting, after: Nesting, top: Id) -> Bool {
+  after.children(top) == before.children(top) and every inner: Id {
+    after.holds(top, inner) == before.holds(top, inner)
+      and (not before.holds(top, inner) or after.children(inner) == before.children(inner))
+  }
+}
+
 // The items of these branches, once each, in the order in which a reader first meets them.
 pub fn Nesting.items_in(self, tops: [Appearance]) -> Set<Id> {
   claim every item: Id { result.has(item) == @covers(tops, item) }
@@ -105,4 +113,67 @@ pub fn Nesting.insert(edit self, parent: Id, at: Int, added: [Appearance]) {
   siblings = @children(parent)
   @lists[parent] = siblings[..at] + added + siblings[at..]
   @lifts = proof_only(@lifts + [Lift { except: inside, amount: height_above(@lifts, added) }],)
+}
+
+// Removes the appearances from `start` up to `end` under `parent`. What's inside them is left
+// alone, since they may appear elsewhere too.
+pub fn Nesting.remove(edit self, parent: Id, start: Int, end: Int) {
+  require 0 <= start <= end <= @children(parent).size
+  spec before = (old self).children(parent)
+  claim @children(parent) == before[..start] + before[end..]
+  claim every other: Id {
+    other == parent or @children(other) == (old self).children(other)
+  }
+
+  // Wherever else a removed item appears, it still has all that it had, at every depth.
+  claim every gone in before[start..end] { keeps_branch(old self, self, gone.item) }
+
+  siblings = @children(parent)
+  @lists[parent] = siblings[..start] + siblings[end..]
+  prove every gone in before { keeps_branch(old self, self, gone.item) } by {
+    lower_branch_is_kept(old self, self, parent, gone.item)
+  }
+}
+
+// Moves the appearances from `start` up to `end` under `from`, to just before what is now child
+// number `at` of `to`. Returns the position at which the first of them ends up.
+pub fn Nesting.move(edit self, from: Id, start: Int, end: Int, to: Id, at: Int) -> Int {
+  require 0 <= start <= end <= @children(from).size and 0 <= at <= @children(to).size
+  spec source = (old self).children(from)
+  spec moved = source[start..end]
+  spec left = source[..start] + source[end..]
+  spec others = if from == to { left } else { (old self).children(to) }
+  claim fails == (old self).covers(moved, to)
+  claim if fails { identical(self, old self) }
+  claim if succeeds {
+    0 <= result <= others.size and @children(to) == others[..result] + moved + others[result..]
+  }
+
+  claim if succeeds and from != to { @children(from) == left }
+  claim every other: Id {
+    other == from or other == to or @children(other) == (old self).children(other)
+  }
+
+  // A gap among the moved rows is where they already are.
+  gap = if from == to and start < at < end { start } else { at }
+  count = end - start
+  @insert(to, gap, @children(from)[start..end].list())
+  if from == to and gap <= start {
+    @remove(from, start + count, end + count)
+    return gap
+  }
+
+  @remove(from, start, end)
+  if from == to { gap - count } else { gap }
+}
+
+// Each appearance of an item is folded or unfolded by itself.
+pub fn Nesting.set_folded(edit self, parent: Id, at: Int, is_folded: Bool) {
+  require 0 <= at < @children(parent).size
+  claim every any_parent: Id {
+    @children(any_parent).map(child => child.item)
+      == (old self).children(any_parent).map(child => child.item)
+  }
+
+  @lists[parent][at].is_folded = is_folded
 }

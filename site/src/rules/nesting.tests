@@ -29,3 +29,34 @@ test "an item can appear twice under one parent" {
   nesting.insert(1, 1, appearances([3]))
   expect items_under(nesting, 1) == [3, 3]
 }
+
+test "a move into itself through a mirror is refused" {
+  var nesting = diamond()
+
+  // Item 4 is under 2, which is outside 1, but it's under 1 as well.
+  expect nesting.move(root, 0, 1, 4, 0) fails InsideItself {}
+  expect items_under(nesting, root) == [1, 2]
+  expect nesting.move(root, 0, 1, 2, 1) == 1
+  expect items_under(nesting, root) == [2] and items_under(nesting, 2) == [3, 1]
+}
+
+test "rows move among their siblings" {
+  (at, expected) = each((0, [2, 3, 1, 4]), (2, [1, 2, 3, 4]), (3, [1, 2, 3, 4]), (4, [1, 4, 2, 3]))
+  var nesting = Nesting()
+  nesting.insert(root, 0, appearances([1, 2, 3, 4]))
+  landed = nesting.move(root, 1, 3, root, at)
+  expect items_under(nesting, root).map(item => Int(item)) == expected and expected[landed] == 2
+}
+
+test "removing one appearance leaves the branch whole in the other" {
+  var nesting = diamond()
+  nesting.remove(1, 0, 1)
+  expect nesting.items_in(nesting.children(1)).is_empty()
+  expect nesting.items_in(nesting.children(2)).keys() == [3, 4]
+}
+
+test "folding one appearance leaves the other unfolded" {
+  var nesting = diamond()
+  nesting.set_folded(1, 0, true)
+  expect nesting.children(1)[0].is_folded and not nesting.children(2)[0].is_folded
+}

@@ -88,3 +88,18 @@ proof fn closed_set_has_branch(nesting: Nesting, set: Set<Id>, outer: Id) {
     closed_set_has_branch(nesting, set, child.item)
   }
 }
+
+// A change to one item's children can't affect a branch that's lower than that item.
+proof fn lower_branch_is_kept(before: Nesting, after: Nesting, changed: Id, top: Id) {
+  require every other: Id {
+    other == changed or after.children(other) == before.children(other)
+  }
+
+  require height(before.lifts, top) < height(before.lifts, changed)
+  claim keeps_branch(before, after, top)
+  decreases height(before.lifts, top)
+
+  prove every child in before.children(top) { keeps_branch(before, after, child.item) } by {
+    lower_branch_is_kept(before, after, changed, child.item)
+  }
+}
