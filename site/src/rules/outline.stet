@@ -1,0 +1,52 @@
+// An outline keeps what each item says apart from where it appears. There's one copy of an item's
+// words however often it's mirrored, so its appearances can't disagree.
+import ./nesting { Appearance, Id, Nesting, root }
+
+// A note is just words. The other two are to-dos.
+pub type Mark = note | open | done
+
+pub data Content { text: Text = "", mark: Mark = :note }
+
+pub type Outline {
+  pub nesting: Nesting,
+  pub readonly contents: Map<Id, Content>,
+  pub readonly next_id: Id,
+}
+  claim every item, _ in @contents { item < @next_id }
+
+pub fn Outline.new() -> Outline {
+  var contents = Map<Id, Content>()
+  contents[root] = Content {}
+  Outline { nesting: Nesting(), contents, next_id: root + 1 }
+}
+
+pub fn Outline.children(self, parent: Id) -> [Appearance] { @nesting.children(parent) }
+
+pub fn Outline.text(self, item: Id) -> Str { @contents[item].text }
+
+pub fn Outline.mark(self, item: Id) -> Mark { @contents[item].mark }
+
+// Makes an item that doesn't appear anywhere yet.
+pub fn Outline.create(edit self, content: Content) -> Id {
+  claim not (old @contents).has(result)
+  claim every item, kept in old @contents { @contents.get(item) == kept }
+
+  item = @next_id
+  @next_id += 1
+  @contents[item] = Content { text: one_line(content.text), mark: content.mark }
+  item
+}
+
+// Makes an item, and puts it under `parent`, before child number `at`.
+pub fn Outline.add(edit self, parent: Id, at: Int, content: Content) -> Id {
+  item = @create(content)
+  @nesting.insert(parent, at, [Appearance { item }]) catch _ { panic("a new item holds nothing") }
+  item
+}
+
+pub fn Outline.set_text(edit self, item: Id, text: Str) { @contents[item].text = one_line(text) }
+
+pub fn Outline.set_mark(edit self, item: Id, mark: Mark) { @contents[item].mark = mark }
+
+// An item has to fit on one line when it's copied out as text.
+fn one_line(text: Str) -> Text { text.replace("\r", " ").replace("\n", " ") }
