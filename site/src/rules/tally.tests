@@ -1,3 +1,4 @@
+import ./model { Growth, all_places, grown }
 import ./nesting { Appearance, root }
 import ./outline { Content }
 
@@ -18,4 +19,12 @@ test "notes aren't counted, and a done or folded parent hides nothing from the c
   _ = outline.add(note, 0, Content { text: "Say thanks", mark: :open })
   outline.nesting.set_folded(root, 0, true)
   expect beneath(outline, root) == Tally { open: 1, done: 1 }
+}
+
+test "every count agrees with the outline written out in full" (steps: List<Growth>) {
+  outline = grown(steps)
+  for place in all_places(outline) {
+    items = Set.of(all_places(outline, under: place).map(inner => inner.item()))
+    expect beneath(outline, place.item()).open == items.count(item => outline.mark(item) == :open)
+  }
 }

@@ -1,0 +1,67 @@
+// Where each item appears. An item that has lost its last appearance isn't in the atlas.
+import ./nesting { Appearance, Id, Nesting, root }
+import ./places { Place, Step, steps_under }
+
+// Mirrors inside mirrors multiply, so a few dozen bullets can have more places than an Int holds.
+// Counting stops here.
+pub const most_places = 1_000_000
+
+// One appearance of an item, seen from below.
+data Home { parent: Id, position: Int, step: Step }
+
+pub type Atlas {
+  // In reading order, starting with the root.
+  pub readonly items: Set<Id>,
+  homes: Map<Id, List<Home>>,
+  place_counts: Map<Id, Int>,
+}
+
+pub fn Atlas.new(nesting: Nesting) -> Atlas {
+  items = nesting.items_in([Appearance { item: root }])
+  var homes = Map<Id, List<Home>>()
+  for parent in items {
+    for position, step in steps_under(nesting, parent) {
+      homes.get_or_insert(step.item, []).push(Home { parent, position, step })
+    }
+  }
+
+  place_counts = count_places(nesting, homes)
+  Atlas { items, homes, place_counts }
+}
+
+// An item has as many places as its parents have together, so it's counted after all of them.
+fn count_places(nesting: Nesting, homes: Map<Id, List<Home>>) -> Map<Id, Int> {
+  var counts = Map<Id, Int>(), homes_counted = Map<Id, Int>(), ready: List<Id> = [root]
+  counts[root] = 1
+  while ready.pop() is some(parent) {
+    for child in nesting.children(parent) {
+      counts[child.item] = min((counts.get(child.item) else 0) + counts[parent], most_places)
+      homes_counted.increment(child.item)
+      if homes_counted[child.item] == homes[child.item].size { ready.push(child.item) }
+    }
+  }
+
+  counts
+}
+
+// Whether the item itself has several appearances. One that's only inside a mirrored branch has
+// several places, but isn't a mirror.
+pub fn Atlas.is_mirrored(self, item: Id) -> Bool { (@homes.get(item)?.size else 0) > 1 }
+
+pub fn Atlas.place_count(self, item: Id) -> Int { @place_counts.get(item) else 0 }
+
+// Every place where the item appears, in reading order, or `limit` of them if there are more.
+pub fn Atlas.places(self, item: Id, limit: Int) -> List<Place> {
+  var routes = List<List<Home>>(), climbs: List<List<Home>> = [[]]
+  while routes.size < limit and climbs.pop() is some(climb) {
+    reached = climb.first()?.parent else item
+    if reached == root {
+      routes.push(climb)
+    } else if @homes.get(reached) is some(homes) {
+      for home in reverse homes { climbs.push([home] + climb) }
+    }
+  }
+
+  routes.sort_by(route => route.map(home => home.position))
+  routes.map(route => Place { steps: route.map(home => home.step) })
+}

@@ -1,0 +1,64 @@
+// A mirrored item can be reached in several ways, so its id doesn't say where someone is in the
+// outline. A place does, by listing each step down from the top.
+import ./nesting { Appearance, Id, Nesting, root }
+
+// `twin` is how many earlier siblings are appearances of the same item. Unlike a position, that
+// stays the same while other rows come and go.
+pub data Step { item: Id, twin: Int = 0 }
+
+// With no steps, it's the top of the outline.
+pub data Place { steps: List<Step> = [] }
+
+pub fn Place.item(self) -> Id { @steps.last()?.item else root }
+
+pub fn Place.depth(self) -> Int { @steps.size }
+
+pub fn Place.is_top(self) -> Bool { @steps.is_empty() }
+
+pub fn Place.ancestor(self, depth: Int) -> Place { Place { steps: @steps[..depth] } }
+
+pub fn Place.parent(self) -> Place { @ancestor(@depth() - 1) }
+
+pub fn Place.then(self, step: Step) -> Place { Place { steps: @steps + [step] } }
+
+pub fn Place.is_beneath(self, other: Place) -> Bool {
+  @depth() > other.depth() and @steps[..other.depth()] == other.steps
+}
+
+// A name that no other place has.
+pub fn Place.key(self) -> Text { @steps.map(step => "{step.item}_{step.twin}").join("-") }
+
+pub fn Place.child(self, nesting: Nesting, position: Int) -> Place {
+  children = nesting.children(@item())
+  item = children[position].item
+  @then(Step { item, twin: children[..position].count(child => child.item == item) })
+}
+
+// Its position among its siblings, or none for the top or a row that has gone.
+pub fn Place.position(self, nesting: Nesting) -> Int? {
+  steps_under(nesting, parent_item(self)).find(try @steps.last())
+}
+
+fn parent_item(place: Place) -> Id { place.steps.get(place.depth() - 2)?.item else root }
+
+// As much of the way here as can still be followed.
+pub fn Place.surviving(self, nesting: Nesting) -> Place {
+  var reached = Place {}
+  for step in @steps {
+    if not steps_under(nesting, reached.item()).has(step) { break }
+    reached.steps.push(step)
+  }
+
+  reached
+}
+
+// The step to each of an item's children.
+pub fn steps_under(nesting: Nesting, parent: Id) -> List<Step> {
+  var steps = List<Step>(), seen = Map<Id, Int>()
+  for child in nesting.children(parent) {
+    steps.push(Step { item: child.item, twin: seen.get(child.item) else 0 })
+    seen.increment(child.item)
+  }
+
+  steps
+}
