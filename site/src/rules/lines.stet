@@ -1,0 +1,98 @@
+// One line of an outline's text. It's a Markdown list, with tags that tie mirrors together:
+//
+//     - Launch
+//       - Checklist {#7}
+//         - [ ] Proofread
+//     - Monday meeting
+//       - Checklist {mirror of #7}
+import ./nesting { Id }
+import ./outline { Content, Mark }
+
+// A mirrored branch is written out at its `first` appearance, and only named at each `repeat`.
+pub type Tag = first(Id) | repeat(Id)
+
+pub data Line { indent: Size, content: Content, tag: Tag? = none }
+
+const tab_width = 4
+const blanks = ascii_set(" \t")
+const backslash = ascii_set(`\`)
+
+pub fn write(line: Line) -> Text {
+  checkbox = match line.content.mark {
+    :note => ""
+    :open => "[ ] "
+    :done => "[x] "
+  }
+
+  tag = match line.tag {
+    some(:first(label)) => " \{#{label}}"
+    some(:repeat(label)) => " \{mirror of #{label}}"
+    none => ""
+  }
+
+  "{" ".repeat(line.indent)}- {checkbox}{escape(line.content.text)}{tag}"
+}
+
+// Any line can be read, so that lists from other programs can be pasted too.
+pub fn read(text: Str) -> Line {
+  margin = text.bytes.skip(0, blanks)
+  indent = text.bytes[..margin].sum(byte => if byte == '\t' { tab_width } else { 1 })
+  (mark, rest) = cut_checkbox(without_bullet(text[margin..]))
+  (words, tag) = cut_tag(rest)
+  Line { indent, content: Content { text: unescape(words), mark }, tag }
+}
+
+fn without_bullet(text: Str) -> Str {
+  after_word(text, "-") else after_word(text, "*") else after_word(text, "•") else text
+}
+
+fn cut_checkbox(text: Str) -> (Mark, Str) {
+  if after_word(text, "[ ]") is some(rest) { return (:open, rest) }
+  if (after_word(text, "[x]") else after_word(text, "[X]")) is some(rest) { return (:done, rest) }
+  (:note, text)
+}
+
+// An editor may have trimmed the space after a word that ends its line.
+fn after_word(text: Str, word: Str) -> Str? {
+  rest = try text.strip_prefix(word)
+  if rest.is_empty() { rest } else { rest.strip_prefix(" ") }
+}
+
+fn cut_tag(text: Str) -> (Str, Tag?) {
+  (before, some(inside)) = text.cut_last('{') else return (text, none)
+  tag = read_tag(inside) else return (text, none)
+  (before.strip_suffix(" ") else before, tag)
+}
+
+fn read_tag(text: Str) -> Tag? {
+  (kind, digits) = (try text.trim().strip_suffix("}")).cut('#')
+  label = try Id.of(try (try digits).parse_digits(10))
+  match kind {
+    "" => :first(label)
+    "mirror of " => :repeat(label)
+    else => none
+  }
+}
+
+// Words that would be mistaken for a checkbox or a tag get a backslash at that end. So do those
+// that have backslashes there already, so that reading can always take one off.
+fn escape(text: Str) -> Text {
+  opening = if starts_like_checkbox(text) { `\` } else { "" }
+  closing = if ends_like_tag(text) { `\` } else { "" }
+  "{opening}{text}{closing}"
+}
+
+fn unescape(text: Str) -> Str {
+  opened = if starts_like_checkbox(text) { text.strip_prefix(`\`) else text } else { text }
+  if ends_like_tag(opened) { opened.strip_suffix(`\`) else opened } else { opened }
+}
+
+fn starts_like_checkbox(text: Str) -> Bool {
+  cut_checkbox(text[text.bytes.skip(0, backslash)..]).0 != :note
+}
+
+fn ends_like_tag(text: Str) -> Bool {
+  var bare = text
+  while bare.strip_suffix(`\`) is some(shorter) { bare = shorter }
+  cut_tag(bare).1 is not none
+}
