@@ -1,0 +1,131 @@
+// Reads indented text into an outline. The text first becomes a draft, which is a small outline of
+// its own, and then the draft's items are brought across.
+import ./lines { Line }
+import ./nesting { Appearance, Id, root }
+import ./outline { Outline }
+
+type Draft {
+  outline: Outline = Outline(),
+
+  // The number in each tagged item's tag, which was its id when it was copied.
+  labels: Map<Id, Id> = Map(),
+
+  // The items that the text only names, and never writes out.
+  named_only: Set<Id> = Set(),
+}
+
+// Adds the text's bullets under `parent`, before child number `at`, and returns how many children
+// that gains. It fails, and changes nothing, if a branch would be inside itself.
+pub fn paste(edit outline: Outline, parent: Id, at: Int, text: Str) -> Int {
+  claim if fails { identical(outline, old outline) }
+
+  draft = read_draft(text)
+  var grown = outline
+  tops = bring_across(edit grown, draft)
+  grown.nesting.insert(parent, at, tops)
+  outline = grown
+  tops.size
+}
+
+pub fn outline_of(text: Str) -> Outline {
+  var outline = Outline()
+  _ = paste(edit outline, root, 0, text)
+  outline
+}
+
+fn read_draft(text: Str) -> Draft {
+  all_lines = text.lines().filter(line => not line.is_blank()).map(line => lines.read(line))
+  var draft = Draft {}, children = Map<Id, List<Appearance>>(), above = List<(Int, Id)>()
+  items = draft.create_items(all_lines)
+  for number, line in all_lines {
+    while above.last() is some((indent, _)) and indent >= line.indent { _ = above.pop() }
+    parent = above.last()?.1 else root
+
+    // Repeats arrive folded, so that the outline looks like the text.
+    appearance = Appearance { item: items[number], is_folded: line.tag is some(:repeat(_)) }
+    children.get_or_insert(parent, []).push(appearance)
+    above.push((line.indent, items[number]))
+  }
+
+  for parent, list in children { draft.outline.nesting.insert(parent, 0, list) }
+  draft
+}
+
+// Returns the item that each line stands for. A repeat means the nearest branch above it that has
+// its label, or else the first one below.
+fn Draft.create_items(edit self, all_lines: [Line]) -> List<Id> {
+  var items = List.filled(all_lines.size, root), labeled = Map<Id, Id>()
+  for number, line in all_lines {
+    if line.tag is some(:repeat(_)) { continue }
+    items[number] = @outline.create(line.content)
+    if line.tag is some(:first(label)) {
+      @labels[items[number]] = label
+      _ = labeled.get_or_insert(label, items[number])
+    }
+  }
+
+  for number, line in all_lines {
+    match line.tag {
+      some(:first(label)) => labeled[label] = items[number]
+      some(:repeat(label)) => {
+        if not labeled.has(label) { labeled[label] = @create_named_only(line, label) }
+        items[number] = labeled[label]
+      }
+      none => {}
+    }
+  }
+
+  items
+}
+
+fn Draft.create_named_only(edit self, line: Line, label: Id) -> Id {
+  item = @outline.create(line.content)
+  @labels[item] = label
+  @named_only.add(item)
+  item
+}
+
+// Gives each of the draft's items a counterpart in the outline, and returns the top ones.
+fn bring_across(edit outline: Outline, draft: Draft) -> List<Appearance> {
+  rejoined = draft.labels.filter((item, label) => draft.reads_the_same(item, outline, label))
+  var counterparts = rejoined, created = List<Id>()
+  var waiting = draft.outline.children(root).reversed()
+  while waiting.pop() is some(next) {
+    if counterparts.has(next.item) { continue }
+    counterparts[next.item] = outline.create(draft.outline.contents[next.item])
+    created.push(next.item)
+    waiting.append(draft.outline.children(next.item).reversed())
+  }
+
+  for item in created {
+    outline.nesting.insert(counterparts[item], 0, draft.children_as(item, counterparts))
+  }
+
+  draft.children_as(root, counterparts)
+}
+
+fn Draft.children_as(self, parent: Id, counterparts: Map<Id, Id>) -> List<Appearance> {
+  @outline.children(parent).map(child => Appearance { ..child, item: counterparts[child.item] })
+}
+
+// A tagged branch joins the one that it was copied from only if the two still agree throughout.
+// Otherwise one version would have to be thrown away, or the label is from another outline.
+fn Draft.reads_the_same(self, top: Id, outline: Outline, original: Id) -> Bool {
+  if not outline.contents.has(original) { return false }
+
+  var compared = Set<(Id, Id)>(), waiting: List<(Id, Id)> = [(top, original)]
+  while waiting.pop() is some((ours, theirs)) {
+    if not compared.add((ours, theirs)) { continue }
+    if @outline.contents[ours] != outline.contents[theirs] { return false }
+    if @labels.get(ours) is some(label) and label != theirs { return false }
+
+    (our_children, their_children) = (@outline.children(ours), outline.children(theirs))
+    if @named_only.has(ours) and our_children.is_empty() { continue }
+    if our_children.size != their_children.size { return false }
+    for position, child in our_children {
+      waiting.push((child.item, their_children[position].item))
+    }
+  }
+
+  true
+}
