@@ -1,4 +1,5 @@
 import site
+import widgets/toasts
 import widgets/tooltips
 import ./views/sheet { Sheet }
 
@@ -7,6 +8,7 @@ const config = site.Config { base: "./", render: :in_browser }
 view Page() {
   <div>
     <div class="desk"><Sheet/></div>
+    <toasts.ToastList/>
     <tooltips.Tooltips/>
   </div>
 }

@@ -1,10 +1,104 @@
 // The page's state. Every change to the outline goes through here.
+import page { Window }
+import extra/undo { History }
+import widgets/toasts
 import ./rules/atlas { Atlas }
-import ./rules/editor { Editor }
+import ./rules/editor { Cursor, Editor, JoinsMirror }
+import ./rules/nesting { InsideItself }
+import ./rules/places { Place }
 import ./rules/rows
 import ./rules/sample
 
-pub var now = Editor { outline: sample.bakery() }
+const most_undo_steps = 200
 
-pub live map = Atlas(@now.outline.nesting)
-pub live shown_rows = rows.under(@now.outline.nesting, @now.zoom)
+// Typing in one row is a single step for Undo, until a pause of this long.
+const typing_pause = 2s
+
+pub var outline = sample.bakery()
+pub var zoom = Place {}
+pub var cursor = Cursor.nowhere
+pub var history = History<Editor>.new(max_steps: most_undo_steps)
+var last_typed: (Place, Moment)? = none
+
+pub live map = Atlas(@outline.nesting)
+pub live shown_rows = rows.under(@outline.nesting, @zoom)
+
+pub fn now() -> Editor { Editor { outline: @outline, zoom: @zoom, cursor: @cursor } }
+
+// Makes a change that Undo can take back. If it's refused, this says why, changes nothing and
+// returns false.
+pub fn change(make: fn(edit Editor) fails InsideItself | JoinsMirror) -> ignorable Bool {
+  var next = now()
+  make(edit next) catch refusal {
+    reason = match refusal {
+      InsideItself(_) => "That would put a branch inside itself, so nothing was changed."
+      JoinsMirror(_) =>
+        "A mirror can’t be joined to another bullet, since it appears elsewhere too."
+    }
+
+    toasts.show(reason, kind: :warning)
+    return false
+  }
+
+  if not next.outline.same_as(@outline) { @history.record(now()) }
+  show(next)
+  true
+}
+
+// Moves the cursor, folds or zooms, none of which is a step for Undo.
+pub fn look(make: fn(edit Editor)) {
+  var next = now()
+  make(edit next)
+  show(next)
+}
+
+pub fn write(place: Place, text: Str, caret: Int) {
+  time = Clock.now()
+  continues = @last_typed is some((last_place, last_time))
+    and last_place == place
+    and time - last_time < typing_pause
+  if not continues { @history.record(now()) }
+  @last_typed = (place, time)
+
+  var next = now()
+  next.write(place, text, caret)
+  adopt(next)
+
+  // The browser has the caret in the right place, unless the text isn't what was typed.
+  if @outline.text(place.item()) != text { focus_cursor() }
+}
+
+// Follows a caret that the browser has moved.
+pub fn track_caret(place: Place, caret: Int) { @cursor = :typing(place, caret) }
+
+pub fn undo_step() {
+  var next = now()
+  if @history.undo(edit next) { show(next) }
+}
+
+pub fn redo_step() {
+  var next = now()
+  if @history.redo(edit next) { show(next) }
+}
+
+fn show(next: Editor) {
+  @last_typed = none
+  adopt(next)
+  focus_cursor()
+}
+
+fn adopt(next: Editor) {
+  if not next.outline.same_as(@outline) { @outline = next.outline }
+  @zoom = next.zoom
+  @cursor = next.cursor
+}
+
+pub fn field_id(place: Place) -> HtmlName { "text-{place.key()}" }
+
+pub fn focus_cursor() {
+  if @cursor is :typing(place, caret) {
+    Window.reveal_row("rows", place.key())
+    Window.focus(field_id(place))
+    Window.place_caret(field_id(place), @outline.text(place.item()).first_bytes(caret))
+  }
+}

@@ -78,7 +78,7 @@ fn Editor.join(edit self, upper: Place, lower: Place) {
   position = @position(lower)
   if @is_blank(lower) {
     @remove_row(lower)
-    @type_at_end(upper.surviving(@outline.nesting))
+    @type_at_end(upper)
   } else if @is_blank(upper) and upper.parent() == lower.parent() {
     @remove_row(upper)
     @cursor = :typing(@child(lower.parent(), position - 1), 0)

@@ -33,6 +33,8 @@ pub fn Nesting.children(self, parent: Id) -> [Appearance] {
   @lists.get(parent) else []
 }
 
+pub fn Nesting.same_as(self, other: Nesting) -> Bool { @lists == other.lists }
+
 // Whether `inner` is beneath `outer` at any depth, by way of any appearances. The rules are all
 // stated in these terms.
 pub spec fn Nesting.holds(self, outer: Id, inner: Id) -> Bool {

@@ -20,6 +20,10 @@ pub fn Outline.new() -> Outline {
   Outline { nesting: Nesting(), contents, next_id: root + 1 }
 }
 
+pub fn Outline.same_as(self, other: Outline) -> Bool {
+  @contents == other.contents and @nesting.same_as(other.nesting)
+}
+
 pub fn Outline.children(self, parent: Id) -> [Appearance] { @nesting.children(parent) }
 
 pub fn Outline.text(self, item: Id) -> Str { @contents[item].text }

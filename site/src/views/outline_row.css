@@ -37,7 +37,7 @@
   box-shadow: 0 0 0 4px color-mix(in srgb, currentColor 25%, transparent);
 }
 
-.words { flex: 1; min-width: 4rem; padding: 0.2rem 0.25rem; font-size: 1rem; line-height: 1.5rem }
+.words { flex: 1; min-width: 4rem; font-size: 1rem; line-height: 1.5rem }
 [aria-level="1"]:not([data-fold="leaf"]) .words { font-weight: 600 }
 .done .words { color: var(--muted-foreground); text-decoration: line-through }
 

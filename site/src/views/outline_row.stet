@@ -2,16 +2,17 @@ import ../notebook
 import ../rules/places { Place }
 import ../rules/rows { Row }
 import ../rules/tally
+import ./item_field { ItemField }
 import ./tally_badge { TallyBadge }
 import ./words
 
 pub view OutlineRow(row: Row) {
   live item = row.place.item()
-  live content = notebook.now.outline.contents[@item]
+  live content = notebook.outline.contents[@item]
   live is_mirror = notebook.map.is_mirrored(@item)
 
   // The items from the top of the screen down to this one.
-  live lineage = row.place.steps[notebook.now.zoom.depth()..].map(step => step.item)
+  live lineage = row.place.steps[notebook.zoom.depth()..].map(step => step.item)
 
   <li
     class="line {words.tint(@item)}"
@@ -35,10 +36,10 @@ pub view OutlineRow(row: Row) {
       }
     }
     <span class="bullet"></span>
-    <span class="words">{@content.text}</span>
+    <div class="words"><ItemField place={row.place} aria-label="Bullet"/></div>
     if @is_mirror {
       <span class="places">{words.place_count(notebook.map.place_count(@item))}</span>
     }
-    <TallyBadge count={tally.beneath(notebook.now.outline, @item)}/>
+    <TallyBadge count={tally.beneath(notebook.outline, @item)}/>
   </li>
 }

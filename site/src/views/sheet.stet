@@ -7,12 +7,12 @@ import ./tally_badge { TallyBadge }
 import ./words
 
 pub view Sheet() {
-  live item = notebook.now.zoom.item()
+  live item = notebook.zoom.item()
 
   <main>
     <header>
-      <h1>{words.title(notebook.now.outline, @item)}</h1>
-      <TallyBadge count={tally.beneath(notebook.now.outline, @item)}/>
+      <h1>{words.title(notebook.outline, @item)}</h1>
+      <TallyBadge count={tally.beneath(notebook.outline, @item)}/>
     </header>
     <ul id="rows" aria-label="Outline" tabindex="-1">
       for row in notebook.shown_rows row_height 30 { <OutlineRow row={row}/> }

@@ -1,0 +1,15 @@
+// Helpers for the page tests.
+import test_tabs { BrowserTab, css }
+
+// The field at a place, which is given by its items' ids. Those follow the order of the lines that
+// the outline was read from, starting at 1.
+pub fn field(items: [Int]) -> Text { css("#text-{items.map(item => "{item}_0").join("-")}") }
+
+// The words in each row's field.
+pub fn shown(tab: BrowserTab) -> List<Text> {
+  tab.screen().split_text(`<Bullet: "`).list()[1..].map(rest => Text(rest.cut_text(`">`).0))
+}
+
+pub fn type_here(tab: BrowserTab, text: Str) { tab.type(css("textarea:focus"), text) }
+
+pub fn words_at_caret(tab: BrowserTab) -> Text { tab.value(css("textarea:focus")) }

@@ -1,0 +1,52 @@
+// The field in which an item's words are typed, with the keys that depend on where its caret is.
+import page
+import widgets/shortcuts
+import ../notebook
+import ../rules/places { Place }
+
+pub view ItemField(place: Place, ...textarea) {
+  <textarea
+    id={notebook.field_id(place)}
+    rows="1"
+    value={notebook.outline.text(place.item())}
+    on.focus={arrive(place)}
+    on.input={notebook.write(place, value, event.selection?.1 else value.size)}
+    on.keydown={if press(place, event) { event.prevent_default() }}
+    ...
+  ></textarea>
+}
+
+fn arrive(place: Place) {
+  if notebook.cursor is :typing(current, _) and current == place { return }
+  notebook.track_caret(place, notebook.outline.text(place.item()).size)
+}
+
+// Returns false if the key is left to the browser.
+fn press(place: Place, key: KeyEvent) -> Bool {
+  (start, end) = key.selection else return false
+  text: Text = notebook.outline.text(place.item())
+  column = text.first_bytes(start).char_count()
+  (is_at_start, is_at_end) = (end == 0, start == text.size)
+  notebook.track_caret(place, end)
+
+  match shortcuts.keys_of(key) else return false {
+    "enter" | "shift+enter" => notebook.change(it => it.split(place, start, end))
+    "backspace" if is_at_start => notebook.change(it => it.erase_backward(place))
+    "delete" if is_at_end => notebook.change(it => it.erase_forward(place))
+    "left" if is_at_start => notebook.look(it => it.go_up(place, Int.max_value()))
+    "right" if is_at_end => notebook.look(it => it.go_down(place, 0))
+    "up" if is_at_start or not wraps(place) => notebook.look(it => it.go_up(place, column))
+    "down" if is_at_end or not wraps(place) => notebook.look(it => it.go_down(place, column))
+    else => return false
+  }
+
+  true
+}
+
+// In a row that wraps, the arrows go through its lines before they leave it. A bullet is one line
+// high, whatever size the text is.
+fn wraps(place: Place) -> Bool {
+  field = page.rect(page.id_selector(notebook.field_id(place))) else return false
+  bullet = page.rect(".bullet") else return false
+  place != notebook.zoom and field.height > bullet.height * 1.5
+}
