@@ -1,5 +1,5 @@
 // An outline, and where its writer is in it. The parts have what each key does.
-part editor_moving, editor_typing
+part editor_moving, editor_selecting, editor_typing
 
 import ./nesting { Appearance }
 import ./outline { Content, Mark, Outline }
@@ -8,6 +8,11 @@ import ./rows { Fold }
 
 // A caret is a byte offset in its row's text. A selection began at `anchor`, and grows at `head`.
 pub type Cursor = nowhere | typing(place: Place, caret: Int) | selecting(anchor: Place, head: Place)
+
+pub table Direction | offset: Int {
+  up                | -1
+  down              | 1
+}
 
 // Only the rows beneath `zoom` are shown. Its own text is the title, which can be typed in too.
 pub data Editor { outline: Outline, zoom: Place = Place {}, cursor: Cursor = :nowhere }

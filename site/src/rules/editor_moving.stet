@@ -20,3 +20,66 @@ fn Editor.type_at_column(edit self, place: Place, column: Int) {
 
   @cursor = :typing(place, before.size)
 }
+
+pub fn Editor.set_folded(edit self, place: Place, is_folded: Bool) {
+  if @child_count(place) == 0 { return }
+  @outline.nesting.set_folded(place.parent().item(), @position(place), is_folded)
+  if is_folded and @cursor.is_beneath(place) { @cursor = :selecting(place, place) }
+}
+
+// Folds or unfolds every branch beneath the title.
+pub fn Editor.set_all_folded(edit self, is_folded: Bool) {
+  parents = @outline.nesting.items_in([Appearance { item: @zoom.item() }])
+  for parent in parents {
+    for position in 0..@outline.children(parent).size {
+      @outline.nesting.set_folded(parent, position, is_folded)
+    }
+  }
+
+  @settle()
+}
+
+// Whoever was typing goes on in the first row, or in the title if there are no rows.
+pub fn Editor.zoom_in(edit self, place: Place) {
+  @zoom = place
+  if @cursor != :nowhere { @type_at_end(@row_below(place) else place) }
+}
+
+// Whoever was typing goes on in the branch that they've come out of.
+pub fn Editor.zoom_out(edit self, depth: Int) {
+  if not 0 <= depth < @zoom.depth() { return }
+  if @cursor != :nowhere { @type_at_end(@zoom.ancestor(depth + 1)) }
+  @zoom = @zoom.ancestor(depth)
+}
+
+pub fn Editor.go_to(edit self, place: Place) {
+  @uncover(place)
+  @type_at_end(place)
+}
+
+// Zooms out and unfolds just as far as it takes to show a row.
+fn Editor.uncover(edit self, place: Place) {
+  @zoom = @zoom.shared_with(place.parent())
+  for depth in @zoom.depth() + 1..place.depth() { @set_folded(place.ancestor(depth), false) }
+}
+
+// Mends the zoom and the cursor after rows have gone or been hidden, as by another tab.
+pub fn Editor.settle(edit self) {
+  @zoom = @zoom.surviving(@outline.nesting)
+  is_sound = match @cursor {
+    :nowhere => true
+    :typing(place, _) => place == @zoom or @is_shown(place)
+    :selecting(anchor, head) => @is_shown(anchor) and @is_shown(head)
+  }
+
+  if not is_sound { @cursor = :nowhere }
+}
+
+fn Editor.is_shown(self, place: Place) -> Bool {
+  if not place.is_beneath(@zoom) or place.surviving(@outline.nesting) != place { return false }
+  for depth in @zoom.depth() + 1..place.depth() {
+    if @fold(place.ancestor(depth)) == :folded { return false }
+  }
+
+  true
+}

@@ -25,6 +25,13 @@ pub fn Place.is_beneath(self, other: Place) -> Bool {
   @depth() > other.depth() and @steps[..other.depth()] == other.steps
 }
 
+// The deepest place that's on the way to both.
+pub fn Place.shared_with(self, other: Place) -> Place {
+  var depth = 0
+  while depth < @depth() and @steps[depth] == other.steps.get(depth) { depth += 1 }
+  @ancestor(depth)
+}
+
 // A name that no other place has.
 pub fn Place.key(self) -> Text { @steps.map(step => "{step.item}_{step.twin}").join("-") }
 

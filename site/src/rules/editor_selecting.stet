@@ -1,0 +1,87 @@
+// Choosing whole rows to act on.
+part of editor
+
+// Siblings that are next to each other, from position `start` up to `end`, with their branches.
+pub data Run { parent: Place, start: Int, end: Int }
+
+pub fn Run.size(self) -> Int { @end - @start }
+
+pub fn Run.appearances(self, outline: Outline) -> List<Appearance> {
+  outline.children(@parent.item())[@start..@end]
+}
+
+// The row that has the caret, or the end at which a selection grows.
+pub fn Cursor.place(self) -> Place? {
+  match self {
+    :nowhere => none
+    :typing(place, _) | :selecting(_, place) => place
+  }
+}
+
+fn Cursor.is_beneath(self, branch: Place) -> Bool {
+  match self {
+    :nowhere => false
+    :typing(place, _) => place.is_beneath(branch)
+    :selecting(anchor, head) => anchor.is_beneath(branch) or head.is_beneath(branch)
+  }
+}
+
+// The rows that a command acts on: those that are selected, or the one with the caret.
+pub fn Editor.run(self) -> Run? {
+  match @cursor {
+    :typing(place, _) if place != @zoom => @run_between(place, place)
+    :selecting(anchor, head) => @run_between(anchor, head)
+    else => none
+  }
+}
+
+// The shortest run whose branches have both rows.
+pub fn Editor.run_between(self, one: Place, other: Place) -> Run {
+  parent = one.parent().shared_with(other.parent())
+  first = @position(one.ancestor(parent.depth() + 1))
+  second = @position(other.ancestor(parent.depth() + 1))
+  Run { parent, start: min(first, second), end: max(first, second) + 1 }
+}
+
+pub fn Editor.select(edit self, run: Run) {
+  @cursor = :selecting(@child(run.parent, run.start), @child(run.parent, run.end - 1))
+}
+
+pub fn Editor.select_row(edit self, place: Place) {
+  if place != @zoom { @cursor = :selecting(place, place) }
+}
+
+pub fn Editor.select_all(edit self) {
+  if @child_count(@zoom) > 0 {
+    @select(Run { parent: @zoom, start: 0, end: @child_count(@zoom) })
+  }
+}
+
+// Selects from wherever the cursor is to this row.
+pub fn Editor.select_to(edit self, head: Place) {
+  anchor = match @cursor {
+    :typing(place, _) | :selecting(place, _) if place != @zoom => place
+    else => head
+  }
+
+  @cursor = :selecting(anchor, head)
+}
+
+// Moves the selection's head one sibling up or down. Past the last of them, it takes the parent.
+pub fn Editor.stretch(edit self, direction: Direction) {
+  :selecting(anchor, head) = @cursor else return
+  parent = @run_between(anchor, head).parent
+  next = @position(head.ancestor(parent.depth() + 1)) + direction.offset
+  if 0 <= next < @child_count(parent) {
+    @select_to(@child(parent, next))
+  } else if parent != @zoom {
+    @select_to(parent)
+  }
+}
+
+// Selects the next row up or down in place of what's selected.
+pub fn Editor.select_next(edit self, direction: Direction) {
+  from = @cursor.place() else @zoom
+  next = if direction == :up { @row_above(from) } else { @row_below(from) }
+  if next is some(place) { @select_row(place) }
+}
