@@ -1,5 +1,5 @@
 // An outline, and where its writer is in it. The parts have what each key does.
-part editor_moving, editor_selecting, editor_typing
+part editor_arranging, editor_moving, editor_selecting, editor_typing
 
 import ./nesting { Appearance }
 import ./outline { Content, Mark, Outline }

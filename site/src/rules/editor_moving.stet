@@ -25,6 +25,9 @@ pub fn Editor.set_folded(edit self, place: Place, is_folded: Bool) {
   if @child_count(place) == 0 { return }
   @outline.nesting.set_folded(place.parent().item(), @position(place), is_folded)
   if is_folded and @cursor.is_beneath(place) { @cursor = :selecting(place, place) }
+
+  // A row inside a mirrored branch folds in each of its places, and the cursor may be in another.
+  if is_folded { @settle() }
 }
 
 // Folds or unfolds every branch beneath the title.

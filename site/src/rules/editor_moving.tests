@@ -26,3 +26,10 @@ test "the caret keeps its column in characters" {
   editor.go_down(place_of(editor, "abc"), 1)
   expect editor.cursor == :typing(place_of(editor, "ééé"), 2)
 }
+
+test "a cursor isn't left in a row that was hidden from another appearance" {
+  var editor = editing(`a {#1} /   b /     c / a {mirror of #1}`, "c")
+  editor.set_all_folded(false)
+  editor.set_folded(place_of(editor, "b", skip: 1), true)
+  expect editor.cursor == :nowhere
+}

@@ -64,7 +64,7 @@ pub fn Editor.select_to(edit self, head: Place) {
     else => head
   }
 
-  @cursor = :selecting(anchor, head)
+  @cursor = :selecting(copy anchor, head)
 }
 
 // Moves the selection's head one sibling up or down. Past the last of them, it takes the parent.

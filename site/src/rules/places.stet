@@ -19,7 +19,7 @@ pub fn Place.ancestor(self, depth: Int) -> Place { Place { steps: @steps[..depth
 
 pub fn Place.parent(self) -> Place { @ancestor(@depth() - 1) }
 
-pub fn Place.then(self, step: Step) -> Place { Place { steps: @steps + [step] } }
+pub fn Place.then(self, step: Step) -> Place { Place { steps: copy @steps + [step] } }
 
 pub fn Place.is_beneath(self, other: Place) -> Bool {
   @depth() > other.depth() and @steps[..other.depth()] == other.steps

@@ -1,0 +1,127 @@
+// Moving, mirroring, ticking and deleting whole rows.
+part of editor
+
+import ./nesting { keeps_branch }
+import ./pasting
+
+// The space before child number `at`.
+pub data Gap { parent: Place, at: Int }
+
+pub fn Editor.end_of(self, parent: Place) -> Gap { Gap { parent, at: @child_count(parent) } }
+
+pub fn Editor.move(edit self, run: Run, to: Gap) {
+  claim fails == (old @outline).nesting.covers(run.appearances(old @outline), to.parent.item())
+  claim if fails { identical(self, old self) }
+
+  at = @outline.nesting.move(run.parent.item(), run.start, run.end, to.parent.item(), to.at)
+  @follow(Run { parent: to.parent, start: at, end: at + run.size() })
+}
+
+pub fn Editor.mirror(edit self, run: Run, to: Gap) {
+  claim fails == (old @outline).nesting.covers(run.appearances(old @outline), to.parent.item())
+  claim if fails { identical(self, old self) }
+
+  @outline.nesting.insert(to.parent.item(), to.at, run.appearances(@outline))
+  @follow(Run { parent: to.parent, start: to.at, end: to.at + run.size() })
+}
+
+// Takes the cursor to where some rows have landed. Whoever was typing can go on doing so.
+fn Editor.follow(edit self, run: Run) {
+  first = @child(run.parent, run.start)
+  @uncover(first)
+  if @cursor is :typing(place, caret) and place.item() == first.item() and run.size() == 1 {
+    @cursor = :typing(first, caret)
+  } else {
+    @select(run)
+  }
+}
+
+pub fn Editor.indent(edit self, run: Run) {
+  if run.start > 0 { @move(run, @end_of(@child(run.parent, run.start - 1))) }
+}
+
+pub fn Editor.outdent(edit self, run: Run) {
+  if run.parent == @zoom { return }
+  @move(run, Gap { parent: run.parent.parent(), at: @position(run.parent) + 1 })
+}
+
+// Moves rows past their next sibling.
+pub fn Editor.shift(edit self, run: Run, direction: Direction) {
+  at = if direction == :up { run.start - 1 } else { run.end + 1 }
+  if 0 <= at <= @child_count(run.parent) { @move(run, Gap { parent: run.parent, at }) }
+}
+
+pub fn Editor.delete(edit self, run: Run) {
+  claim identical(@outline.contents, (old @outline).contents)
+  claim every gone in run.appearances(old @outline) {
+    keeps_branch((old @outline).nesting, @outline.nesting, gone.item)
+  }
+
+  @outline.nesting.remove(run.parent.item(), run.start, run.end)
+  match @row_nearest(Gap { parent: run.parent, at: run.start }) {
+    some(place) if @cursor is :selecting(_, _) => @select_row(place)
+    some(place) => @type_at_end(place)
+    none => @cursor = :nowhere
+  }
+}
+
+fn Editor.row_nearest(self, gap: Gap) -> Place? {
+  count = @child_count(gap.parent)
+  if count > 0 { return @child(gap.parent, min(gap.at, count - 1)) }
+  if gap.parent == @zoom { none } else { gap.parent }
+}
+
+// Notes become to-dos, open to-dos are done, and if all were done, they're opened again.
+pub fn Editor.tick(edit self, run: Run) {
+  if @has_mark(run, :open) {
+    @replace_marks(run, :open, :done)
+  } else if @has_mark(run, :done) {
+    @replace_marks(run, :done, :open)
+  } else {
+    @replace_marks(run, :note, :open)
+  }
+}
+
+pub fn Editor.toggle_checkboxes(edit self, run: Run) {
+  if @has_mark(run, :note) { return @replace_marks(run, :note, :open) }
+  @replace_marks(run, :open, :note)
+  @replace_marks(run, :done, :note)
+}
+
+fn Editor.has_mark(self, run: Run, mark: Mark) -> Bool {
+  run.appearances(@outline).any(row => @outline.mark(row.item) == mark)
+}
+
+fn Editor.replace_marks(edit self, run: Run, from: Mark, to: Mark) {
+  for row in run.appearances(@outline) {
+    if @outline.mark(row.item) == from { @outline.set_mark(row.item, to) }
+  }
+}
+
+pub fn Editor.paste(edit self, text: Str) {
+  if text.is_blank() { return }
+  gap = @make_room()
+  count = pasting.paste(edit @outline, gap.parent.item(), gap.at, text)
+  @select(Run { parent: gap.parent, start: gap.at, end: gap.at + count })
+}
+
+pub fn Editor.mirror_here(edit self, item: nesting.Id) {
+  gap = @make_room()
+  @outline.nesting.insert(gap.parent.item(), gap.at, [Appearance { item }])
+  @type_at_end(@child(gap.parent, gap.at))
+}
+
+// Where rows go when they're brought to the cursor.
+pub fn Editor.insertion_gap(self) -> Gap {
+  run = @run() else return @end_of(@zoom)
+  Gap { parent: run.parent, at: run.end }
+}
+
+// A blank row that's being typed in gives up its place to what's coming.
+fn Editor.make_room(edit self) -> Gap {
+  gap = @insertion_gap()
+  :typing(place, _) = copy @cursor else return gap
+  if place == @zoom or not @is_blank(place) { return gap }
+  @remove_row(place)
+  Gap { ..gap, at: gap.at - 1 }
+}

@@ -1,0 +1,53 @@
+import ./nesting { InsideItself }
+import ./scenes { editing, place_of, written }
+
+fn current(editor: Editor) -> Run { editor.run() else panic("the test has a cursor") }
+
+test "indenting unfolds the new parent, and keeps the caret" {
+  var editor = editing("a /   b / cd", "cd")
+  editor.set_folded(place_of(editor, "a"), true)
+  editor.indent(current(editor))
+  expect written(editor) == "a /   b /   cd" and editor.is_shown(place_of(editor, "cd"))
+  expect editor.cursor == :typing(place_of(editor, "cd"), 2)
+}
+
+test "outdenting puts a row after its parent, but never out of the zoom" {
+  var editor = editing("a /   b /     c /   d", "c")
+  editor.zoom = place_of(editor, "a")
+  editor.outdent(current(editor))
+  editor.outdent(current(editor))
+  expect written(editor) == "a /   b /   c /   d"
+}
+
+test "a row can't be indented under a mirror of something that it holds" {
+  var editor = editing(`b {#1} / a /   b {mirror of #1}`, "a")
+  expect editor.indent(current(editor)) fails InsideItself {}
+}
+
+test "rows shift among their siblings, and stop at the end" {
+  var editor = editing("a / b / c", "a")
+  for _ in 0..3 { editor.shift(current(editor), :down) }
+  editor.shift(current(editor), :up)
+  expect written(editor) == "b / a / c"
+}
+
+test "deleting the first appearance, or its parent, leaves the other whole" {
+  (deleted, expected) = each(("list", "p / m /   list /     x"), ("p", "m /   list /     x"))
+  var editor = editing(`p /   list {#1} /     x / m /   list {mirror of #1}`, deleted)
+  editor.delete(current(editor))
+  expect written(editor) == expected
+}
+
+test "ticking a selection ticks twins once, and leaves its notes alone" {
+  var editor = editing(`[ ] a {#1} / b / [ ] a {mirror of #1} / [x] c`, "a")
+  editor.select_all()
+  editor.tick(current(editor))
+  expect written(editor) == `[x] a {#1} / b / [x] a {mirror of #1} / [x] c`
+}
+
+test "pasted rows take the place of a blank row, and follow any other" {
+  var editor = editing("a / - / z", "")
+  editor.paste("b\nc")
+  editor.paste("d")
+  expect written(editor) == "a / b / c / d / z"
+}
