@@ -27,7 +27,10 @@ pub fn now() -> Editor { Editor { outline: @outline, zoom: @zoom, cursor: @curso
 
 // Makes a change that Undo can take back. If it's refused, this says why, changes nothing and
 // returns false.
-pub fn change(make: fn(edit Editor) fails InsideItself | JoinsMirror) -> ignorable Bool {
+pub fn change(
+  make: fn(edit Editor) fails InsideItself | JoinsMirror,
+  moves_focus: Bool = true,
+) -> ignorable Bool {
   var next = now()
   make(edit next) catch refusal {
     reason = match refusal {
@@ -41,15 +44,15 @@ pub fn change(make: fn(edit Editor) fails InsideItself | JoinsMirror) -> ignorab
   }
 
   if not next.outline.same_as(@outline) { @history.record(now()) }
-  show(next)
+  show(next, moves_focus: moves_focus)
   true
 }
 
 // Moves the cursor, folds or zooms, none of which is a step for Undo.
-pub fn look(make: fn(edit Editor)) {
+pub fn look(make: fn(edit Editor), moves_focus: Bool = true) {
   var next = now()
   make(edit next)
-  show(next)
+  show(next, moves_focus: moves_focus)
 }
 
 pub fn write(place: Place, text: Str, caret: Int) {
@@ -81,10 +84,10 @@ pub fn redo_step() {
   if @history.redo(edit next) { show(next) }
 }
 
-fn show(next: Editor) {
+fn show(next: Editor, moves_focus: Bool = true) {
   @last_typed = none
   adopt(next)
-  focus_cursor()
+  if moves_focus { focus_cursor() }
 }
 
 fn adopt(next: Editor) {
@@ -96,9 +99,9 @@ fn adopt(next: Editor) {
 pub fn field_id(place: Place) -> HtmlName { "text-{place.key()}" }
 
 pub fn focus_cursor() {
-  if @cursor is :typing(place, caret) {
-    Window.reveal_row("rows", place.key())
-    Window.focus(field_id(place))
-    Window.place_caret(field_id(place), @outline.text(place.item()).first_bytes(caret))
-  }
+  place = @cursor.place() else return Window.focus("rows")
+  Window.reveal_row("rows", place.key())
+  :typing(_, caret) = @cursor else return Window.focus("rows")
+  Window.focus(field_id(place))
+  Window.place_caret(field_id(place), @outline.text(place.item()).first_bytes(caret))
 }

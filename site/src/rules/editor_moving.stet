@@ -9,6 +9,12 @@ pub fn Editor.go_down(edit self, from: Place, column: Int) {
   if @row_below(from) is some(below) { @type_at_column(below, column) }
 }
 
+// Types in the selected row, or else in the first, which is added if need be.
+pub fn Editor.start_typing(edit self) {
+  place = @cursor.place() else @row_below(@zoom) else return @add_last_row()
+  @type_at_end(place)
+}
+
 // A column counts characters, so that the caret never lands inside one.
 fn Editor.type_at_column(edit self, place: Place, column: Int) {
   var before = "", count = 0
@@ -28,6 +34,10 @@ pub fn Editor.set_folded(edit self, place: Place, is_folded: Bool) {
 
   // A row inside a mirrored branch folds in each of its places, and the cursor may be in another.
   if is_folded { @settle() }
+}
+
+pub fn Editor.set_run_folded(edit self, run: Run, is_folded: Bool) {
+  for position in run.start..run.end { @set_folded(@child(run.parent, position), is_folded) }
 }
 
 // Folds or unfolds every branch beneath the title.

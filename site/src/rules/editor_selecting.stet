@@ -10,6 +10,15 @@ pub fn Run.appearances(self, outline: Outline) -> List<Appearance> {
   outline.children(@parent.item())[@start..@end]
 }
 
+pub fn Run.first(self, outline: Outline) -> Place { @parent.child(outline.nesting, @start) }
+
+// Whether a place is one of the run's rows, or beneath one.
+pub fn Run.covers(self, outline: Outline, place: Place) -> Bool {
+  place.is_beneath(@parent)
+    and place.ancestor(@parent.depth() + 1).position(outline.nesting) is some(position)
+    and @start <= position < @end
+}
+
 // The row that has the caret, or the end at which a selection grows.
 pub fn Cursor.place(self) -> Place? {
   match self {

@@ -11,7 +11,12 @@ pub view ItemField(place: Place, ...textarea) {
     value={notebook.outline.text(place.item())}
     on.focus={arrive(place)}
     on.input={notebook.write(place, value, event.selection?.1 else value.size)}
-    on.keydown={if press(place, event) { event.prevent_default() }}
+    on.keydown={
+      if press(place, event) {
+        event.prevent_default()
+        event.stop_propagation()
+      }
+    }
     ...
   ></textarea>
 }
@@ -37,6 +42,10 @@ fn press(place: Place, key: KeyEvent) -> Bool {
     "right" if is_at_end => notebook.look(it => it.go_down(place, 0))
     "up" if is_at_start or not wraps(place) => notebook.look(it => it.go_up(place, column))
     "down" if is_at_end or not wraps(place) => notebook.look(it => it.go_down(place, column))
+    "escape" => notebook.look(it => it.select_row(place))
+    "shift+up" if start == 0 => notebook.look(it => it.select_row(place))
+    "shift+down" if end == text.size => notebook.look(it => it.select_row(place))
+    "mod+a" if end - start == text.size => notebook.look(it => it.select_all())
     else => return false
   }
 

@@ -7,20 +7,34 @@
   padding-inline: calc(var(--depth) * var(--indent)) 0.6rem;
 }
 
-/* A rail leads down from each ancestor's bullet, and a band lies behind each mirrored branch. */
-.rail, .band { position: absolute; z-index: -1; inset-block: 0 }
-
-.rail {
-  inset-inline-start: calc((var(--depth) + 0.5) * var(--indent));
-  border-inline-start: 1px solid var(--border);
-}
-.rail.tinted { border-color: color-mix(in srgb, var(--tint) 45%, transparent) }
-
-.band {
+.line::after {
+  content: "";
+  position: absolute;
+  z-index: -1;
+  inset-block: 0;
   inset-inline: calc(var(--depth) * var(--indent)) 0;
-  background: color-mix(in srgb, var(--tint) 6%, transparent);
 }
-.band.head { background: color-mix(in srgb, var(--tint) 12%, var(--background)) }
+.line:focus-within::after { border-radius: 4px; background: color-mix(in srgb, var(--foreground) 4%, transparent) }
+.echo::after { border: 1px dashed var(--muted-foreground); border-radius: 4px }
+.selected::after { inset-inline: 0; background: color-mix(in srgb, var(--primary-text) 18%, transparent) }
+
+.fold {
+  display: grid;
+  flex: none;
+  place-items: center;
+  width: 1.1rem;
+  height: var(--line);
+  margin-inline: -0.9rem -0.2rem;
+  color: var(--muted-foreground);
+  font-size: 0.8rem;
+  opacity: 0;
+  transition: rotate 0.15s, opacity 0.15s;
+}
+[data-fold="unfolded"] .fold { rotate: 90deg }
+.line:is(:hover, :focus-within, [data-fold="folded"]) .fold { opacity: 1 }
+@media (hover: none) { .fold { opacity: 1 } }
+
+input { flex: none; width: 1rem; height: 1rem; margin: 0.45rem 0.25rem 0 }
 
 .bullet { display: grid; flex: none; place-items: center; width: var(--indent); height: var(--line) }
 .bullet::before {
@@ -43,7 +57,7 @@
 
 .places {
   flex: none;
-  margin-inline: 0.5rem 0.75rem;
+  margin-inline: 0.5rem 0;
   color: var(--tint);
   font-size: 0.8rem;
   font-weight: 600;

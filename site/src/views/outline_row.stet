@@ -1,45 +1,84 @@
+import icons { Icon }
+import ../commands
 import ../notebook
-import ../rules/places { Place }
+import ../rules/outline { Content }
 import ../rules/rows { Row }
 import ../rules/tally
 import ./item_field { ItemField }
+import ./rails { Rails }
 import ./tally_badge { TallyBadge }
 import ./words
 
+// A row's buttons all have keys, so they stay out of the tab order and leave the focus alone.
 pub view OutlineRow(row: Row) {
   live item = row.place.item()
-  live content = notebook.outline.contents[@item]
+  live name = words.title(notebook.outline, @item)
+  live mark = notebook.outline.mark(@item)
   live is_mirror = notebook.map.is_mirrored(@item)
-
-  // The items from the top of the screen down to this one.
   live lineage = row.place.steps[notebook.zoom.depth()..].map(step => step.item)
+
+  // Whether the cursor is on this item in some other place.
+  live is_echo =
+    notebook.cursor.place() is some(place) and place.item() == @item and place != row.place
+  live is_selected = notebook.cursor is :selecting(_, _)
+    and commands.rows is some(run)
+    and run.covers(notebook.outline, row.place)
 
   <li
     class="line {words.tint(@item)}"
     class.mirror={@is_mirror}
-    class.done={@content.mark == :done}
+    class.done={@mark == :done}
+    class.echo={@is_echo}
+    class.selected={@is_selected}
     aria-level={@lineage.size}
     data-fold={row.fold.name}
     style.--depth={@lineage.size - 1}
-  >
-    for depth, above in @lineage key depth {
-      is_band = notebook.map.is_mirrored(above)
-      if is_band {
-        <span
-          class="band {words.tint(above)}"
-          class.head={above == @item}
-          style.--depth={depth}
-        ></span>
-      }
-      if above != @item {
-        <span class="rail {words.tint(above)}" class.tinted={is_band} style.--depth={depth}></span>
+    on.mousedown={
+      if event.shift and notebook.cursor.place() != row.place {
+        event.prevent_default()
+        notebook.look(it => it.select_to(row.place))
       }
     }
-    <span class="bullet"></span>
-    <div class="words"><ItemField place={row.place} aria-label="Bullet"/></div>
+  >
+    <Rails lineage={@lineage}/>
+    if row.fold != :leaf { <FoldButton row={row} name={@name}/> }
+    <button
+      class="plain bullet"
+      tabindex="-1"
+      aria-label="Zoom into {@name}"
+      on.click={notebook.look(it => it.zoom_in(row.place))}
+    ></button>
+    if @mark != :note {
+      <input
+        type="checkbox"
+        tabindex="-1"
+        aria-label="Done: {@name}"
+        checked={@mark == :done}
+        on.mousedown.prevent={}
+        on.change={notebook.change(
+          it => it.tick(it.run_between(row.place, row.place)),
+          moves_focus: false,
+        )}
+      />
+    }
+    <div class="words"><ItemField place={row.place} aria-label="Bullet" tabindex="-1"/></div>
     if @is_mirror {
       <span class="places">{words.place_count(notebook.map.place_count(@item))}</span>
     }
     <TallyBadge count={tally.beneath(notebook.outline, @item)}/>
   </li>
+}
+
+view FoldButton(row: Row, name: Str) {
+  live is_open = row.fold == :unfolded
+
+  <button
+    class="plain fold"
+    tabindex="-1"
+    aria-label={if @is_open { "Fold {name}" } else { "Unfold {name}" }}
+    on.mousedown.prevent={}
+    on.click={notebook.look(it => it.set_folded(row.place, @is_open), moves_focus: false)}
+  >
+    <Icon name={icons.chevron_right}/>
+  </button>
 }

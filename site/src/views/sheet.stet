@@ -14,7 +14,7 @@ pub view Sheet() {
       <h1>{words.title(notebook.outline, @item)}</h1>
       <TallyBadge count={tally.beneath(notebook.outline, @item)}/>
     </header>
-    <ul id="rows" aria-label="Outline" tabindex="-1">
+    <ul id="rows" aria-label="Outline" tabindex="0">
       for row in notebook.shown_rows row_height 30 { <OutlineRow row={row}/> }
     </ul>
     if notebook.shown_rows.size == most_rows {

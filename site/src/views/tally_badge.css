@@ -4,6 +4,7 @@
   align-items: center;
   gap: 0.35rem;
   height: var(--line);
+  margin-inline-start: 0.75rem;
   color: var(--muted-foreground);
   font-size: 0.8rem;
   font-variant-numeric: tabular-nums;

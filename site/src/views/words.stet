@@ -1,11 +1,30 @@
 // Phrases and colors that several views share.
 import ../rules/atlas { most_places }
+import ../rules/editor { Run }
 import ../rules/nesting { Id }
 import ../rules/outline { Outline }
 
 pub fn title(outline: Outline, item: Id) -> Text {
   if item == nesting.root { return "All notes" }
   if outline.text(item).is_blank() { "Untitled" } else { outline.text(item) }
+}
+
+const longest_quote = 40
+
+pub fn rows(outline: Outline, run: Run) -> Text {
+  if run.size() > 1 { return "{run.size()} bullets" }
+  "“{shortened(title(outline, run.first(outline).item()), longest_quote)}”"
+}
+
+pub fn shortened(text: Str, most_characters: Int) -> Text {
+  if text.char_count() <= most_characters { return text }
+  var kept = ""
+  for character in text.chars {
+    if kept.char_count() == most_characters - 1 { break }
+    kept.push_char(character)
+  }
+
+  "{kept.trim()}…"
 }
 
 pub fn place_count(count: Int) -> Text {

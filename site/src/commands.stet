@@ -1,0 +1,80 @@
+// One table of commands feeds the keys, the menus, the buttons and the help.
+import widgets/toasts
+import ./notebook
+import ./rules/editor { Run }
+import ./views/words
+
+// A command that `needs_rows` acts on the selection, or on the row with the caret.
+pub table Command | label: Str               | keys: Str             | needs_rows: Bool {
+  tick            | "Tick or untick"         | "mod+enter"           | true
+  checkbox        | "Add or remove checkbox" | "mod+shift+enter"     | true
+  indent          | "Indent"                 | "tab"                 | true
+  outdent         | "Outdent"                | "shift+tab"           | true
+  move_up         | "Move up"                | "alt+shift+up"        | true
+  move_down       | "Move down"              | "alt+shift+down"      | true
+  fold            | "Fold"                   | "mod+up"              | true
+  unfold          | "Unfold"                 | "mod+down"            | true
+  delete          | "Delete from here"       | "mod+shift+backspace" | true
+  zoom_in         | "Zoom in"                | "mod+."               | true
+  zoom_out        | "Zoom out"               | "mod+,"               | false
+  fold_all        | "Fold everything"        | ""                    | false
+  unfold_all      | "Unfold everything"      | ""                    | false
+  undo            | "Undo"                   | "mod+z"               | false
+  redo            | "Redo"                   | "mod+shift+z"         | false
+}
+
+pub live rows = notebook.now().run()
+
+pub fn is_available(command: Command) -> Bool {
+  match command {
+    :undo => notebook.history.can_undo()
+    :redo => notebook.history.can_redo()
+    :zoom_out => not notebook.zoom.is_top()
+    else => not command.needs_rows or @rows is not none
+  }
+}
+
+pub fn perform(command: Command) {
+  match command {
+    :zoom_out => notebook.look(it => it.zoom_out(it.zoom.depth() - 1))
+    :fold_all => notebook.look(it => it.set_all_folded(true))
+    :unfold_all => notebook.look(it => it.set_all_folded(false))
+    :undo => notebook.undo_step()
+    :redo => notebook.redo_step()
+    else => if copy @rows is some(run) { perform_on(run, command) }
+  }
+}
+
+fn perform_on(run: Run, command: Command) {
+  match command {
+    :tick => notebook.change(it => it.tick(run))
+    :checkbox => notebook.change(it => it.toggle_checkboxes(run))
+    :indent => notebook.change(it => it.indent(run))
+    :outdent => notebook.change(it => it.outdent(run))
+    :move_up => notebook.change(it => it.shift(run, :up))
+    :move_down => notebook.change(it => it.shift(run, :down))
+    :fold => notebook.look(it => it.set_run_folded(run, true))
+    :unfold => notebook.look(it => it.set_run_folded(run, false))
+    :zoom_in => notebook.look(it => it.zoom_in(run.first(it.outline)))
+    :delete => delete(run)
+    else => panic("this command doesn't act on rows")
+  }
+}
+
+// With mirrors about, it's worth saying how far a deletion has reached.
+fn delete(run: Run) {
+  name = words.rows(notebook.outline, run)
+  item = run.first(notebook.outline).item()
+  notebook.change(it => it.delete(run))
+
+  parent_places = notebook.map.place_count(run.parent.item())
+  left = if run.size() == 1 { notebook.map.place_count(item) } else { 0 }
+  reach = if parent_places > 1 {
+    " from a branch that’s in {words.place_count(parent_places)}"
+  } else {
+    ""
+  }
+
+  rest = if left > 0 { " It’s still in {words.place_count(left)}." } else { "" }
+  toasts.show("Deleted {name}{reach}.{rest}")
+}

@@ -1,0 +1,48 @@
+// What the keys do, apart from those that a row's field takes for itself.
+import page
+import widgets/shortcuts
+import ./commands { Command }
+import ./notebook
+
+pub fn press(key: KeyEvent) {
+  keys = shortcuts.keys_of(key) else return
+  is_on_rows = is_in_outline() and not key.in_text_field
+  has_rows = is_in_outline() and (key.in_text_field or notebook.cursor is :selecting(_, _))
+  if press_command(keys, has_rows) or (is_on_rows and press_on_rows(keys)) { key.prevent_default() }
+}
+
+// The outline also gets the keys while nothing has the focus.
+pub fn is_in_outline() -> Bool {
+  page.exists("#rows:focus-within") or not page.exists(":focus")
+}
+
+fn press_command(keys: Str, has_rows: Bool) -> Bool {
+  usual_keys = if keys == "mod+y" { Command.redo.keys } else { keys }
+  command = Command.all.first_where(each => each.keys == usual_keys) else return false
+
+  // With no row to act on, Tab moves the focus as usual.
+  if command.needs_rows and not has_rows { return false }
+  commands.perform(command)
+  true
+}
+
+// The keys for when whole rows are selected, or none are.
+fn press_on_rows(keys: Str) -> Bool {
+  match keys {
+    "down" => notebook.look(it => it.select_next(:down))
+    "enter" => notebook.look(it => it.start_typing())
+    "mod+a" => notebook.look(it => it.select_all())
+    _ if notebook.cursor is not :selecting(_, _) => return false
+    "up" => notebook.look(it => it.select_next(:up))
+    "shift+up" => notebook.look(it => it.stretch(:up))
+    "shift+down" => notebook.look(it => it.stretch(:down))
+    "left" => commands.perform(:fold)
+    "right" => commands.perform(:unfold)
+    "space" => commands.perform(:tick)
+    "backspace" | "delete" => commands.perform(:delete)
+    "escape" => notebook.look(it => it.cursor = :nowhere)
+    else => return false
+  }
+
+  true
+}
