@@ -1,6 +1,7 @@
 import site
 import widgets/toasts
 import widgets/tooltips
+import ./address
 import ./keyboard
 import ./views/sheet { Sheet }
 

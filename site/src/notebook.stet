@@ -86,6 +86,7 @@ pub fn redo_step() {
 
 fn show(next: Editor, moves_focus: Bool = true) {
   @last_typed = none
+  if next.zoom != @zoom { Window.scroll("html", 0, 0) }
   adopt(next)
   if moves_focus { focus_cursor() }
 }

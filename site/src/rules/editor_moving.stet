@@ -65,6 +65,10 @@ pub fn Editor.zoom_out(edit self, depth: Int) {
   @zoom = @zoom.ancestor(depth)
 }
 
+pub fn Editor.zoom_to(edit self, place: Place) {
+  if @zoom.is_beneath(place) { @zoom_out(place.depth()) } else { @zoom_in(place) }
+}
+
 pub fn Editor.go_to(edit self, place: Place) {
   @uncover(place)
   @type_at_end(place)

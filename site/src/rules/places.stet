@@ -35,6 +35,18 @@ pub fn Place.shared_with(self, other: Place) -> Place {
 // A name that no other place has.
 pub fn Place.key(self) -> Text { @steps.map(step => "{step.item}_{step.twin}").join("-") }
 
+// Reads as much of a key as makes sense.
+pub fn Place.from_key(key: Str) -> Place {
+  var steps = List<Step>()
+  for part in key.split('-') { steps.push(read_step(part) else break) }
+  Place { steps }
+}
+
+fn read_step(text: Str) -> Step? {
+  (item, some(twin)) = text.cut('_') else return none
+  Step { item: try Id.of(try item.to_int()), twin: try twin.to_int() }
+}
+
 pub fn Place.child(self, nesting: Nesting, position: Int) -> Place {
   children = nesting.children(@item())
   item = children[position].item

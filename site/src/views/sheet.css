@@ -1,6 +1,35 @@
-main { min-width: 0; padding-block: 2.25rem 30vh }
+main { min-width: 0; padding-block: 0.75rem 30vh }
 
-header { display: flex; align-items: center; gap: 1rem; margin-bottom: 1rem; padding-inline: 0.5rem 0.6rem }
+nav {
+  display: flex;
+  flex-wrap: wrap;
+  align-items: center;
+  gap: 0 0.3rem;
+  min-height: 1.5rem;
+  padding-inline: 0.5rem;
+  color: var(--muted-foreground);
+  font-size: 0.85rem;
+}
+nav button { width: auto }
+nav button:hover { color: var(--foreground); text-decoration: underline }
+
+header { display: flex; align-items: center; margin-bottom: 0.6rem; padding-inline: 0.5rem 0.6rem }
 h1 { flex: 1; min-width: 0; margin: 0; font-size: 2rem; line-height: 1.25 }
+h1 :global(textarea) { padding: 0 }
+h1.done { color: var(--muted-foreground); text-decoration: line-through }
 
-ul { margin: 0; padding: 0; list-style: none; outline: none }
+.shared { margin: -0.3rem 0.5rem 0.75rem; color: var(--tint); font-size: 0.85rem }
+
+ul { margin: 0; padding: 0; border-radius: 4px; list-style: none; outline: none }
+ul:focus-visible:not(:has(:global(.selected))) { outline: 1px solid var(--border); outline-offset: 4px }
+
+.add {
+  display: flex;
+  align-items: center;
+  gap: 0.6rem;
+  width: 100%;
+  padding: 0.4rem 0.35rem;
+  color: var(--muted-foreground);
+  font-size: 0.9rem;
+}
+.add:hover { color: var(--primary-text) }

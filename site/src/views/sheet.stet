@@ -1,26 +1,59 @@
-// The branch that's zoomed into: its title, and then its rows.
+// The branch that's zoomed into: the way to it, its title, and then its rows.
+import icons { Icon }
+import ../commands
 import ../notebook
 import ../rules/rows { most_rows }
 import ../rules/tally
+import ./item_field { ItemField }
 import ./outline_row { OutlineRow }
 import ./tally_badge { TallyBadge }
 import ./words
 
 pub view Sheet() {
-  live item = notebook.zoom.item()
-
   <main>
-    <header>
-      <h1>{words.title(notebook.outline, @item)}</h1>
-      <TallyBadge count={tally.beneath(notebook.outline, @item)}/>
-    </header>
+    <Breadcrumbs/>
+    <Heading/>
     <ul id="rows" aria-label="Outline" tabindex="0">
       for row in notebook.shown_rows row_height 30 { <OutlineRow row={row}/> }
     </ul>
     if notebook.shown_rows.size == most_rows {
-      <p class="alert">
-        "Only the first {most_rows.with_commas()} rows are shown. Fold or zoom in to see the rest."
-      </p>
+      <p class="alert">"Only the first {most_rows.with_commas()} rows are shown. Fold or zoom in to see the rest."</p>
     }
+    <button class="plain add" on.click={notebook.change(it => it.add_last_row())}>
+      <Icon name={icons.plus}/>
+      if notebook.shown_rows.is_empty() { "Nothing here yet. Add the first bullet" } else { "Add a bullet" }
+    </button>
+    <p class="sr-only" role="status">
+      if notebook.cursor is :selecting(_, _) and commands.rows is some(run) { "Selected {words.rows(notebook.outline, run)}" }
+    </p>
   </main>
+}
+
+view Breadcrumbs() {
+  <nav aria-label="Zoom out">
+    for depth in 0..notebook.zoom.depth() {
+      name = words.title(notebook.outline, notebook.zoom.ancestor(depth).item())
+      <button class="plain" on.click={notebook.look(it => it.zoom_out(depth))}>{words.shortened(name, 36)}</button>
+      <Icon name={icons.chevron_right}/>
+    }
+  </nav>
+}
+
+view Heading() {
+  live item = notebook.zoom.item()
+  live name = words.title(notebook.outline, @item)
+  live place_count = notebook.map.place_count(@item)
+
+  <title>"{@name} · Mirrored Branches"</title>
+  <header>
+    <h1 class.done={notebook.outline.mark(@item) == :done}>
+      if notebook.zoom.is_top() { {@name} } else {
+        <ItemField key={notebook.zoom.key()} place={notebook.zoom} aria-label="Title" placeholder="Untitled"/>
+      }
+    </h1>
+    <TallyBadge count={tally.beneath(notebook.outline, @item)}/>
+  </header>
+  if @place_count > 1 {
+    <p class="shared {words.tint(@item)}">"This branch is in {words.place_count(@place_count)}. What you change here changes in each."</p>
+  }
 }
