@@ -1,20 +1,33 @@
 // The page's state. Every change to the outline goes through here.
 import page { Window }
+import storage
 import extra/undo { History }
 import widgets/toasts
 import ./rules/atlas { Atlas }
 import ./rules/editor { Cursor, Editor, JoinsMirror }
 import ./rules/nesting { InsideItself }
+import ./rules/outline { Outline }
 import ./rules/places { Place }
 import ./rules/rows
 import ./rules/sample
+import ./rules/saved { Saved }
 
 const most_undo_steps = 200
 
 // Typing in one row is a single step for Undo, until a pause of this long.
 const typing_pause = 2s
 
-pub var outline = sample.bakery()
+// The area `:unsent` is the one that outlasts a browser's crash.
+pub live slot = storage.slot(
+  "outline",
+  Saved.of(sample.bakery()),
+  from_text: saved.read,
+  area: :unsent,
+  shows_notice: false,
+  on.outside_change: take_outside_change(),
+)
+
+pub var outline = saved_outline()
 pub var zoom = Place {}
 pub var cursor = Cursor.nowhere
 pub var history = History<Editor>.new(max_steps: most_undo_steps)
@@ -92,9 +105,26 @@ fn show(next: Editor, moves_focus: Bool = true) {
 }
 
 fn adopt(next: Editor) {
-  if not next.outline.same_as(@outline) { @outline = next.outline }
+  if not next.outline.same_as(@outline) {
+    @outline = next.outline
+    @slot.set(Saved.of(next.outline))
+  }
+
   @zoom = next.zoom
   @cursor = next.cursor
+}
+
+fn saved_outline() -> Outline {
+  @slot.value.outline() else panic("the slot only takes what `saved.read` has checked")
+}
+
+// The history goes, or Undo would erase what the other tab did.
+fn take_outside_change() {
+  var next = Editor { ..now(), outline: saved_outline() }
+  next.settle()
+  @outline = next.outline
+  @history.clear()
+  show(next, moves_focus: false)
 }
 
 pub fn field_id(place: Place) -> HtmlName { "text-{place.key()}" }

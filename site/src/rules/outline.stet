@@ -20,6 +20,12 @@ pub fn Outline.new() -> Outline {
   Outline { nesting: Nesting(), contents, next_id: root + 1 }
 }
 
+// An outline with these items, none of which appears anywhere yet.
+pub fn Outline.with_contents(contents: Map<Id, Content>, next_id: Id) -> Outline? {
+  if not contents.has(root) or contents.any((item, _) => item >= next_id) { return none }
+  Outline { nesting: Nesting(), contents, next_id }
+}
+
 pub fn Outline.same_as(self, other: Outline) -> Bool {
   @contents == other.contents and @nesting.same_as(other.nesting)
 }

@@ -33,3 +33,5 @@ ul:focus-visible:not(:has(:global(.selected))) { outline: 1px solid var(--border
   font-size: 0.9rem;
 }
 .add:hover { color: var(--primary-text) }
+
+[role="alert"] { position: sticky; top: 4rem; z-index: 1 }

@@ -11,6 +11,7 @@ import ./words
 
 pub view Sheet() {
   <main>
+    <StorageTrouble/>
     <Breadcrumbs/>
     <Heading/>
     <ul id="rows" aria-label="Outline" tabindex="0">
@@ -27,6 +28,14 @@ pub view Sheet() {
       if notebook.cursor is :selecting(_, _) and commands.rows is some(run) { "Selected {words.rows(notebook.outline, run)}" }
     </p>
   </main>
+}
+
+view StorageTrouble() {
+  if notebook.slot.has_failed {
+    <p class="alert danger" role="alert">"This browser isn’t saving your changes. Copy your notes out as text before you leave."</p>
+  } else if notebook.slot.is_unreadable {
+    <p class="alert warning" role="alert">"Your saved notes couldn’t be read, so this is the sample. If you edit it, they’ll be set aside in this browser’s storage as “outline.unread”."</p>
+  }
 }
 
 view Breadcrumbs() {
