@@ -19,3 +19,17 @@
 .tint-4 { --tint: light-dark(#4a7010, #a9d267) }
 
 .desk { max-width: 50rem; margin-inline: auto; padding-inline: 3rem }
+
+/* The dialogs that search the outline stay at one height on the screen as their lists change. */
+dialog.finder { width: min(38rem, 100vw - 1.5rem); max-width: none; margin-top: 10vh; padding: 0.75rem }
+.finder input { width: 100%; font-size: 1rem }
+.finder [role="listbox"] { max-height: 52vh; overflow-y: auto }
+.finder .match { padding: 0.7rem 0.5rem 0.2rem; color: var(--foreground); font-size: 0.95rem; font-weight: 600 }
+.finder footer {
+  display: flex;
+  align-items: center;
+  justify-content: space-between;
+  margin: 0.6rem 0.5rem 0;
+  color: var(--muted-foreground);
+  font-size: 0.85rem;
+}

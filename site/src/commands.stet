@@ -1,6 +1,7 @@
 // One table of commands feeds the keys, the menus, the buttons and the help.
 import widgets/toasts
 import ./notebook
+import ./overlay
 import ./rules/editor { Run }
 import ./views/words
 
@@ -17,6 +18,7 @@ pub table Command | label: Str               | keys: Str             | needs_row
   delete          | "Delete from here"       | "mod+shift+backspace" | true
   zoom_in         | "Zoom in"                | "mod+."               | true
   zoom_out        | "Zoom out"               | "mod+,"               | false
+  search | "Search" | "mod+f" | false
   fold_all        | "Fold everything"        | ""                    | false
   unfold_all      | "Unfold everything"      | ""                    | false
   undo            | "Undo"                   | "mod+z"               | false
@@ -39,6 +41,7 @@ pub fn perform(command: Command) {
     :zoom_out => notebook.look(it => it.zoom_out(it.zoom.depth() - 1))
     :fold_all => notebook.look(it => it.set_all_folded(true))
     :unfold_all => notebook.look(it => it.set_all_folded(false))
+    :search => overlay.open(:search)
     :undo => notebook.undo_step()
     :redo => notebook.redo_step()
     else => if copy @rows is some(run) { perform_on(run, command) }

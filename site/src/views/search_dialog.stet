@@ -1,0 +1,68 @@
+import widgets/combobox { Combobox }
+import widgets/dialog { Dialog }
+import ../notebook
+import ../overlay
+import ../rules/places { Place }
+import ../rules/search
+import ./labels { ItemLabel, Trail }
+import ./words
+
+const page_size = 100
+
+pub view SearchDialog() {
+  var query = ""
+  var limit = page_size
+  live items = if @query.is_blank() {
+    []
+  } else {
+    search.matches(notebook.outline, notebook.map, @query)
+  }
+
+  live paths = search.paths(notebook.map, @items, @limit)
+  live total = @items.sum(item => notebook.map.place_count(item))
+
+  fn go_to(place: Place) {
+    overlay.close()
+    notebook.look(it => it.go_to(place))
+  }
+
+  <Dialog class="finder" aria-label="Search" on.close={overlay.close()}>
+    <Combobox
+      aria-label="Search for"
+      placeholder="Search all notes"
+      autofocus
+      mode={:always_open}
+      text={@query}
+      options={@paths}
+      no_options=""
+      on.input={
+        @query = value
+        @limit = page_size
+      }
+      on.pick={go_to(value)}
+    >
+      view heading(place, number) {
+        if @paths.get(number - 1)?.item() != place.item() {
+          <div class="match"><ItemLabel item={place.item()} query={@query}/></div>
+        }
+      }
+      view row(place) { <Trail to={place}/> }
+    </Combobox>
+    <footer>
+      <span role="status">
+        if @query.is_blank() {
+          "Each match is listed with every path that leads to it."
+        } else if @items.is_empty() {
+          "No bullet has those words."
+        } else {
+          "{@items.size.with_noun("bullet", "bullets")} in {words.place_count(@total)}"
+        }
+      </span>
+      if @paths.size < @total {
+        <button class="small" on.click={@limit *= 2}>
+          "Show more than these {@paths.size.with_commas()}"
+        </button>
+      }
+    </footer>
+  </Dialog>
+}
