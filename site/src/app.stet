@@ -4,6 +4,7 @@ import widgets/tooltips
 import ./address
 import ./keyboard
 import ./overlay
+import ./views/pick_dialog { PickDialog }
 import ./views/search_dialog { SearchDialog }
 import ./views/sheet { Sheet }
 import ./views/top_bar { TopBar }
@@ -16,6 +17,7 @@ view Page() {
     <div class="desk"><Sheet/></div>
     match overlay.current {
       some(:search) => <SearchDialog/>
+      some(:pick(purpose)) => <PickDialog purpose={purpose}/>
       none => {}
     }
     <toasts.ToastList/>

@@ -7,6 +7,9 @@ import ./views/words
 
 // A command that `needs_rows` acts on the selection, or on the row with the caret.
 pub table Command | label: Str               | keys: Str             | needs_rows: Bool {
+  mirror_to | "Mirror to…" | "mod+d" | true
+  mirror_here | "Mirror a branch here…" | "" | false
+  move_to | "Move to…" | "mod+g" | true
   tick            | "Tick or untick"         | "mod+enter"           | true
   checkbox        | "Add or remove checkbox" | "mod+shift+enter"     | true
   indent          | "Indent"                 | "tab"                 | true
@@ -41,6 +44,7 @@ pub fn perform(command: Command) {
     :zoom_out => notebook.look(it => it.zoom_out(it.zoom.depth() - 1))
     :fold_all => notebook.look(it => it.set_all_folded(true))
     :unfold_all => notebook.look(it => it.set_all_folded(false))
+    :mirror_here => overlay.open(:pick(:mirror_here))
     :search => overlay.open(:search)
     :undo => notebook.undo_step()
     :redo => notebook.redo_step()
@@ -50,6 +54,8 @@ pub fn perform(command: Command) {
 
 fn perform_on(run: Run, command: Command) {
   match command {
+    :mirror_to => overlay.open(:pick(:mirror_to))
+    :move_to => overlay.open(:pick(:move_to))
     :tick => notebook.change(it => it.tick(run))
     :checkbox => notebook.change(it => it.toggle_checkboxes(run))
     :indent => notebook.change(it => it.indent(run))

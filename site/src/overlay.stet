@@ -1,5 +1,7 @@
 // Which dialog is open over the outline.
-pub type Overlay = search
+import ./rules/picking { Purpose }
+
+pub type Overlay = search | pick(Purpose)
 
 pub var current: Overlay? = none
 

@@ -65,3 +65,13 @@ pub fn Atlas.places(self, item: Id, limit: Int) -> List<Place> {
   routes.sort_by(route => route.map(home => home.position))
   routes.map(route => Place { steps: route.map(home => home.step) })
 }
+
+// The item, and everything that it's beneath.
+pub fn Atlas.with_ancestors(self, item: Id) -> Set<Id> {
+  var found = Set<Id>(), waiting: List<Id> = [item]
+  while waiting.pop() is some(next) {
+    if found.add(next) and @homes.get(next) is some(homes) { waiting.append(homes.map(home => home.parent)) }
+  }
+
+  found
+}

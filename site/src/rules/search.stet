@@ -28,8 +28,14 @@ pub fn pieces(text: Str, query: Str) -> List<Piece> {
   spans = query.words().list().flat_map(word => text_search.find_all(text, word))
   var cut = List<Piece>(), at = 0
   for span in spans.sorted_by(span => span.start) {
-    if span.start > at { cut.push(Piece { text: text[at..span.start], is_match: false }) }
-    if span.end > at { cut.push(Piece { text: text[max(at, span.start)..span.end], is_match: true }) }
+    if span.start > at {
+      cut.push(Piece { text: text[at..span.start], is_match: false })
+    }
+
+    if span.end > at {
+      cut.push(Piece { text: text[max(at, span.start)..span.end], is_match: true })
+    }
+
     at = max(at, span.end)
   }
 

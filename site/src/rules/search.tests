@@ -5,7 +5,8 @@ test "a search finds each path to a match, once" (steps: List<Growth>) {
   outline = grown(steps)
   (atlas, query) = (Atlas(outline.nesting), each("", "a"))
   found = paths(atlas, matches(outline, atlas, query), 1_000_000)
-  expected = all_places(outline).filter(place => text_search.contains(outline.text(place.item()), query))
+  expected =
+    all_places(outline).filter(place => text_search.contains(outline.text(place.item()), query))
   expect found.size == expected.size and Set.of(found) == Set.of(expected)
 }
 

@@ -2,6 +2,7 @@
 import page
 import widgets/shortcuts
 import ../notebook
+import ../overlay
 import ../rules/places { Place }
 
 pub view ItemField(place: Place, ...textarea) {
@@ -10,7 +11,7 @@ pub view ItemField(place: Place, ...textarea) {
     rows="1"
     value={notebook.outline.text(place.item())}
     on.focus={arrive(place)}
-    on.input={notebook.write(place, value, event.selection?.1 else value.size)}
+    on.input={write(place, value, event.selection?.1 else value.size)}
     on.keydown={
       if press(place, event) {
         event.prevent_default()
@@ -24,6 +25,19 @@ pub view ItemField(place: Place, ...textarea) {
 fn arrive(place: Place) {
   if notebook.cursor is :typing(current, _) and current == place { return }
   notebook.track_caret(place, notebook.outline.text(place.item()).size)
+}
+
+// Typing this in a blank row asks for a branch to mirror there.
+const mirror_shorthand = "(("
+
+fn write(place: Place, text: Str, caret: Int) {
+  was_shorter = notebook.outline.text(place.item()).size < text.size
+  if text == mirror_shorthand and was_shorter {
+    notebook.write(place, "", 0)
+    overlay.open(:pick(:mirror_here))
+  } else {
+    notebook.write(place, text, caret)
+  }
 }
 
 // Returns false if the key is left to the browser.

@@ -1,0 +1,41 @@
+// The commands that need a second item to be picked.
+import ./atlas { Atlas }
+import ./editor { Editor }
+import ./nesting { Id, root }
+import ./search
+
+pub type Purpose = mirror_to | move_to | mirror_here
+
+pub data Choice { item: Id, would_loop: Bool }
+
+// Branches come before single bullets, and what would be refused comes last.
+pub fn choices(editor: Editor, atlas: Atlas, purpose: Purpose, query: Str) -> List<Choice> {
+  var items = search.matches(editor.outline, atlas, query)
+  if purpose != :mirror_here and query.is_blank() { items.insert(0, root) }
+  items.retain(item => item == root or not editor.outline.text(item).is_blank())
+
+  looping = looping_items(editor, atlas, purpose)
+  items
+    .map(item => Choice { item, would_loop: looping.has(item) })
+    .sorted_by(choice => (choice.would_loop, editor.outline.children(choice.item).is_empty()))
+}
+
+fn looping_items(editor: Editor, atlas: Atlas, purpose: Purpose) -> Set<Id> {
+  if purpose == :mirror_here {
+    return atlas.with_ancestors(editor.insertion_gap().parent.item())
+  }
+
+  run = editor.run() else return Set()
+  editor.outline.nesting.items_in(run.appearances(editor.outline))
+}
+
+pub fn apply(edit editor: Editor, purpose: Purpose, item: Id) {
+  if purpose == :mirror_here { return editor.mirror_here(item) }
+  run = editor.run() else return
+
+  // Any of the new parent's places would do, so this takes one that's near the zoom.
+  nearby = Atlas(editor.outline.nesting).places(item, 100)
+  parent = nearby.min_by(place => -place.shared_with(editor.zoom).depth()) else return
+  gap = editor.end_of(parent)
+  if purpose == :move_to { editor.move(run, gap) } else { editor.mirror(run, gap) }
+}

@@ -1,0 +1,54 @@
+import widgets/combobox { Combobox }
+import widgets/dialog { Dialog }
+import ../commands
+import ../notebook
+import ../overlay
+import ../rules/picking { Choice, Purpose }
+import ./labels { ItemLabel, Trail }
+import ./words
+
+const most_choices = 60
+
+pub view PickDialog(purpose: Purpose) {
+  var query = ""
+  live choices = picking.choices(notebook.now(), notebook.map, purpose, @query)
+  live offered: List<Choice> = @choices[..min(@choices.size, most_choices)]
+  live subject = commands.rows.map(run => words.rows(notebook.outline, run)) else "nothing"
+  live title = match purpose {
+    :mirror_to => "Mirror {@subject} under…"
+    :move_to => "Move {@subject} under…"
+    :mirror_here => "Which branch should appear here?"
+  }
+
+  fn pick(choice: Choice) {
+    overlay.close()
+    notebook.change(it => picking.apply(edit it, purpose, choice.item))
+  }
+
+  <Dialog class="finder" aria-label={@title} on.close={overlay.close()}>
+    <h2>{@title}</h2>
+    <Combobox
+      aria-label="Find a bullet"
+      placeholder="Find a bullet"
+      autofocus
+      mode={:always_open}
+      text={@query}
+      options={@offered}
+      disabled={@offered.filter(choice => choice.would_loop)}
+      on.input={@query = value}
+      on.pick={pick(value)}
+    >
+      view row(choice) {
+        <span class="choice">
+          <ItemLabel item={choice.item} query={@query}/>
+          if choice.would_loop {
+            <small>"The branch would be inside itself"</small>
+          } else if notebook.map.places(choice.item, 1).first() is some(place) {
+            <Trail to={place}/>
+          }
+        </span>
+      }
+    </Combobox>
+    if @choices.size > most_choices { <footer>"There are more. Type to narrow them down."</footer> }
+  </Dialog>
+}
