@@ -1,5 +1,6 @@
 // One table of commands feeds the keys, the menus, the buttons and the help.
 import widgets/toasts
+import ./clipboard
 import ./notebook
 import ./overlay
 import ./rules/editor { Run }
@@ -18,10 +19,13 @@ pub table Command | label: Str               | keys: Str             | needs_row
   move_down       | "Move down"              | "alt+shift+down"      | true
   fold            | "Fold"                   | "mod+up"              | true
   unfold          | "Unfold"                 | "mod+down"            | true
+  copy_rows | "Copy" | "mod+c" | true
+  cut_rows | "Cut" | "mod+x" | true
   delete          | "Delete from here"       | "mod+shift+backspace" | true
   zoom_in         | "Zoom in"                | "mod+."               | true
   zoom_out        | "Zoom out"               | "mod+,"               | false
   search | "Search" | "mod+f" | false
+  as_text | "Copy out as text…" | "" | false
   fold_all        | "Fold everything"        | ""                    | false
   unfold_all      | "Unfold everything"      | ""                    | false
   undo            | "Undo"                   | "mod+z"               | false
@@ -45,6 +49,7 @@ pub fn perform(command: Command) {
     :fold_all => notebook.look(it => it.set_all_folded(true))
     :unfold_all => notebook.look(it => it.set_all_folded(false))
     :mirror_here => overlay.open(:pick(:mirror_here))
+    :as_text => overlay.open(:text)
     :search => overlay.open(:search)
     :undo => notebook.undo_step()
     :redo => notebook.redo_step()
@@ -65,6 +70,7 @@ fn perform_on(run: Run, command: Command) {
     :fold => notebook.look(it => it.set_run_folded(run, true))
     :unfold => notebook.look(it => it.set_run_folded(run, false))
     :zoom_in => notebook.look(it => it.zoom_in(run.first(it.outline)))
+    :copy_rows | :cut_rows => clipboard.copy_rows(run, command == :cut_rows)
     :delete => delete(run)
     else => panic("this command doesn't act on rows")
   }

@@ -1,5 +1,5 @@
 // Helpers for the page tests.
-import test_tabs { BrowserTab, css }
+import test_tabs { BrowserTab, css, open_tab }
 
 // The field at a place, which is given by its items' ids. Those follow the order of the lines that
 // the outline was read from, starting at 1.
@@ -13,3 +13,12 @@ pub fn shown(tab: BrowserTab) -> List<Text> {
 pub fn type_here(tab: BrowserTab, text: Str) { tab.type(css("textarea:focus"), text) }
 
 pub fn words_at_caret(tab: BrowserTab) -> Text { tab.value(css("textarea:focus")) }
+
+// Opens the page, and puts this text in place of the sample. Its items' ids start at 16.
+pub fn open_with(text: Str, browser: Str = "tab") -> BrowserTab {
+  tab = open_tab("/", browser: browser)
+  tab.press("ctrl+a")
+  tab.press("delete")
+  tab.paste(css("#rows"), text)
+  tab
+}

@@ -6,6 +6,8 @@ import ./notebook
 
 pub fn press(key: KeyEvent) {
   keys = shortcuts.keys_of(key) else return
+  if key.in_text_field and keys is "mod+c" | "mod+x" { return }
+
   is_on_rows = is_in_outline() and not key.in_text_field
   has_rows = is_in_outline() and (key.in_text_field or notebook.cursor is :selecting(_, _))
   if press_command(keys, has_rows) or (is_on_rows and press_on_rows(keys)) { key.prevent_default() }

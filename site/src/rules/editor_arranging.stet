@@ -105,6 +105,12 @@ pub fn Editor.paste(edit self, text: Str) {
   @select(Run { parent: gap.parent, start: gap.at, end: gap.at + count })
 }
 
+pub fn Editor.paste_at_end(edit self, text: Str) {
+  @zoom = Place {}
+  @cursor = :nowhere
+  @paste(text)
+}
+
 pub fn Editor.mirror_here(edit self, item: nesting.Id) {
   gap = @make_room()
   @outline.nesting.insert(gap.parent.item(), gap.at, [Appearance { item }])

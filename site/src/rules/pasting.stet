@@ -33,6 +33,12 @@ pub fn outline_of(text: Str) -> Outline {
   outline
 }
 
+// Whether a text is meant as rows, and not as words to go in one.
+pub fn has_rows(text: Str) -> Bool {
+  line = text.trim()
+  line.has('\n') or lines.read(line).tag is not none or (line.starts_with("- ") and text.has('\n'))
+}
+
 fn read_draft(text: Str) -> Draft {
   all_lines = text.lines().filter(line => not line.is_blank()).map(line => lines.read(line))
   var draft = Draft {}, children = Map<Id, List<Appearance>>(), above = List<(Int, Id)>()

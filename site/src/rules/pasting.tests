@@ -91,3 +91,5 @@ test "mirrors inside mirrors don't make the text or the work grow" {
   expect text.lines().size == 160 and whole_text(outline_of(text)) == text
   expect paste(edit outline, root, 0, text) == 2 and outline.next_id == 81
 }
+
+expect has_rows("a\nb") and has_rows("- [ ] a\n") and not has_rows("a\n") and not has_rows("- a")

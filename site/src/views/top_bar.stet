@@ -14,6 +14,7 @@ pub view TopBar() {
     <div class="tools">
       <CommandButton command={:undo}><Icon name={icons.undo_2}/></CommandButton>
       <CommandButton command={:redo}><Icon name={icons.redo_2}/></CommandButton>
+      <CommandButton command={:as_text}><Icon name={icons.file_text}/></CommandButton>
     </div>
   </header>
 }

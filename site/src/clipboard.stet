@@ -1,0 +1,44 @@
+// Copying and pasting whole rows, as indented text.
+import widgets/toasts
+import ./notebook
+import ./rules/copying
+import ./rules/editor { Run }
+import ./rules/pasting
+import ./views/words
+
+pub action copy_rows(run: Run, cuts: Bool) {
+  skip if running
+
+  (before, name) = (notebook.now(), words.rows(notebook.outline, run))
+  if not await write(copying.text_of(before.outline, run.appearances(before.outline))) { return }
+
+  // Rows are cut only once they're on the clipboard, and only if they're still the same rows.
+  if cuts and notebook.outline.same_as(before.outline) and notebook.cursor == before.cursor {
+    notebook.change(it => it.delete(run))
+    toasts.show("Cut {name}.")
+  } else {
+    toasts.show("Copied {name}.")
+  }
+}
+
+pub action copy_everything() {
+  skip if running
+
+  if await write(copying.whole_text(notebook.outline)) { toasts.show("Copied all your notes.") }
+}
+
+fn write(text: Str) -> Bool {
+  is_written = await Clipboard.write(text)
+  if not is_written {
+    toasts.show("This browser wouldn’t copy that.", kind: :error)
+  }
+
+  is_written
+}
+
+// A few words that are pasted in a row are left to the browser.
+pub fn paste(event: TextEvent) {
+  if event.in_text_field and not pasting.has_rows(event.text) { return }
+  event.prevent_default()
+  notebook.change(it => it.paste(event.text))
+}
