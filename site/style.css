@@ -33,3 +33,5 @@ dialog.finder { width: min(38rem, 100vw - 1.5rem); max-width: none; margin-top: 
   color: var(--muted-foreground);
   font-size: 0.85rem;
 }
+
+@media (pointer: coarse) { .toasts { --toasts-inset: auto 0.75rem 4rem auto } }

@@ -1,15 +1,21 @@
 import site
+import widgets/dialog
+import widgets/shortcuts
 import widgets/toasts
 import widgets/tooltips
 import ./address
 import ./clipboard
+import ./commands
 import ./keyboard
 import ./overlay
+import ./views/help_dialog { HelpDialog }
 import ./views/pick_dialog { PickDialog }
+import ./views/row_menu { RowMenu }
 import ./views/search_dialog { SearchDialog }
 import ./views/sheet { Sheet }
 import ./views/text_dialog { TextDialog }
 import ./views/top_bar { TopBar }
+import ./views/touch_bar { TouchBar }
 
 const config = site.Config { base: "./", render: :in_browser }
 
@@ -17,13 +23,22 @@ view Page() {
   <div on.keydown={keyboard.press(event)} on.paste={if keyboard.is_in_outline() { clipboard.paste(event) }}>
     <TopBar/>
     <div class="desk"><Sheet/></div>
-    match overlay.current {
-      some(:search) => <SearchDialog/>
-      some(:pick(purpose)) => <PickDialog purpose={purpose}/>
-      some(:text) => <TextDialog/>
-      none => {}
-    }
+    <TouchBar/>
+    <RowMenu/>
+    <OpenDialog/>
+    <dialog.ConfirmDialog/>
     <toasts.ToastList/>
     <tooltips.Tooltips/>
   </div>
+}
+
+view OpenDialog() {
+  match overlay.current {
+    some(:search) => <SearchDialog/>
+    some(:pick(purpose)) => <PickDialog purpose={purpose}/>
+    some(:text) => <TextDialog/>
+    some(:help) => <HelpDialog/>
+    some(:palette) => <shortcuts.Palette commands={commands.in_palette} on.run={commands.perform(value)} on.close={overlay.close()}/>
+    none => {}
+  }
 }

@@ -1,4 +1,6 @@
 // One table of commands feeds the keys, the menus, the buttons and the help.
+import widgets/dialog
+import widgets/shortcuts
 import widgets/toasts
 import ./clipboard
 import ./notebook
@@ -7,32 +9,39 @@ import ./rules/editor { Run }
 import ./views/words
 
 // A command that `needs_rows` acts on the selection, or on the row with the caret.
-pub table Command | label: Str               | keys: Str             | needs_rows: Bool {
-  mirror_to | "Mirror to…" | "mod+d" | true
-  mirror_here | "Mirror a branch here…" | "" | false
-  move_to | "Move to…" | "mod+g" | true
-  tick            | "Tick or untick"         | "mod+enter"           | true
-  checkbox        | "Add or remove checkbox" | "mod+shift+enter"     | true
-  indent          | "Indent"                 | "tab"                 | true
-  outdent         | "Outdent"                | "shift+tab"           | true
-  move_up         | "Move up"                | "alt+shift+up"        | true
-  move_down       | "Move down"              | "alt+shift+down"      | true
-  fold            | "Fold"                   | "mod+up"              | true
-  unfold          | "Unfold"                 | "mod+down"            | true
-  copy_rows | "Copy" | "mod+c" | true
-  cut_rows | "Cut" | "mod+x" | true
-  delete          | "Delete from here"       | "mod+shift+backspace" | true
-  zoom_in         | "Zoom in"                | "mod+."               | true
-  zoom_out        | "Zoom out"               | "mod+,"               | false
-  search | "Search" | "mod+f" | false
-  as_text | "Copy out as text…" | "" | false
-  fold_all        | "Fold everything"        | ""                    | false
-  unfold_all      | "Unfold everything"      | ""                    | false
-  undo            | "Undo"                   | "mod+z"               | false
-  redo            | "Redo"                   | "mod+shift+z"         | false
+pub table Command | label: Str                     | keys: Str             | needs_rows: Bool {
+  mirror_to       | "Mirror to…"                   | "mod+d"               | true
+  mirror_here     | "Mirror a branch here…"        | ""                    | false
+  move_to         | "Move to…"                     | "mod+g"               | true
+  tick            | "Tick or untick"               | "mod+enter"           | true
+  checkbox        | "Add or remove checkbox"       | "mod+shift+enter"     | true
+  indent          | "Indent"                       | "tab"                 | true
+  outdent         | "Outdent"                      | "shift+tab"           | true
+  move_up         | "Move up"                      | "alt+shift+up"        | true
+  move_down       | "Move down"                    | "alt+shift+down"      | true
+  fold            | "Fold"                         | "mod+up"              | true
+  unfold          | "Unfold"                       | "mod+down"            | true
+  copy_rows       | "Copy"                         | "mod+c"               | true
+  cut_rows        | "Cut"                          | "mod+x"               | true
+  delete          | "Delete from here"             | "mod+shift+backspace" | true
+  zoom_in         | "Zoom in"                      | "mod+."               | true
+  zoom_out        | "Zoom out"                     | "mod+,"               | false
+  search          | "Search"                       | "mod+f"               | false
+  as_text         | "Copy out as text…"            | ""                    | false
+  fold_all        | "Fold everything"              | ""                    | false
+  unfold_all      | "Unfold everything"            | ""                    | false
+  undo            | "Undo"                         | "mod+z"               | false
+  redo            | "Redo"                         | "mod+shift+z"         | false
+  palette         | "All commands…"                | "mod+k"               | false
+  help            | "Keys and help"                | "mod+/"               | false
+  start_empty     | "Start with an empty outline…" | ""                    | false
 }
 
 pub live rows = notebook.now().run()
+
+pub live in_palette = Command.all
+  .filter(command => command != :palette and is_available(command))
+  .map(command => shortcuts.Command { id: command, label: command.label, keys: command.keys })
 
 pub fn is_available(command: Command) -> Bool {
   match command {
@@ -50,6 +59,9 @@ pub fn perform(command: Command) {
     :unfold_all => notebook.look(it => it.set_all_folded(false))
     :mirror_here => overlay.open(:pick(:mirror_here))
     :as_text => overlay.open(:text)
+    :palette => overlay.open(:palette)
+    :help => overlay.open(:help)
+    :start_empty => start_empty()
     :search => overlay.open(:search)
     :undo => notebook.undo_step()
     :redo => notebook.redo_step()
@@ -92,4 +104,16 @@ fn delete(run: Run) {
 
   rest = if left > 0 { " It’s still in {words.place_count(left)}." } else { "" }
   toasts.show("Deleted {name}{reach}.{rest}")
+}
+
+action start_empty() {
+  skip if running
+
+  is_sure = await dialog.confirm(
+    "Start with an empty outline?",
+    detail: "Undo can bring your notes back, until you leave this page.",
+    accept: "Delete everything",
+    is_destructive: true,
+  )
+  if is_sure { notebook.change(it => it.delete_everything()) }
 }

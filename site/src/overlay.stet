@@ -1,7 +1,7 @@
 // Which dialog is open over the outline.
 import ./rules/picking { Purpose }
 
-pub type Overlay = search | pick(Purpose) | text
+pub type Overlay = search | pick(Purpose) | text | palette | help
 
 pub var current: Overlay? = none
 

@@ -65,6 +65,13 @@ pub fn Editor.delete(edit self, run: Run) {
   }
 }
 
+// Leaves one blank row to type in.
+pub fn Editor.delete_everything(edit self) {
+  @zoom = Place {}
+  @delete(Run { parent: @zoom, start: 0, end: @child_count(@zoom) })
+  @add_last_row()
+}
+
 fn Editor.row_nearest(self, gap: Gap) -> Place? {
   count = @child_count(gap.parent)
   if count > 0 { return @child(gap.parent, min(gap.at, count - 1)) }

@@ -44,6 +44,12 @@ pub fn Editor.run(self) -> Run? {
   }
 }
 
+// The rows that a press on this one is about: the whole selection if it's one of those.
+pub fn Editor.run_at(self, place: Place) -> Run {
+  if @run() is some(run) and run.parent == place.parent() and run.covers(@outline, place) { return run }
+  @run_between(place, place)
+}
+
 // The shortest run whose branches have both rows.
 pub fn Editor.run_between(self, one: Place, other: Place) -> Run {
   parent = one.parent().shared_with(other.parent())

@@ -1,3 +1,4 @@
+import widgets/menus { MenuItem }
 import widgets/shortcuts { KeyCaps }
 import ../commands { Command }
 
@@ -8,3 +9,9 @@ pub view CommandButton(command: Command, children: view()) {
 }
 
 pub view CommandKeys(command: Command) { <KeyCaps keys={command.keys}/> }
+
+pub view CommandItem(command: Command) {
+  <MenuItem aria-label={command.label} disabled={not commands.is_available(command)} on.click={commands.perform(command)}>
+    {command.label}<span class="end wide-only"><CommandKeys command={command}/></span>
+  </MenuItem>
+}

@@ -4,7 +4,7 @@
   display: flex;
   align-items: start;
   margin: 0;
-  padding-inline: calc(var(--depth) * var(--indent)) 0.6rem;
+  padding-inline: calc(var(--depth) * var(--indent)) 0;
 }
 
 .line::after {
@@ -63,3 +63,14 @@ input { flex: none; width: 1rem; height: 1rem; margin: 0.45rem 0.25rem 0 }
   font-weight: 600;
   line-height: var(--line);
 }
+
+.more {
+  display: grid;
+  flex: none;
+  place-items: center;
+  width: 1.9rem;
+  height: var(--line);
+  color: var(--muted-foreground);
+  opacity: 0;
+}
+.line:is(:hover, :focus-within) .more { opacity: 1 }

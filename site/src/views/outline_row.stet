@@ -6,6 +6,7 @@ import ../rules/rows { Row }
 import ../rules/tally
 import ./item_field { ItemField }
 import ./rails { Rails }
+import ./row_menu
 import ./tally_badge { TallyBadge }
 import ./words
 
@@ -46,7 +47,7 @@ pub view OutlineRow(row: Row) {
       class="plain bullet"
       tabindex="-1"
       aria-label="Zoom into {@name}"
-      on.click={notebook.look(it => it.zoom_in(row.place))}
+      on.click={notebook.look(it => it.zoom_in(row.place))} on.contextmenu.prevent={row_menu.open(row.place, event)}
     ></button>
     if @mark != :note {
       <input
@@ -66,6 +67,7 @@ pub view OutlineRow(row: Row) {
       <span class="places">{words.place_count(notebook.map.place_count(@item))}</span>
     }
     <TallyBadge count={tally.beneath(notebook.outline, @item)}/>
+    <button class="plain more" tabindex="-1" aria-label="More for {@name}" on.click={row_menu.open(row.place, event)}><Icon name={icons.ellipsis}/></button>
   </li>
 }
 

@@ -13,7 +13,7 @@ nav {
 nav button { width: auto }
 nav button:hover { color: var(--foreground); text-decoration: underline }
 
-header { display: flex; align-items: center; margin-bottom: 0.6rem; padding-inline: 0.5rem 0.6rem }
+header { display: flex; align-items: center; margin-bottom: 0.6rem; padding-inline: 0.5rem 1.9rem }
 h1 { flex: 1; min-width: 0; margin: 0; font-size: 2rem; line-height: 1.25 }
 h1 :global(textarea) { padding: 0 }
 h1.done { color: var(--muted-foreground); text-decoration: line-through }

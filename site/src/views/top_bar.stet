@@ -1,6 +1,9 @@
 import icons { Icon }
-import ../commands
-import ./command_parts { CommandButton, CommandKeys }
+import widgets/menus { Menu }
+import ../commands { Command }
+import ./command_parts { CommandButton, CommandItem, CommandKeys }
+
+const more_commands: List<Command> = [:fold_all, :unfold_all, :palette, :help, :start_empty]
 
 pub view TopBar() {
   <header>
@@ -15,6 +18,10 @@ pub view TopBar() {
       <CommandButton command={:undo}><Icon name={icons.undo_2}/></CommandButton>
       <CommandButton command={:redo}><Icon name={icons.redo_2}/></CommandButton>
       <CommandButton command={:as_text}><Icon name={icons.file_text}/></CommandButton>
+      <Menu class="ghost icon" aria-label="More">
+        view label() { <Icon name={icons.ellipsis_vertical}/> }
+        for command in more_commands { <CommandItem command={command}/> }
+      </Menu>
     </div>
   </header>
 }

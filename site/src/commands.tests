@@ -1,0 +1,60 @@
+import test_tabs { css, open_blank_tab, open_tab, role }
+import ./driving { field, shown, type_here }
+
+with test_tabs
+
+test "a row's menu acts on that row, and not on the one with the caret" {
+  tab = open_tab("/")
+  before = shown(tab)
+  tab.focus(field([9, 10]))
+  tab.click("More for Write the “About us” page")
+  tab.click(role(:menuitem, "Delete from here"))
+  expect shown(tab) == before[..7] + before[8..]
+
+  tab.right_click("Zoom into Someday")
+  tab.click(role(:menuitem, "Mirror to…"))
+  expect tab.is_visible("Mirror “Someday” under…") and tab.is_focused("Find a bullet")
+}
+
+test "the palette runs a command on the row that had the caret" {
+  tab = open_tab("/")
+  tab.press_in(field([1, 2]), "ctrl+k")
+  tab.type(css("dialog input"), "checkbox")
+  tab.press("enter")
+  expect tab.texts(css("header .tally")) == ["7 open"] and tab.is_focused(field([1, 2]))
+}
+
+test "starting afresh asks first, and can be undone" {
+  tab = open_tab("/#9_0")
+  for answer in ["Cancel", "Delete everything"] {
+    expect shown(tab).size == 9
+    tab.click("More")
+    tab.click(role(:menuitem, "Start with an empty outline…"))
+    tab.click(answer)
+  }
+
+  type_here(tab, "Mine")
+  expect shown(tab) == ["Mine"] and tab.count(css(".tally")) == 0
+  tab.click("Undo")
+  tab.click("Undo")
+  expect shown(tab).size == 9 and tab.is_disabled("Undo")
+}
+
+test "the help lists the keys, and no two commands share any" {
+  keyed = Command.all.filter(command => not command.keys.is_empty())
+  expect Set.of(keyed.map(command => Text(command.keys))).size == keyed.size
+  tab = open_tab("/")
+  tab.press("ctrl+/")
+  for command in keyed { expect tab.has_text(role(:dialog), command.label) }
+}
+
+test "on a phone, the page fits and a bar stands in for the keys" {
+  tab = open_blank_tab()
+  tab.add_touch_screen()
+  tab.resize(360, 740)
+  tab.visit("/")
+  expect not tab.overflows_horizontally(css("html"))
+  tab.tap(field([1, 8]))
+  tab.tap("Indent")
+  expect tab.is_focused(field([1, 3, 8]))
+}

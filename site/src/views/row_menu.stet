@@ -1,0 +1,36 @@
+// The menu of a row's commands, which all the rows share.
+import widgets/floating { Anchor }
+import widgets/menus { ContextMenu }
+import ../commands { Command }
+import ../notebook
+import ../rules/places { Place }
+import ./command_parts { CommandItem }
+
+const groups: List<List<Command>> = [
+  [:mirror_to, :move_to, :zoom_in],
+  [:tick, :checkbox],
+  [:indent, :outdent, :move_up, :move_down],
+  [:copy_rows, :cut_rows, :delete],
+]
+
+var anchor: Anchor? = none
+
+pub action open(place: Place, event: PointerEvent) {
+  restart if running
+
+  // The selection takes the focus first, so that the menu gives it back there.
+  notebook.look(it => it.select(it.run_at(place)))
+  await next_draw()
+  @anchor = :point(event.client_x, event.client_y)
+}
+
+pub view RowMenu() {
+  if @anchor is some(anchor) {
+    <ContextMenu anchor={anchor} popup_label="Bullet" on.close={@anchor = none}>
+      for number, group in groups key number {
+        if number > 0 { <hr/> }
+        for command in group { <CommandItem command={command}/> }
+      }
+    </ContextMenu>
+  }
+}
