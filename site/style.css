@@ -18,7 +18,18 @@
 .tint-3 { --tint: light-dark(#6745c9, #b7a1fb) }
 .tint-4 { --tint: light-dark(#4a7010, #a9d267) }
 
-.desk { max-width: 50rem; margin-inline: auto; padding-inline: 3rem }
+.desk {
+  display: grid;
+  grid-template-columns: minmax(0, 48rem) 21rem;
+  justify-content: center;
+  gap: 2.5rem;
+  padding-inline: 2.5rem;
+}
+@media print, (max-width: 62rem) { .desk { grid-template-columns: minmax(0, 48rem) } }
+@media (max-width: 40rem) {
+  :root { --indent: 1.25rem }
+  .desk { padding-inline: 1rem 0 }
+}
 
 /* The dialogs that search the outline stay at one height on the screen as their lists change. */
 dialog.finder { width: min(38rem, 100vw - 1.5rem); max-width: none; margin-top: 10vh; padding: 0.75rem }

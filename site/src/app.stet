@@ -13,16 +13,18 @@ import ./views/pick_dialog { PickDialog }
 import ./views/row_menu { RowMenu }
 import ./views/search_dialog { SearchDialog }
 import ./views/sheet { Sheet }
+import ./views/side_panel { SidePanel }
 import ./views/text_dialog { TextDialog }
 import ./views/top_bar { TopBar }
 import ./views/touch_bar { TouchBar }
+import ./views/whereabouts { WhereaboutsDialog }
 
 const config = site.Config { base: "./", render: :in_browser }
 
 view Page() {
   <div on.keydown={keyboard.press(event)} on.paste={if keyboard.is_in_outline() { clipboard.paste(event) }}>
     <TopBar/>
-    <div class="desk"><Sheet/></div>
+    <div class="desk"><Sheet/><SidePanel/></div>
     <TouchBar/>
     <RowMenu/>
     <OpenDialog/>
@@ -39,6 +41,7 @@ view OpenDialog() {
     some(:text) => <TextDialog/>
     some(:help) => <HelpDialog/>
     some(:palette) => <shortcuts.Palette commands={commands.in_palette} on.run={commands.perform(value)} on.close={overlay.close()}/>
+    some(:whereabouts(item)) => <WhereaboutsDialog item={item}/>
     none => {}
   }
 }

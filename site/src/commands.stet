@@ -24,6 +24,7 @@ pub table Command | label: Str                     | keys: Str             | nee
   copy_rows       | "Copy"                         | "mod+c"               | true
   cut_rows        | "Cut"                          | "mod+x"               | true
   delete          | "Delete from here"             | "mod+shift+backspace" | true
+  next_place | "Go to its next place" | "mod+j" | true
   zoom_in         | "Zoom in"                      | "mod+."               | true
   zoom_out        | "Zoom out"                     | "mod+,"               | false
   search          | "Search"                       | "mod+f"               | false
@@ -65,7 +66,7 @@ pub fn perform(command: Command) {
     :search => overlay.open(:search)
     :undo => notebook.undo_step()
     :redo => notebook.redo_step()
-    else => if copy @rows is some(run) { perform_on(run, command) }
+    else => if copy @rows is some(run) { perform_on(run, command) } else { toasts.show("Choose a bullet first.") }
   }
 }
 
@@ -81,6 +82,7 @@ fn perform_on(run: Run, command: Command) {
     :move_down => notebook.change(it => it.shift(run, :down))
     :fold => notebook.look(it => it.set_run_folded(run, true))
     :unfold => notebook.look(it => it.set_run_folded(run, false))
+    :next_place => notebook.look(it => it.go_to_next_place(run.first(it.outline)))
     :zoom_in => notebook.look(it => it.zoom_in(run.first(it.outline)))
     :copy_rows | :cut_rows => clipboard.copy_rows(run, command == :cut_rows)
     :delete => delete(run)

@@ -1,7 +1,8 @@
 // Which dialog is open over the outline.
+import ./rules/nesting { Id }
 import ./rules/picking { Purpose }
 
-pub type Overlay = search | pick(Purpose) | text | palette | help
+pub type Overlay = search | pick(Purpose) | text | palette | help | whereabouts(Id)
 
 pub var current: Overlay? = none
 

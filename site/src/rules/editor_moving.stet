@@ -74,6 +74,13 @@ pub fn Editor.go_to(edit self, place: Place) {
   @type_at_end(place)
 }
 
+// Goes round the places of one item, or the first thousand of them.
+pub fn Editor.go_to_next_place(edit self, from: Place) {
+  all = Atlas(@outline.nesting).places(from.item(), 1000)
+  next = if all.find(from) is some(position) { (position + 1) % all.size } else { 0 }
+  @go_to(all[next])
+}
+
 // Zooms out and unfolds just as far as it takes to show a row.
 fn Editor.uncover(edit self, place: Place) {
   @zoom = @zoom.shared_with(place.parent())

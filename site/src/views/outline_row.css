@@ -63,6 +63,7 @@ input { flex: none; width: 1rem; height: 1rem; margin: 0.45rem 0.25rem 0 }
   font-weight: 600;
   line-height: var(--line);
 }
+.places:hover { text-decoration: underline }
 
 .more {
   display: grid;

@@ -1,7 +1,9 @@
 import icons { Icon }
 import ../commands
 import ../notebook
+import ../overlay
 import ../rules/outline { Content }
+import ../rules/nesting { Id }
 import ../rules/rows { Row }
 import ../rules/tally
 import ./item_field { ItemField }
@@ -64,7 +66,7 @@ pub view OutlineRow(row: Row) {
     }
     <div class="words"><ItemField place={row.place} aria-label="Bullet" tabindex="-1"/></div>
     if @is_mirror {
-      <span class="places">{words.place_count(notebook.map.place_count(@item))}</span>
+      <PlacesButton item={@item}/>
     }
     <TallyBadge count={tally.beneath(notebook.outline, @item)}/>
     <button class="plain more" tabindex="-1" aria-label="More for {@name}" on.click={row_menu.open(row.place, event)}><Icon name={icons.ellipsis}/></button>
@@ -83,4 +85,8 @@ view FoldButton(row: Row, name: Str) {
   >
     <Icon name={icons.chevron_right}/>
   </button>
+}
+
+view PlacesButton(item: Id) {
+  <button class="plain places" tabindex="-1" on.click={overlay.open(:whereabouts(item))}>{words.place_count(notebook.map.place_count(item))}</button>
 }

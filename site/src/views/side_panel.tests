@@ -1,0 +1,44 @@
+import test_tabs { css, open_tab }
+import ../driving { field }
+
+with test_tabs
+
+test "the panel draws and lists every way to the bullet with the caret" {
+  tab = open_tab("/")
+  tab.click(field([9, 3, 5]))
+  expect tab.texts(css("aside h2")) == ["“Proofread the menu” is in 2 places"]
+  expect tab.texts(css(".node")) == [
+    "All notes",
+    "Launch the bakery’s website",
+    "Monday meeting",
+    "Launch checklist",
+    "Proofread the menu",
+  ]
+  expect tab.count(css("figure path")) == 5 and tab.count(css("figure path.mirror")) == 2
+  expect tab.texts(css("aside [aria-current]")) == ["Monday meeting › Launch checklist"]
+
+  tab.click("Launch the bakery’s website › Launch checklist")
+  expect tab.is_focused(field([1, 3, 5]))
+}
+
+test "one key goes round all of a bullet's places" {
+  tab = open_tab("/")
+  tab.press_in(field([9, 3, 7]), "ctrl+j")
+  expect tab.is_focused(field([9, 11, 7]))
+  tab.press("ctrl+j")
+  expect tab.is_focused(field([1, 3, 7]))
+}
+
+test "on a narrow screen, a mirror's count of places opens them" {
+  tab = open_tab("/")
+  tab.resize(390, 800)
+  tab.click(css(".line:has(#text-1_0-3_0) .places"))
+  tab.click(css("dialog button", text: "Monday meeting"))
+  expect tab.is_focused(field([9, 3]))
+}
+
+test "a command that has no bullet to act on says so" {
+  tab = open_tab("/")
+  tab.click(css("aside button", showing: "Indent"))
+  expect tab.has_text(css(".toast"), "Choose a bullet first.")
+}

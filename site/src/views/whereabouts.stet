@@ -1,0 +1,30 @@
+import widgets/dialog
+import ../notebook
+import ../overlay
+import ../rules/nesting { Id }
+import ./labels { Trail }
+import ./paths_diagram { PathsDiagram }
+import ./words
+
+const most_listed = 20
+
+// All the places of one item, as a drawing and as a list to go to them by.
+pub view Whereabouts(item: Id) {
+  live count = notebook.map.place_count(item)
+
+  <section class="whereabouts">
+    <h2>"“{words.shortened(words.title(notebook.outline, item), 36)}” is in {words.place_count(@count)}"</h2>
+    <PathsDiagram item={item}/>
+    for place in notebook.map.places(item, most_listed) key place.key() {
+      <button class="plain" aria-current={if place == notebook.cursor.place() { "location" }}
+        on.click={overlay.close(); notebook.look(it => it.go_to(place))}>
+        <Trail to={place}/>
+      </button>
+    }
+    if @count > most_listed { <small>"Search for it to see the rest."</small> }
+  </section>
+}
+
+pub view WhereaboutsDialog(item: Id) {
+  <dialog.Dialog aria-label="Where it appears" on.close={overlay.close()}><Whereabouts item={item}/></dialog.Dialog>
+}
