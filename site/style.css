@@ -34,7 +34,11 @@
 /* The dialogs that search the outline stay at one height on the screen as their lists change. */
 dialog.finder { width: min(38rem, 100vw - 1.5rem); max-width: none; margin-top: 10vh; padding: 0.75rem }
 .finder input { width: 100%; font-size: 1rem }
-.finder [role="listbox"] { max-height: 52vh; overflow-y: auto }
+.finder [role="listbox"] { max-height: 52vh; margin-block: 0.5rem 0; padding: 0; border: 0; overflow-y: auto }
+.finder [aria-selected="true"] {
+  background: color-mix(in srgb, var(--primary-text) 14%, transparent);
+  box-shadow: inset 3px 0 var(--primary-text);
+}
 .finder .match { padding: 0.7rem 0.5rem 0.2rem; color: var(--foreground); font-size: 0.95rem; font-weight: 600 }
 .finder footer {
   display: flex;

@@ -24,7 +24,7 @@ pub table Command | label: Str                     | keys: Str             | nee
   copy_rows       | "Copy"                         | "mod+c"               | true
   cut_rows        | "Cut"                          | "mod+x"               | true
   delete          | "Delete from here"             | "mod+shift+backspace" | true
-  next_place | "Go to its next place" | "mod+j" | true
+  next_place      | "Go to its next place"         | "mod+j"               | true
   zoom_in         | "Zoom in"                      | "mod+."               | true
   zoom_out        | "Zoom out"                     | "mod+,"               | false
   search          | "Search"                       | "mod+f"               | false
@@ -66,7 +66,11 @@ pub fn perform(command: Command) {
     :search => overlay.open(:search)
     :undo => notebook.undo_step()
     :redo => notebook.redo_step()
-    else => if copy @rows is some(run) { perform_on(run, command) } else { toasts.show("Choose a bullet first.") }
+    else => if copy @rows is some(run) {
+      perform_on(run, command)
+    } else {
+      toasts.show("Choose a bullet first.")
+    }
   }
 }
 

@@ -7,7 +7,7 @@
     - [ ] Ask Noor about delivery zones {#2}
   - [ ] Write the “About us” page
 - Monday meeting
-  - This is the same checklist. Tick or type in it, and watch the one above.
+  - Here’s the same checklist again. Tick or type in either one, and both change.
   - Launch checklist {mirror of #1}
   - Questions for Noor
     - [ ] Ask Noor about delivery zones {mirror of #2}

@@ -7,7 +7,7 @@ import ../rules/places { Place }
 import ./command_parts { CommandItem }
 
 const groups: List<List<Command>> = [
-  [:mirror_to, :move_to, :zoom_in],
+  [:mirror_to, :mirror_here, :move_to, :zoom_in],
   [:tick, :checkbox],
   [:indent, :outdent, :move_up, :move_down],
   [:copy_rows, :cut_rows, :delete],

@@ -26,7 +26,8 @@ ul:focus-visible:not(:has(:global(.selected))) { outline: 1px solid var(--border
 .add {
   display: flex;
   align-items: center;
-  gap: 0.6rem;
+  justify-content: start;
+  gap: 0.55rem;
   width: 100%;
   padding: 0.4rem 0.35rem;
   color: var(--muted-foreground);
