@@ -4,6 +4,7 @@
 
 :root {
   --background: light-dark(#fdfbf7, #181715);
+  --refusal: light-dark(#b92d24, #ff958a);
   --font-heading: "Iowan Old Style", Charter, "Bitstream Charter", Georgia, serif;
 
   /* The height of a row that has one line, and how far each level is set in. */

@@ -10,6 +10,7 @@ import ./keyboard
 import ./overlay
 import ./views/help_dialog { HelpDialog }
 import ./views/pick_dialog { PickDialog }
+import ./views/row_drag { DragLabel }
 import ./views/row_menu { RowMenu }
 import ./views/search_dialog { SearchDialog }
 import ./views/sheet { Sheet }
@@ -22,11 +23,14 @@ import ./views/whereabouts { WhereaboutsDialog }
 const config = site.Config { base: "./", render: :in_browser }
 
 view Page() {
-  <div on.keydown={keyboard.press(event)} on.paste={if keyboard.is_in_outline() { clipboard.paste(event) }}>
+  <div on.keydown={if not row_drag.takes_key(event) { keyboard.press(event) }}
+    on.keyup={row_drag.note_alt(event.alt)}
+    on.pointermove={row_drag.note_alt(event.alt)} on.paste={if keyboard.is_in_outline() { clipboard.paste(event) }}>
     <TopBar/>
     <div class="desk"><Sheet/><SidePanel/></div>
     <TouchBar/>
     <RowMenu/>
+    <DragLabel/>
     <OpenDialog/>
     <dialog.ConfirmDialog/>
     <toasts.ToastList/>

@@ -9,6 +9,18 @@ pub data Gap { parent: Place, at: Int }
 
 pub fn Editor.end_of(self, parent: Place) -> Gap { Gap { parent, at: @child_count(parent) } }
 
+pub type Side = above | inside | below
+
+// The gap just below an unfolded row is the one before its first child.
+pub fn Editor.gap_at(self, row: Place, side: Side) -> Gap {
+  match side {
+    :above => Gap { parent: row.parent(), at: @position(row) }
+    :inside => @end_of(row)
+    :below if @fold(row) == :unfolded => Gap { parent: row, at: 0 }
+    :below => Gap { parent: row.parent(), at: @position(row) + 1 }
+  }
+}
+
 pub fn Editor.move(edit self, run: Run, to: Gap) {
   claim fails == (old @outline).nesting.covers(run.appearances(old @outline), to.parent.item())
   claim if fails { identical(self, old self) }

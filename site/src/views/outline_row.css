@@ -18,6 +18,14 @@
 .echo::after { border: 1px dashed var(--muted-foreground); border-radius: 4px }
 .selected::after { inset-inline: 0; background: color-mix(in srgb, var(--primary-text) 18%, transparent) }
 
+/* Where a dragged branch would land. */
+.line[data-drop] { --drop: var(--primary-text) }
+.line[data-drop].refused { --drop: var(--refusal) }
+[data-drop="above"]::after { box-shadow: inset 0 2px var(--drop) }
+[data-drop="inside"]::after { border-radius: 4px; box-shadow: inset 0 0 0 2px var(--drop) }
+[data-drop="below"]::after { box-shadow: inset 0 -2px var(--drop) }
+[data-drop="below"][data-fold="unfolded"]::after { margin-inline-start: var(--indent) }
+
 .fold {
   display: grid;
   flex: none;

@@ -8,6 +8,7 @@ import ../rules/rows { Row }
 import ../rules/tally
 import ./item_field { ItemField }
 import ./rails { Rails }
+import ./row_drag
 import ./row_menu
 import ./tally_badge { TallyBadge }
 import ./words
@@ -34,6 +35,9 @@ pub view OutlineRow(row: Row) {
     class.echo={@is_echo}
     class.selected={@is_selected}
     aria-level={@lineage.size}
+    class.refused={row_drag.would_loop}
+    data-drop={if row_drag.target is some(target) and target.row == row.place { target.side.name }}
+    data-place={row.id}
     data-fold={row.fold.name}
     style.--depth={@lineage.size - 1}
     on.mousedown={
@@ -45,12 +49,7 @@ pub view OutlineRow(row: Row) {
   >
     <Rails lineage={@lineage}/>
     if row.fold != :leaf { <FoldButton row={row} name={@name}/> }
-    <button
-      class="plain bullet"
-      tabindex="-1"
-      aria-label="Zoom into {@name}"
-      on.click={notebook.look(it => it.zoom_in(row.place))} on.contextmenu.prevent={row_menu.open(row.place, event)}
-    ></button>
+    <Bullet row={row} name={@name}/>
     if @mark != :note {
       <input
         type="checkbox"
@@ -71,6 +70,14 @@ pub view OutlineRow(row: Row) {
     <TallyBadge count={tally.beneath(notebook.outline, @item)}/>
     <button class="plain more" tabindex="-1" aria-label="More for {@name}" on.click={row_menu.open(row.place, event)}><Icon name={icons.ellipsis}/></button>
   </li>
+}
+
+// A finger that rests on a bullet is lifting it, so that doesn't open the menu.
+view Bullet(row: Row, name: Str) {
+  <button class="plain bullet" tabindex="-1" aria-label="Zoom into {name}" on.click={notebook.look(it => it.zoom_in(row.place))}
+    on.pointerdown={row_drag.drag.begin(row.place, event.handle)}
+    on.touchmove={if row_drag.drag.is_lifted { event.prevent_default() }}
+    on.contextmenu.prevent={if not row_drag.drag.is_pressed { row_menu.open(row.place, event) }}></button>
 }
 
 view FoldButton(row: Row, name: Str) {
