@@ -12,6 +12,9 @@
   --indent: 1.6rem;
 }
 
+/* However deep a row is, it keeps some room for its words. */
+.line, .rail, .band { --inset: min(var(--depth) * var(--indent), 55%) }
+
 /* All of a mirror's appearances share one of these colors. */
 .tint-0 { --tint: light-dark(#b0306e, #f291c0) }
 .tint-1 { --tint: light-dark(#1767b5, #7fb9f5) }

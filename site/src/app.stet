@@ -23,9 +23,12 @@ import ./views/whereabouts { WhereaboutsDialog }
 const config = site.Config { base: "./", render: :in_browser }
 
 view Page() {
-  <div on.keydown={if not row_drag.takes_key(event) { keyboard.press(event) }}
+  <div
+    on.keydown={if not row_drag.takes_key(event) { keyboard.press(event) }}
     on.keyup={row_drag.note_alt(event.alt)}
-    on.pointermove={row_drag.note_alt(event.alt)} on.paste={if keyboard.is_in_outline() { clipboard.paste(event) }}>
+    on.pointermove={row_drag.note_alt(event.alt)}
+    on.paste={if keyboard.is_in_outline() { clipboard.paste(event) }}
+  >
     <TopBar/>
     <div class="desk"><Sheet/><SidePanel/></div>
     <TouchBar/>
@@ -44,7 +47,11 @@ view OpenDialog() {
     some(:pick(purpose)) => <PickDialog purpose={purpose}/>
     some(:text) => <TextDialog/>
     some(:help) => <HelpDialog/>
-    some(:palette) => <shortcuts.Palette commands={commands.in_palette} on.run={commands.perform(value)} on.close={overlay.close()}/>
+    some(:palette) => <shortcuts.Palette
+      commands={commands.in_palette}
+      on.run={commands.perform(value)}
+      on.close={overlay.close()}
+    />
     some(:whereabouts(item)) => <WhereaboutsDialog item={item}/>
     none => {}
   }

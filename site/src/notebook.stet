@@ -101,16 +101,27 @@ fn show(next: Editor, moves_focus: Bool = true) {
   @last_typed = none
   if next.zoom != @zoom { Window.scroll("html", 0, 0) }
   adopt(next)
-  if moves_focus { focus_cursor() }
+  if moves_focus {
+    zoom_if_cut_off()
+    focus_cursor()
+  }
 }
 
+// A row that's past the last one to be laid out can only be shown from closer up.
+fn zoom_if_cut_off() {
+  place = @cursor.place() else return
+  if @shown_rows.size < rows.most_rows or place == @zoom { return }
+  if not @shown_rows.any(row => row.place == place) { @zoom = place.parent() }
+}
+
+// Writing the outline or the zoom lays all the rows out again, so neither is written needlessly.
 fn adopt(next: Editor) {
   if not next.outline.same_as(@outline) {
     @outline = next.outline
     @slot.set(Saved.of(next.outline))
   }
 
-  @zoom = next.zoom
+  if next.zoom != @zoom { @zoom = next.zoom }
   @cursor = next.cursor
 }
 

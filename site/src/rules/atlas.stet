@@ -70,7 +70,9 @@ pub fn Atlas.places(self, item: Id, limit: Int) -> List<Place> {
 pub fn Atlas.with_ancestors(self, item: Id) -> Set<Id> {
   var found = Set<Id>(), waiting: List<Id> = [item]
   while waiting.pop() is some(next) {
-    if found.add(next) and @homes.get(next) is some(homes) { waiting.append(homes.map(home => home.parent)) }
+    if found.add(next) and @homes.get(next) is some(homes) {
+      waiting.append(homes.map(home => home.parent))
+    }
   }
 
   found

@@ -46,7 +46,10 @@ pub fn Editor.run(self) -> Run? {
 
 // The rows that a press on this one is about: the whole selection if it's one of those.
 pub fn Editor.run_at(self, place: Place) -> Run {
-  if @run() is some(run) and run.parent == place.parent() and run.covers(@outline, place) { return run }
+  if @run() is some(run) and run.parent == place.parent() and run.covers(@outline, place) {
+    return run
+  }
+
   @run_between(place, place)
 }
 

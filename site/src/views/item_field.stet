@@ -44,9 +44,15 @@ fn write(place: Place, text: Str, caret: Int) {
 fn press(place: Place, key: KeyEvent) -> Bool {
   (start, end) = key.selection else return false
   text: Text = notebook.outline.text(place.item())
-  column = text.first_bytes(start).char_count()
   (is_at_start, is_at_end) = (end == 0, start == text.size)
   notebook.track_caret(place, end)
+
+  // A caret that's at the end of one row goes to the end of the next.
+  column = if is_at_end and not is_at_start {
+    Int.max_value()
+  } else {
+    text.first_bytes(start).char_count()
+  }
 
   match shortcuts.keys_of(key) else return false {
     "enter" | "shift+enter" => notebook.change(it => it.split(place, start, end))

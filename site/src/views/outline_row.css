@@ -4,7 +4,7 @@
   display: flex;
   align-items: start;
   margin: 0;
-  padding-inline: calc(var(--depth) * var(--indent)) 0;
+  padding-inline: var(--inset) 0;
 }
 
 .line::after {
@@ -12,7 +12,7 @@
   position: absolute;
   z-index: -1;
   inset-block: 0;
-  inset-inline: calc(var(--depth) * var(--indent)) 0;
+  inset-inline: var(--inset) 0;
 }
 .line:focus-within::after { border-radius: 4px; background: color-mix(in srgb, var(--foreground) 4%, transparent) }
 .echo::after { border: 1px dashed var(--muted-foreground); border-radius: 4px }

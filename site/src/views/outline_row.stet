@@ -68,16 +68,28 @@ pub view OutlineRow(row: Row) {
       <PlacesButton item={@item}/>
     }
     <TallyBadge count={tally.beneath(notebook.outline, @item)}/>
-    <button class="plain more" tabindex="-1" aria-label="More for {@name}" on.click={row_menu.open(row.place, event)}><Icon name={icons.ellipsis}/></button>
+    <button
+      class="plain more"
+      tabindex="-1"
+      aria-label="More for {@name}"
+      on.click={row_menu.open(row.place, event)}
+    >
+      <Icon name={icons.ellipsis}/>
+    </button>
   </li>
 }
 
 // A finger that rests on a bullet is lifting it, so that doesn't open the menu.
 view Bullet(row: Row, name: Str) {
-  <button class="plain bullet" tabindex="-1" aria-label="Zoom into {name}" on.click={notebook.look(it => it.zoom_in(row.place))}
+  <button
+    class="plain bullet"
+    tabindex="-1"
+    aria-label="Zoom into {name}"
+    on.click={notebook.look(it => it.zoom_in(row.place))}
     on.pointerdown={row_drag.drag.begin(row.place, event.handle)}
     on.touchmove={if row_drag.drag.is_lifted { event.prevent_default() }}
-    on.contextmenu.prevent={if not row_drag.drag.is_pressed { row_menu.open(row.place, event) }}></button>
+    on.contextmenu.prevent={if not row_drag.drag.is_pressed { row_menu.open(row.place, event) }}
+  ></button>
 }
 
 view FoldButton(row: Row, name: Str) {
@@ -95,5 +107,7 @@ view FoldButton(row: Row, name: Str) {
 }
 
 view PlacesButton(item: Id) {
-  <button class="plain places" tabindex="-1" on.click={overlay.open(:whereabouts(item))}>{words.place_count(notebook.map.place_count(item))}</button>
+  <button class="plain places" tabindex="-1" on.click={overlay.open(:whereabouts(item))}>
+    {words.place_count(notebook.map.place_count(item))}
+  </button>
 }

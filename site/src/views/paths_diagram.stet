@@ -13,8 +13,13 @@ pub view PathsDiagram(item: Id) {
         for number, segment in drawing.segments key number { <Line segment={segment}/> }
       </svg>
       for node in drawing.nodes {
-        <span class="node {words.tint(node.item)}" class.mirror={notebook.map.is_mirrored(node.item)} class.goal={node.item == item}
-          style.--level={node.spot.level} style.--across={node.spot.across}>
+        <span
+          class="node {words.tint(node.item)}"
+          class.mirror={notebook.map.is_mirrored(node.item)}
+          class.goal={node.item == item}
+          style.--level={node.spot.level}
+          style.--across={node.spot.across}
+        >
           <span>{words.title(notebook.outline, node.item)}</span>
         </span>
       }
@@ -26,6 +31,9 @@ view Line(segment: Segment) {
   Segment { item, from, to } = segment
   bend = F64(from.level) + 0.5
 
-  <path class={words.tint(item)} class.mirror={notebook.map.is_mirrored(item)}
-    d="M {from.across} {from.level} C {from.across} {bend + 0.2} {to.across} {bend - 0.2} {to.across} {to.level}"/>
+  <path
+    class={words.tint(item)}
+    class.mirror={notebook.map.is_mirrored(item)}
+    d="M {from.across} {from.level} C {from.across} {bend + 0.2} {to.across} {bend - 0.2} {to.across} {to.level}"
+  />
 }

@@ -18,23 +18,35 @@ pub view Sheet() {
       for row in notebook.shown_rows row_height 30 { <OutlineRow row={row}/> }
     </ul>
     if notebook.shown_rows.size == most_rows {
-      <p class="alert">"Only the first {most_rows.with_commas()} rows are shown. Fold or zoom in to see the rest."</p>
+      <p class="alert">
+        "Only the first {most_rows.with_commas()} rows are shown. Fold or zoom in to see the rest."
+      </p>
     }
     <button class="plain add" on.click={notebook.change(it => it.add_last_row())}>
       <Icon name={icons.plus}/>
-      if notebook.shown_rows.is_empty() { "Nothing here yet. Add the first bullet" } else { "Add a bullet" }
+      if notebook.shown_rows.is_empty() {
+        "Nothing here yet. Add the first bullet"
+      } else {
+        "Add a bullet"
+      }
     </button>
     <p class="sr-only" role="status">
-      if notebook.cursor is :selecting(_, _) and commands.rows is some(run) { "Selected {words.rows(notebook.outline, run)}" }
+      if notebook.cursor is :selecting(_, _) and commands.rows is some(run) {
+        "Selected {words.rows(notebook.outline, run)}"
+      }
     </p>
   </main>
 }
 
 view StorageTrouble() {
   if notebook.slot.has_failed {
-    <p class="alert danger" role="alert">"This browser isn’t saving your changes. Copy your notes out as text before you leave."</p>
+    <p class="alert danger" role="alert">
+      "This browser isn’t saving your changes. Copy your notes out as text before you leave."
+    </p>
   } else if notebook.slot.is_unreadable {
-    <p class="alert warning" role="alert">"Your saved notes couldn’t be read, so this is the sample. If you edit it, they’ll be set aside in this browser’s storage as “outline.unread”."</p>
+    <p class="alert warning" role="alert">
+      "Your saved notes couldn’t be read, so this is the sample. If you edit it, they’ll be set aside in this browser’s storage as “outline.unread”."
+    </p>
   }
 }
 
@@ -42,7 +54,9 @@ view Breadcrumbs() {
   <nav aria-label="Zoom out">
     for depth in 0..notebook.zoom.depth() {
       name = words.title(notebook.outline, notebook.zoom.ancestor(depth).item())
-      <button class="plain" on.click={notebook.look(it => it.zoom_out(depth))}>{words.shortened(name, 36)}</button>
+      <button class="plain" on.click={notebook.look(it => it.zoom_out(depth))}>
+        {words.shortened(name, 36)}
+      </button>
       <Icon name={icons.chevron_right}/>
     }
   </nav>
@@ -56,13 +70,22 @@ view Heading() {
   <title>"{@name} · Mirrored Branches"</title>
   <header>
     <h1 class.done={notebook.outline.mark(@item) == :done}>
-      if notebook.zoom.is_top() { {@name} } else {
-        <ItemField key={notebook.zoom.key()} place={notebook.zoom} aria-label="Title" placeholder="Untitled"/>
+      if notebook.zoom.is_top() {
+        {@name}
+      } else {
+        <ItemField
+          key={notebook.zoom.key()}
+          place={notebook.zoom}
+          aria-label="Title"
+          placeholder="Untitled"
+        />
       }
     </h1>
     <TallyBadge count={tally.beneath(notebook.outline, @item)}/>
   </header>
   if @place_count > 1 {
-    <p class="shared {words.tint(@item)}">"This branch is in {words.place_count(@place_count)}. What you change here changes in each."</p>
+    <p class="shared {words.tint(@item)}">
+      "This branch is in {words.place_count(@place_count)}. What you change here changes in each."
+    </p>
   }
 }

@@ -14,7 +14,8 @@ pub view TextDialog() {
   action add_file(file: File) {
     queue if running
 
-    added = await Files.read_text(file) else return toasts.show("That file isn’t plain text.", kind: :error)
+    added = await Files.read_text(file)
+      else return toasts.show("That file isn’t plain text.", kind: :error)
 
     // The dialog goes first, since it gives the focus back to a row, which ends any selection.
     overlay.close()
@@ -35,7 +36,9 @@ pub view TextDialog() {
       <button on.click={Files.download(File([@text], "notes.txt"))}>
         <Icon name={icons.download}/>"Download"
       </button>
-      <FileButton accept=".txt,.md,text/*" on.files={for file in value { add_file(file) }}><Icon name={icons.upload}/>"Add a text file"</FileButton>
+      <FileButton accept=".txt,.md,text/*" on.files={for file in value { add_file(file) }}>
+        <Icon name={icons.upload}/>"Add a text file"
+      </FileButton>
       <button class="ghost end" on.click={overlay.close()}>"Close"</button>
     </div>
   </Dialog>

@@ -8,11 +8,15 @@ const more_commands: List<Command> = [:fold_all, :unfold_all, :palette, :help, :
 pub view TopBar() {
   <header>
     <span class="name">
-      <svg viewBox="0 0 30 20" aria-hidden="true"><path d="M10 1l9 9-9 9-9-9z"/><path d="M20 1l9 9-9 9-9-9z"/></svg>
+      <svg viewBox="0 0 30 20" aria-hidden="true">
+        <path d="M10 1l9 9-9 9-9-9z"/><path d="M20 1l9 9-9 9-9-9z"/>
+      </svg>
       <span class="wide-only">"Mirrored Branches"</span>
     </span>
     <button class="search" aria-label="Search" on.click={commands.perform(:search)}>
-      <Icon name={icons.search}/>"Search"<span class="wide-only end"><CommandKeys command={:search}/></span>
+      <Icon name={icons.search}/>
+      "Search"
+      <span class="wide-only end"><CommandKeys command={:search}/></span>
     </button>
     <div class="tools">
       <CommandButton command={:undo}><Icon name={icons.undo_2}/></CommandButton>

@@ -13,11 +13,19 @@ pub view Whereabouts(item: Id) {
   live count = notebook.map.place_count(item)
 
   <section class="whereabouts">
-    <h2>"“{words.shortened(words.title(notebook.outline, item), 36)}” is in {words.place_count(@count)}"</h2>
+    <h2>
+      "“{words.shortened(words.title(notebook.outline, item), 36)}” is in {words.place_count(@count)}"
+    </h2>
     <PathsDiagram item={item}/>
     for place in notebook.map.places(item, most_listed) key place.key() {
-      <button class="plain" aria-current={if place == notebook.cursor.place() { "location" }}
-        on.click={overlay.close(); notebook.look(it => it.go_to(place))}>
+      <button
+        class="plain"
+        aria-current={if place == notebook.cursor.place() { "location" }}
+        on.click={
+          overlay.close()
+          notebook.look(it => it.go_to(place))
+        }
+      >
         <Trail to={place}/>
       </button>
     }
@@ -26,5 +34,7 @@ pub view Whereabouts(item: Id) {
 }
 
 pub view WhereaboutsDialog(item: Id) {
-  <dialog.Dialog aria-label="Where it appears" on.close={overlay.close()}><Whereabouts item={item}/></dialog.Dialog>
+  <dialog.Dialog aria-label="Where it appears" on.close={overlay.close()}>
+    <Whereabouts item={item}/>
+  </dialog.Dialog>
 }

@@ -1,0 +1,54 @@
+import test_tabs { css, role }
+import ./driving { field, open_with, type_here, words_at_caret }
+import ./rules/copying { whole_text }
+import ./rules/model { doubling }
+
+with test_tabs
+
+fn many_projects() -> Text {
+  var text = ""
+  for project in 1..=100 {
+    text.add("- Project {project}\n")
+    for job in 1..=49 { text.add("  - [ ] Job {project}.{job} of a long year\n") }
+  }
+
+  text
+}
+
+test "five thousand bullets can be counted, searched and typed in" {
+  set_time_limit(120s)
+  tab = open_with(many_projects())
+  expect tab.texts(css("header .tally")) == ["4,900 open"]
+  tab.press("ctrl+f")
+  tab.type("Search for", "88.44")
+  tab.press("enter")
+  expect words_at_caret(tab) == "Job 88.44 of a long year"
+  for _ in 0..40 { tab.press("down") }
+  expect words_at_caret(tab) == "Job 89.34 of a long year"
+  tab.press("enter")
+  expect tab.texts(css("header .tally")) == ["4,901 open"]
+
+  // Typing goes on even if its row has been scrolled far out of sight.
+  tab.scroll_by(css("textarea:focus"), 0.0, -9000.0)
+  for letter in ["a", "b", "c", "d", "e"] { tab.press(letter) }
+  expect words_at_caret(tab) == "abcde"
+}
+
+test "mirrors that unfold into a trillion rows don't stop the page" {
+  set_time_limit(120s)
+  tab = open_with(whole_text(doubling(40)) + "- Last\n  - Needle")
+  tab.click("More")
+  tab.click(role(:menuitem, "Unfold everything"))
+  expect tab.texts(css("header .tally")) == ["40 open"]
+  expect not tab.overflows_horizontally(css("#rows"))
+  expect tab.has_text(css(".alert"), "Only the first 20,000 rows")
+  tab.press("ctrl+f")
+  tab.type("Search for", "10")
+  expect tab.is_visible("1 bullet in 1,024 places") and tab.count(role(:option)) == 100
+  tab.click("Show more than these 100")
+  expect tab.count(role(:option)) == 200
+
+  tab.type("Search for", "needle")
+  tab.press("enter")
+  expect words_at_caret(tab) == "Needle" and tab.value("Title") == "Last"
+}
