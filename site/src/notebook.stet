@@ -13,6 +13,7 @@ import ./rules/sample
 import ./rules/saved { Saved }
 
 const most_undo_steps = 200
+const warning_time = 4s
 
 // Typing in one row is a single step for Undo, until a pause of this long.
 const typing_pause = 2s
@@ -52,13 +53,21 @@ pub fn change(
         "A mirror can’t be joined to another bullet, since it appears elsewhere too."
     }
 
-    toasts.show(reason, kind: :warning)
+    warn(reason)
     return false
   }
 
   if not next.outline.same_as(@outline) { @history.record(now()) }
   show(next, moves_focus: moves_focus)
   true
+}
+
+// A key that's held down is refused many times a second, and one toast is enough.
+action warn(reason: Text) {
+  skip if running for reason
+
+  toasts.show(reason, kind: :warning, duration: warning_time)
+  await sleep(warning_time)
 }
 
 // Moves the cursor, folds or zooms, none of which is a step for Undo.

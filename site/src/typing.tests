@@ -44,10 +44,19 @@ test "Up stays in a long row until it has been through its lines" {
   expect tab.is_focused(field([1, 2]))
 }
 
-test "Backspace says why it won't join a mirror" {
+test "Backspace says once why it won't join a mirror" {
   tab = open_tab("/")
   before = shown(tab)
   tab.press_in(field([1, 3]), "home")
-  tab.press("backspace")
+  for _ in 0..3 { tab.press("backspace") }
+  expect tab.count(css(".toast")) == 1
   expect shown(tab) == before and tab.has_text(css(".toast"), "A mirror can’t be joined")
+}
+
+test "erasing a mirror with Backspace leaves its words and children in the other place" {
+  tab = open_tab("/")
+  before = shown(tab)
+  tab.press_in(field([1, 3]), "end")
+  for _ in 0..="Launch checklist".size { tab.press("backspace") }
+  expect shown(tab) == before[..2] + before[7..] and tab.is_focused(field([1, 2]))
 }

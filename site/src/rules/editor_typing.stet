@@ -69,6 +69,15 @@ pub fn Editor.erase_backward(edit self, place: Place) {
   }
 }
 
+// Someone who erases a mirror's words and then the mirror means to delete one appearance, so the
+// others get those words back.
+pub fn Editor.erase_emptied_mirror(edit self, place: Place, words: Str) {
+  above = @row_above(place)
+  @outline.set_text(place.item(), words)
+  @delete(@run_between(place, place))
+  if above is some(row) { @type_at_end(row) }
+}
+
 // What Delete does at the end of a row.
 pub fn Editor.erase_forward(edit self, place: Place) {
   if @row_below(place) is some(below) { @join(place, below) }

@@ -1,19 +1,22 @@
 // The field in which an item's words are typed, with the keys that depend on where its caret is.
 import page
 import widgets/shortcuts
+import widgets/toasts
 import ../notebook
 import ../overlay
 import ../rules/places { Place }
 
 pub view ItemField(place: Place, ...textarea) {
+  var words_on_arrival = ""
+
   <textarea
     id={notebook.field_id(place)}
     rows="1"
     value={notebook.outline.text(place.item())}
-    on.focus={arrive(place)}
+    on.focus={arrive(place); if not value.is_empty() { @words_on_arrival = value }}
     on.input={write(place, value, event.selection?.1 else value.size)}
     on.keydown={
-      if press(place, event) {
+      if press(place, event, @words_on_arrival) {
         event.prevent_default()
         event.stop_propagation()
       }
@@ -41,7 +44,7 @@ fn write(place: Place, text: Str, caret: Int) {
 }
 
 // Returns false if the key is left to the browser.
-fn press(place: Place, key: KeyEvent) -> Bool {
+fn press(place: Place, key: KeyEvent, words_on_arrival: Str) -> Bool {
   (start, end) = key.selection else return false
   text: Text = notebook.outline.text(place.item())
   (is_at_start, is_at_end) = (end == 0, start == text.size)
@@ -56,6 +59,7 @@ fn press(place: Place, key: KeyEvent) -> Bool {
 
   match shortcuts.keys_of(key) else return false {
     "enter" | "shift+enter" => notebook.change(it => it.split(place, start, end))
+    "backspace" | "delete" if is_emptied_mirror(place) => erase_mirror(place, words_on_arrival)
     "backspace" if is_at_start => notebook.change(it => it.erase_backward(place))
     "delete" if is_at_end => notebook.change(it => it.erase_forward(place))
     "left" if is_at_start => notebook.look(it => it.go_up(place, Int.max_value()))
@@ -70,6 +74,16 @@ fn press(place: Place, key: KeyEvent) -> Bool {
   }
 
   true
+}
+
+fn is_emptied_mirror(place: Place) -> Bool {
+  item = place.item()
+  place != notebook.zoom and notebook.outline.text(item).is_empty() and notebook.map.is_mirrored(item)
+}
+
+fn erase_mirror(place: Place, words: Str) {
+  notebook.change(it => it.erase_emptied_mirror(place, words))
+  toasts.show("Deleted this mirror. Its other places keep their words.")
 }
 
 // In a row that wraps, the arrows go through its lines before they leave it. A bullet is one line
