@@ -55,3 +55,11 @@ test "a text file is added at the end, and any other file is refused" {
   tab.type(css("[type=file]"), "trip.txt")
   expect shown(tab)[19..] == ["Trip", "Pack"] and tab.count(css(".selected")) == 2
 }
+
+test "rows that are pasted in the title go beneath it, and Tab can leave the title" {
+  tab = open_tab("/#13_0")
+  tab.paste("Title", "Paint\nSweep")
+  expect tab.value("Title") == "Someday" and shown(tab)[2..] == ["Paint", "Sweep"]
+  tab.press_in("Title", "tab")
+  expect tab.is_focused(css("#rows"))
+}

@@ -5,6 +5,7 @@ import ./commands { Command }
 import ./notebook
 
 pub fn press(key: KeyEvent) {
+  if is_covered() { return }
   keys = shortcuts.keys_of(key) else return
   if key.in_text_field and keys is "mod+c" | "mod+x" { return }
 
@@ -15,15 +16,18 @@ pub fn press(key: KeyEvent) {
 
 // The outline also gets the keys while nothing has the focus.
 pub fn is_in_outline() -> Bool {
-  page.exists("#rows:focus-within") or not page.exists(":focus")
+  page.exists(":is(#rows, h1):focus-within") or not (page.exists(":focus") or is_covered())
 }
+
+// While a dialog is open, keys can still come from outside it, as from a toast.
+fn is_covered() -> Bool { page.exists("dialog[open]") }
 
 fn press_command(keys: Str, has_rows: Bool) -> Bool {
   usual_keys = if keys == "mod+y" { Command.redo.keys } else { keys }
   command = Command.all.first_where(each => each.keys == usual_keys) else return false
 
   // With no row to act on, Tab moves the focus as usual.
-  if command.needs_rows and not has_rows { return false }
+  if command.needs_rows and not (has_rows and commands.is_available(command)) { return false }
   commands.perform(command)
   true
 }

@@ -99,3 +99,11 @@ test "Escape twice frees Tab to leave the outline" {
   tab.press("tab")
   expect tab.count(field([1, 8])) == 1 and tab.count(css(".selected")) == 0
 }
+
+test "keys don't reach the outline from a toast that's over a dialog" {
+  tab = open_tab("/")
+  tab.press_in(field([1, 2]), "ctrl+shift+backspace")
+  tab.press("ctrl+g")
+  tab.press_in("Dismiss", "ctrl+z")
+  expect tab.count(field([1, 2])) == 0
+}

@@ -39,7 +39,7 @@ test "the arrows go from row to row" {
 
 test "Up stays in a long row until it has been through its lines" {
   tab = open_tab("/")
-  tab.type(field([1, 2]), "many words ".repeat(12))
+  tab.paste(field([1, 2]), "many words ".repeat(12))
   tab.press("up")
   expect tab.is_focused(field([1, 2]))
 }
