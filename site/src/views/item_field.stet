@@ -13,7 +13,10 @@ pub view ItemField(place: Place, ...textarea) {
     id={notebook.field_id(place)}
     rows="1"
     value={notebook.outline.text(place.item())}
-    on.focus={arrive(place); if not value.is_empty() { @words_on_arrival = value }}
+    on.focus={
+      arrive(place)
+      if not value.is_empty() { @words_on_arrival = value }
+    }
     on.input={write(place, value, event.selection?.1 else value.size)}
     on.keydown={
       if press(place, event, @words_on_arrival) {
@@ -78,7 +81,9 @@ fn press(place: Place, key: KeyEvent, words_on_arrival: Str) -> Bool {
 
 fn is_emptied_mirror(place: Place) -> Bool {
   item = place.item()
-  place != notebook.zoom and notebook.outline.text(item).is_empty() and notebook.map.is_mirrored(item)
+  place != notebook.zoom
+    and notebook.outline.text(item).is_empty()
+    and notebook.map.is_mirrored(item)
 }
 
 fn erase_mirror(place: Place, words: Str) {
