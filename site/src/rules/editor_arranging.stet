@@ -1,7 +1,7 @@
 // Moving, mirroring, ticking and deleting whole rows.
 part of editor
 
-import ./nesting { keeps_branch }
+import ./nesting { Id, keeps_branch }
 import ./pasting
 
 // The space before child number `at`.
@@ -65,6 +65,12 @@ pub fn Editor.shift(edit self, run: Run, direction: Direction) {
 
 pub fn Editor.delete(edit self, run: Run) {
   claim identical(@outline.contents, (old @outline).contents)
+  spec siblings = (old @outline).children(run.parent.item())
+  claim @outline.children(run.parent.item()) == siblings[..run.start] + siblings[run.end..]
+  claim every other: Id {
+    other == run.parent.item() or @outline.children(other) == (old @outline).children(other)
+  }
+
   claim every gone in run.appearances(old @outline) {
     keeps_branch((old @outline).nesting, @outline.nesting, gone.item)
   }
@@ -130,7 +136,7 @@ pub fn Editor.paste_at_end(edit self, text: Str) {
   @paste(text)
 }
 
-pub fn Editor.mirror_here(edit self, item: nesting.Id) {
+pub fn Editor.mirror_here(edit self, item: Id) {
   gap = @make_room()
   @outline.nesting.insert(gap.parent.item(), gap.at, [Appearance { item }])
   @type_at_end(@child(gap.parent, gap.at))

@@ -27,6 +27,8 @@ spec fn marked_beneath(outline: Outline, parent: Id, mark: Mark) -> [Id] {
 }
 
 fn has_mark(outline: Outline, item: Id, mark: Mark) -> Bool {
+  claim result == (outline.contents.has(item) and outline.contents[item].mark == mark)
+
   outline.contents.get(item)?.mark == mark
 }
 
