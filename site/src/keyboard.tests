@@ -107,3 +107,11 @@ test "keys don't reach the outline from a toast that's over a dialog" {
   tab.press_in("Dismiss", "ctrl+z")
   expect tab.count(field([1, 2])) == 0
 }
+
+test "a click with Shift selects from the caret to there" {
+  tab = open_tab("/")
+  tab.click(field([1, 2]))
+  tab.key_down("shift")
+  tab.click(field([1, 8]))
+  expect tab.count(css(".selected")) == 7
+}

@@ -93,3 +93,9 @@ test "mirrors inside mirrors don't make the text or the work grow" {
 }
 
 expect has_rows("a\nb") and has_rows("- [ ] a\n") and not has_rows("a\n") and not has_rows("- a")
+
+test "a branch doesn't join a lookalike if that would part it from a mirror of its child" {
+  var outline = outline_of("- A\n  - B")
+  _ = paste(edit outline, root, 1, "- A \{#1}\n  - B \{#9}\n- B \{mirror of #9}")
+  expect whole_text(outline) == "- A\n  - B\n- A\n  - B \{#4}\n- B \{mirror of #4}\n"
+}

@@ -42,3 +42,18 @@ test "a command that has no bullet to act on says so" {
   tab.click(css("aside button", showing: "Indent"))
   expect tab.has_text(css(".toast"), "Choose a bullet first.")
 }
+
+test "each line of the drawing runs from a parent to its child" {
+  tab = open_tab("/")
+  tab.click(field([9, 3]))
+  middles =
+    tab.bounding_boxes(css(".node")).map(box => (box.x + box.width / 2.0, box.y + box.height / 2.0))
+  curves = tab.bounding_boxes(css("figure path"))
+
+  // The nodes are the top, the project, the meeting and the checklist.
+  for number, (parent, child) in [(0, 1), (0, 2), (1, 3), (2, 3)] {
+    (from, to, curve) = (middles[parent], middles[child], curves[number])
+    expect (curve.x + curve.width / 2.0 - (from.0 + to.0) / 2.0).abs() < 1.0
+    expect (curve.y + curve.height / 2.0 - (from.1 + to.1) / 2.0).abs() < 1.0
+  }
+}
