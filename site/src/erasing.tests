@@ -1,16 +1,12 @@
 // Erasing a mirror's words, and then removing its row.
-import test_tabs { BrowserTab, css }
-import ./driving { field, open_with, shown }
+import test_tabs { BrowserTab, css, role }
+import ./driving { field, open_with, shown, words_at_caret }
 
 with test_tabs
 
 fn in_project() -> Text { field([16, 17]) }
 
 fn in_meeting() -> Text { field([18, 17]) }
-
-fn agenda() -> Text { field([18, 19]) }
-
-fn minutes() -> Text { field([18, 20]) }
 
 // The caret starts at the end of Meeting's "Call Sam".
 fn open_meeting() -> BrowserTab {
@@ -94,4 +90,99 @@ test "Undo takes back the deletion and the words at once, and deleting again ret
   expect read_rows(tab) == "Project /  / Meeting / Agenda /  / Minutes"
   tab.press("delete")
   expect read_rows(tab) == "Project / Call Sam / Meeting / Agenda / Minutes"
+}
+
+// Things to do in Meeting's "Call Sam", each of which ends with the caret there.
+table Stroke         | keys: Str {
+  backspace          | "end backspace"
+  forward_delete     | "home delete"
+  erase_word         | "end ctrl+backspace"
+  erase_all          | "ctrl+a backspace"
+  type_letter        | "end x"
+  type_initial_over  | "ctrl+a C"
+  type_bracket_over  | "ctrl+a ("
+  cancel_picker      | "ctrl+a ( ( escape"
+  visit_next_row     | "down up"
+  visit_other_place  | "ctrl+j ctrl+j"
+  visit_search       | "ctrl+f escape"
+  select_row         | "escape enter"
+  tick_and_untick    | "ctrl+enter ctrl+enter"
+  move_down_and_up   | "alt+shift+down alt+shift+up"
+  indent_and_outdent | "tab shift+tab"
+}
+
+type Strokes = List<Stroke> where it.size <= 8
+
+// Every way to remove the emptied row, with what Meeting has afterwards.
+table Removal    | meeting: Str {
+  backspace      | "Agenda / Minutes"
+  forward_delete | "Agenda / Minutes"
+  shortcut       | "Agenda / Minutes"
+  from_above     | "Agenda / Minutes"
+  from_below     | "Agenda / Minutes"
+  selected       | "Agenda / Minutes"
+  among_others   | "Minutes"
+  menu           | "Agenda / Minutes"
+  palette        | "Agenda / Minutes"
+  paste          | "Agenda / One / Two / Minutes"
+  pick           | "Agenda / Minutes / Minutes"
+}
+
+fn remove(tab: BrowserTab, removal: Removal) {
+  match removal {
+    :backspace => tab.press("backspace")
+    :forward_delete => tab.press("delete")
+    :shortcut => tab.press("ctrl+shift+backspace")
+    :from_above => press_all(tab, "up end delete")
+    :from_below => press_all(tab, "down home backspace")
+    :selected => press_all(tab, "escape delete")
+    :among_others => press_all(tab, "escape shift+up backspace")
+    :menu => {
+      tab.click(css(".line:focus-within .more"))
+      tab.click(role(:menuitem, "Delete from here"))
+    }
+    :palette => press_all(tab, "ctrl+k d e l e t e enter")
+    :paste => tab.paste(in_meeting(), "One\nTwo")
+    :pick => press_all(tab, "( ( m i n u enter")
+  }
+}
+
+// The words that are due back are those that stood after the last typing, or the last leaving.
+fn erase_and_remove(strokes: [Stroke], removal: Removal) {
+  tab = open_meeting()
+  var due = "Call Sam"
+  for stroke in strokes {
+    words = words_at_caret(tab)
+
+    // In a blank row, an erasing key would remove the row, and Ctrl A would select them all.
+    erases = stroke is :backspace | :forward_delete | :erase_word | :erase_all
+    if words.is_empty() and erases { continue }
+    press_all(tab, if words.is_empty() { stroke.keys.replace("ctrl+a", "") } else { stroke.keys })
+    match stroke {
+      :type_letter | :type_initial_over | :type_bracket_over => due = words_at_caret(tab)
+      :visit_next_row | :visit_other_place | :visit_search
+        | :select_row => if not words.is_empty() { due = words }
+      else => {}
+    }
+  }
+
+  tab.press("end")
+  backspace(tab, words_at_caret(tab).size)
+  expect tab.value(in_project()) == ""
+  remove(tab, removal)
+  expect read_rows(tab) == "Project / {due} / Meeting / {removal.meeting}"
+  expect tab.texts(css("header .tally")) == ["1 open"]
+}
+
+test "every way of removing an emptied mirror gives its words back" {
+  set_time_limit(120s)
+  erase_and_remove([], Removal.all[each(0..Removal.all.size)])
+}
+
+test "however a mirror is emptied and removed, its other place reads as before the erasing" (
+  strokes: Strokes,
+  removal: Removal,
+) {
+  set_time_limit(120s)
+  erase_and_remove(strokes, removal)
 }
