@@ -14,7 +14,7 @@ pub action copy_rows(run: Run, cuts: Bool) {
 
   // Rows are cut only once they're on the clipboard, and only if they're still the same rows.
   if cuts and notebook.outline.same_as(before.outline) and notebook.cursor == before.cursor {
-    notebook.change(it => it.delete(run))
+    notebook.change(it => it.cut(run))
     toasts.show("Cut {name}.")
   } else {
     toasts.show("Copied {name}.")

@@ -4,8 +4,8 @@ import storage
 import extra/undo { History }
 import widgets/toasts
 import ./rules/atlas { Atlas }
-import ./rules/editor { Cursor, Editor, JoinsMirror }
-import ./rules/nesting { InsideItself }
+import ./rules/editor { Cursor, Editor, Erasing, JoinsMirror }
+import ./rules/nesting { Id, InsideItself }
 import ./rules/outline { Outline }
 import ./rules/places { Place }
 import ./rules/rows
@@ -31,13 +31,16 @@ pub live slot = storage.slot(
 pub var outline = saved_outline()
 pub var zoom = Place {}
 pub var cursor = Cursor.nowhere
+var erasings = Map<Id, Erasing>()
 pub var history = History<Editor>.new(max_steps: most_undo_steps)
 var last_typed: (Place, Moment)? = none
 
 pub live map = Atlas(@outline.nesting)
 pub live shown_rows = rows.under(@outline.nesting, @zoom)
 
-pub fn now() -> Editor { Editor { outline: @outline, zoom: @zoom, cursor: @cursor } }
+pub fn now() -> Editor {
+  Editor { outline: @outline, zoom: @zoom, cursor: @cursor, erasings: @erasings }
+}
 
 // Makes a change that Undo can take back. If it's refused, this says why, changes nothing and
 // returns false.
@@ -77,7 +80,8 @@ pub fn look(make: fn(edit Editor), moves_focus: Bool = true) {
   show(next, moves_focus: moves_focus)
 }
 
-pub fn write(place: Place, text: Str, caret: Int) {
+// Follows an edit that the browser has made, which left this text in a row's field.
+pub fn write(place: Place, text: Str, make: fn(edit Editor)) {
   time = Clock.now()
   continues = @last_typed is some((last_place, last_time))
     and last_place == place
@@ -86,7 +90,7 @@ pub fn write(place: Place, text: Str, caret: Int) {
   @last_typed = (place, time)
 
   var next = now()
-  next.write(place, text, caret)
+  make(edit next)
   adopt(next)
 
   // The browser has the caret in the right place, unless the text isn't what was typed.
@@ -95,6 +99,11 @@ pub fn write(place: Place, text: Str, caret: Int) {
 
 // Follows a caret that the browser has moved.
 pub fn track_caret(place: Place, caret: Int) { @cursor = :typing(place, caret) }
+
+// An erasing ends when the cursor or the focus leaves an item that still has words.
+pub fn leave(item: Id) {
+  if @erasings.has(item) and not @outline.text(item).is_empty() { _ = @erasings.swap_remove(item) }
+}
 
 pub fn undo_step() {
   var next = now()
@@ -132,15 +141,19 @@ fn adopt(next: Editor) {
 
   if next.zoom != @zoom { @zoom = next.zoom }
   @cursor = next.cursor
+  @erasings = next.erasings
+  for item, _ in next.erasings {
+    if item != next.cursor.typed_item() { leave(item) }
+  }
 }
 
 fn saved_outline() -> Outline {
   @slot.value.outline() else panic("the slot only takes what `saved.read` has checked")
 }
 
-// The history goes, or Undo would erase what the other tab did.
+// The history and the erased words go, or bringing them back would overwrite the other tab's work.
 fn take_outside_change() {
-  var next = Editor { ..now(), outline: saved_outline() }
+  var next = Editor { ..now(), outline: saved_outline(), erasings: Map() }
   next.settle()
   @outline = next.outline
   @history.clear()

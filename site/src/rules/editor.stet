@@ -1,5 +1,5 @@
 // An outline, and where its writer is in it. The parts have what each key does.
-part editor_arranging, editor_moving, editor_selecting, editor_typing
+part editor_arranging, editor_erasing, editor_moving, editor_selecting, editor_typing
 
 import ./nesting { Appearance }
 import ./outline { Content, Mark, Outline }
@@ -15,7 +15,12 @@ pub table Direction | offset: Int {
 }
 
 // Only the rows beneath `zoom` are shown. Its own text is the title, which can be typed in too.
-pub data Editor { outline: Outline, zoom: Place = Place {}, cursor: Cursor = :nowhere }
+pub data Editor {
+  outline: Outline,
+  zoom: Place = Place {},
+  cursor: Cursor = :nowhere,
+  erasings: Map<Id, Erasing> = Map(),
+}
 
 fn Editor.child(self, parent: Place, position: Int) -> Place {
   parent.child(@outline.nesting, position)

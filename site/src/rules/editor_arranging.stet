@@ -64,6 +64,47 @@ pub fn Editor.shift(edit self, run: Run, direction: Direction) {
 }
 
 pub fn Editor.delete(edit self, run: Run) {
+  // Only the words of a deleted row that was emptied change, and they go back to what they were.
+  spec deleted = run.appearances(old @outline)
+  claim every item, content in (old @outline).contents {
+    @outline.contents.get(item)
+      == if deleted.any(row => row.item == item) {
+        restored(content, (old @erasings).get(item))
+      } else {
+        content
+      }
+  }
+
+  spec siblings = (old @outline).children(run.parent.item())
+  claim @outline.children(run.parent.item()) == siblings[..run.start] + siblings[run.end..]
+  claim every other: Id {
+    other == run.parent.item() or @outline.children(other) == (old @outline).children(other)
+  }
+
+  claim every gone in deleted {
+    keeps_branch((old @outline).nesting, @outline.nesting, gone.item)
+  }
+
+  going = run.appearances(@outline)
+  for at, row in going {
+    invariant identical(@outline.nesting, (old @outline).nesting)
+    invariant every item, content in (old @outline).contents {
+      if going[..at].any(done => done.item == item) {
+        @outline.contents.get(item) == restored(content, (old @erasings).get(item))
+          and not (content.text.is_empty() and @erasings.has(item))
+      } else {
+        @outline.contents.get(item) == content and @erasings.get(item) == (old @erasings).get(item)
+      }
+    }
+
+    @give_words_back(row.item)
+  }
+
+  @cut(run)
+}
+
+// Rows that are cut are on their way somewhere else, so they give no words back.
+pub fn Editor.cut(edit self, run: Run) {
   claim identical(@outline.contents, (old @outline).contents)
   spec siblings = (old @outline).children(run.parent.item())
   claim @outline.children(run.parent.item()) == siblings[..run.start] + siblings[run.end..]

@@ -27,6 +27,10 @@ pub fn Cursor.place(self) -> Place? {
   }
 }
 
+pub fn Cursor.typed_item(self) -> Id? {
+  if self is :typing(place, _) { place.item() } else { none }
+}
+
 fn Cursor.is_beneath(self, branch: Place) -> Bool {
   match self {
     :nowhere => false

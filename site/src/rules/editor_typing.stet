@@ -8,16 +8,21 @@ pub data JoinsMirror {}
 
 const checkbox_shorthands: List<(Text, Mark)> = [("[] ", :open), ("[ ] ", :open), ("[x] ", :done)]
 
-// Takes the new text of a row's field. Typing "[] " at the start of a note makes it a to-do.
+// Typing this in a blank row asks for a branch to mirror there.
+pub const mirror_shorthand = "(("
+
+// Takes the text of a row that has been typed in. "[] " at the start of a note makes it a to-do.
 pub fn Editor.write(edit self, place: Place, text: Str, caret: Int) {
   item = place.item()
-  @outline.set_text(item, text)
+  words = @words_before_erasing(item)
+  @set_words(item, text)
+  if text == "(" { @erasings[item] = Erasing { words, is_on_hold: true } }
   @cursor = :typing(place, caret)
   if @outline.mark(item) != :note { return }
 
   for (shorthand, mark) in checkbox_shorthands {
     if caret == shorthand.size and text.strip_prefix(shorthand) is some(rest) {
-      @outline.set_text(item, rest)
+      @set_words(item, rest)
       @outline.set_mark(item, mark)
       @cursor = :typing(place, 0)
     }
@@ -38,7 +43,7 @@ pub fn Editor.split(edit self, place: Place, start: Int, end: Int) {
 
   // A mirror's words are never split, since its other places would lose their second half.
   tail = if @is_mirror(place) { "" } else { text[end..] }
-  if not @is_mirror(place) { @outline.set_text(item, text[..start]) }
+  if not @is_mirror(place) { @set_words(item, text[..start]) }
   if @fold(place) == :unfolded {
     @start_row(place, 0, tail)
   } else {
@@ -69,11 +74,9 @@ pub fn Editor.erase_backward(edit self, place: Place) {
   }
 }
 
-// Someone who erases a mirror's words and then the mirror means to delete one appearance, so the
-// others get those words back.
-pub fn Editor.erase_emptied_mirror(edit self, place: Place, words: Str) {
+// What Backspace and Delete do in a mirror that has no words, even if it has children.
+pub fn Editor.erase_emptied_mirror(edit self, place: Place) {
   above = @row_above(place)
-  @outline.set_text(place.item(), words)
   @delete(@run_between(place, place))
   if above is some(row) { @type_at_end(row) }
 }
@@ -104,12 +107,18 @@ fn Editor.merge(edit self, upper: Place, lower: Place) {
   at = if upper == lower.parent() { 1 } else { @child_count(upper) }
   _ = @outline.nesting.move(merged, 0, adopted, kept, at)
   @type_at_end(upper)
-  @outline.set_text(kept, "{@outline.text(kept)}{@outline.text(merged)}")
+  @set_words(kept, "{@outline.text(kept)}{@outline.text(merged)}")
   if @outline.mark(kept) == :note { @outline.set_mark(kept, @outline.mark(merged)) }
   @remove_row(lower)
 }
 
 fn Editor.remove_row(edit self, place: Place) {
+  claim every item, content in (old @outline).contents {
+    @outline.contents.get(item)
+      == if item == place.item() { restored(content, (old @erasings).get(item)) } else { content }
+  }
+
+  @give_words_back(place.item())
   position = @position(place)
   @outline.nesting.remove(place.parent().item(), position, position + 1)
 }

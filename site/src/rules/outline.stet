@@ -59,4 +59,4 @@ pub fn Outline.set_text(edit self, item: Id, text: Str) { @contents[item].text =
 pub fn Outline.set_mark(edit self, item: Id, mark: Mark) { @contents[item].mark = mark }
 
 // An item has to fit on one line when it's copied out as text.
-fn one_line(text: Str) -> Text { text.replace("\r", " ").replace("\n", " ") }
+pub fn one_line(text: Str) -> Text { text.replace("\r", " ").replace("\n", " ") }

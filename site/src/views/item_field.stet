@@ -4,22 +4,19 @@ import widgets/shortcuts
 import widgets/toasts
 import ../notebook
 import ../overlay
+import ../rules/editor { mirror_shorthand }
 import ../rules/places { Place }
 
 pub view ItemField(place: Place, ...textarea) {
-  var words_on_arrival = ""
-
   <textarea
     id={notebook.field_id(place)}
     rows="1"
     value={notebook.outline.text(place.item())}
-    on.focus={
-      arrive(place)
-      if not value.is_empty() { @words_on_arrival = value }
-    }
-    on.input={write(place, value, event.selection?.1 else value.size)}
+    on.focus={arrive(place)}
+    on.blur={notebook.leave(place.item())}
+    on.input={write(place, value, event)}
     on.keydown={
-      if press(place, event, @words_on_arrival) {
+      if press(place, event) {
         event.prevent_default()
         event.stop_propagation()
       }
@@ -33,21 +30,30 @@ fn arrive(place: Place) {
   notebook.track_caret(place, notebook.outline.text(place.item()).size)
 }
 
-// Typing this in a blank row asks for a branch to mirror there.
-const mirror_shorthand = "(("
-
-fn write(place: Place, text: Str, caret: Int) {
-  was_shorter = notebook.outline.text(place.item()).size < text.size
-  if text == mirror_shorthand and was_shorter {
-    notebook.write(place, "", 0)
+fn write(place: Place, text: Str, input: TextEvent) {
+  before: Text = notebook.outline.text(place.item())
+  caret = input.selection?.1 else text.size
+  if text == mirror_shorthand and before.size < text.size {
+    notebook.write(place, "", it => it.erase_for_picker(place))
     overlay.open(:pick(:mirror_here))
+  } else if only_erases(input.input_type, before, text, caret) {
+    notebook.write(place, text, it => it.erase_to(place, text, caret))
   } else {
-    notebook.write(place, text, caret)
+    notebook.write(place, text, it => it.write(place, text, caret))
   }
 }
 
+// The texts alone can't tell, since typing "C" over "Call" leaves what erasing "all" does. But a
+// phone's keyboard erases by composing a shorter word, and then they're all there is to go by.
+fn only_erases(input_type: Str, before: Str, after: Str, caret: Int) -> Bool {
+  if input_type != "insertCompositionText" { return input_type.starts_with("delete") }
+  after.size <= before.size
+    and before.starts_with(after[..caret])
+    and before.ends_with(after[caret..])
+}
+
 // Returns false if the key is left to the browser.
-fn press(place: Place, key: KeyEvent, words_on_arrival: Str) -> Bool {
+fn press(place: Place, key: KeyEvent) -> Bool {
   (start, end) = key.selection else return false
   text: Text = notebook.outline.text(place.item())
   (is_at_start, is_at_end) = (end == 0, start == text.size)
@@ -62,7 +68,7 @@ fn press(place: Place, key: KeyEvent, words_on_arrival: Str) -> Bool {
 
   match shortcuts.keys_of(key) else return false {
     "enter" | "shift+enter" => notebook.change(it => it.split(place, start, end))
-    "backspace" | "delete" if is_emptied_mirror(place) => erase_mirror(place, words_on_arrival)
+    "backspace" | "delete" if is_emptied_mirror(place) => erase_mirror(place)
     "backspace" if is_at_start => notebook.change(it => it.erase_backward(place))
     "delete" if is_at_end => notebook.change(it => it.erase_forward(place))
     "left" if is_at_start => notebook.look(it => it.go_up(place, Int.max_value()))
@@ -86,8 +92,8 @@ fn is_emptied_mirror(place: Place) -> Bool {
     and notebook.map.is_mirrored(item)
 }
 
-fn erase_mirror(place: Place, words: Str) {
-  notebook.change(it => it.erase_emptied_mirror(place, words))
+fn erase_mirror(place: Place) {
+  notebook.change(it => it.erase_emptied_mirror(place))
   toasts.show("Deleted this mirror. Its other places keep their words.")
 }
 
