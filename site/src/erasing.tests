@@ -1,4 +1,5 @@
 // Erasing a mirror's words, and then removing its row.
+import random
 import test_tabs { BrowserTab, css, role }
 import ./driving { field, open_with, shown, words_at_caret }
 
@@ -111,8 +112,6 @@ table Stroke         | keys: Str {
   indent_and_outdent | "tab shift+tab"
 }
 
-type Strokes = List<Stroke> where it.size <= 8
-
 // Every way to remove the emptied row, with what Meeting has afterwards.
 table Removal    | meeting: Str {
   backspace      | "Agenda / Minutes"
@@ -179,10 +178,12 @@ test "every way of removing an emptied mirror gives its words back" {
   erase_and_remove([], Removal.all[each(0..Removal.all.size)])
 }
 
-test "however a mirror is emptied and removed, its other place reads as before the erasing" (
-  strokes: Strokes,
-  removal: Removal,
-) {
+// Each stroke gets two turns to come in the middle of an erasing, after a drawn run of others.
+test "however a mirror is emptied and removed, its other place reads as before the erasing" {
   set_time_limit(120s)
-  erase_and_remove(strokes, removal)
+  turn = each(0..2 * Stroke.all.size)
+  var dice = random.new(turn), strokes = List<Stroke>()
+  for _ in 0..dice.below(7) { strokes.push(Stroke.all[dice.below(Stroke.all.size)]) }
+  strokes.extend([:type_letter, :type_letter, :backspace, Stroke.all[turn / 2]])
+  erase_and_remove(strokes, Removal.all[dice.below(Removal.all.size)])
 }
