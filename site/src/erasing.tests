@@ -187,3 +187,12 @@ test "however a mirror is emptied and removed, its other place reads as before t
   strokes.extend([:type_letter, :type_letter, :backspace, Stroke.all[turn / 2]])
   erase_and_remove(strokes, Removal.all[dice.below(Removal.all.size)])
 }
+
+test "after a reload, nothing says that a blank mirror's words were kept" {
+  tab = open_erased()
+  tab.reload()
+  tab.press_in(in_meeting(), "backspace")
+  expect read_rows(tab) == "Project /  / Meeting / Agenda / Minutes"
+  expect tab.has_text(css(".toast"), "Deleted this mirror.")
+  expect not tab.has_text(css(".toast"), "words")
+}
