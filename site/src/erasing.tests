@@ -1,6 +1,6 @@
 // Erasing a mirror's words, and then removing its row.
 import random
-import test_tabs { BrowserTab, css, role }
+import test_tabs { BrowserTab, css, open_tab, role, wait }
 import ./driving { field, open_with, shown, words_at_caret }
 
 with test_tabs
@@ -195,4 +195,32 @@ test "after a reload, nothing says that a blank mirror's words were kept" {
   expect read_rows(tab) == "Project /  / Meeting / Agenda / Minutes"
   expect tab.has_text(css(".toast"), "Deleted this mirror.")
   expect not tab.has_text(css(".toast"), "words")
+}
+
+// The ways for a mirror to have become blank.
+type Past = erased | reloaded | changed_in_other_tab | erased_in_other_tab | typed_over
+
+test "the page says that words were kept just when the other place has them" (
+  past: Past,
+  is_in_meeting: Bool,
+) {
+  set_time_limit(120s)
+  tab = open_erased()
+  match past {
+    :erased => {}
+    :reloaded => tab.reload()
+    :changed_in_other_tab => open_tab("/").press_in(field([16]), "x")
+    :erased_in_other_tab => {
+      other = open_tab("/")
+      other.press_in(in_project(), "x")
+      other.press("backspace")
+    }
+    :typed_over => press_all(tab, "ctrl+shift+enter [ ] space")
+  }
+
+  wait(1s)
+  tab.press_in(if is_in_meeting { in_meeting() } else { in_project() }, "backspace")
+  left = tab.value(if is_in_meeting { in_project() } else { in_meeting() })
+  expect left == if past == :erased { "Call Sam" } else { "" }
+  expect tab.has_text(css("body"), "keep their words") == not left.is_empty()
 }
