@@ -193,18 +193,16 @@ test "after a reload, nothing says that a blank mirror's words were kept" {
   tab.reload()
   tab.press_in(in_meeting(), "backspace")
   expect read_rows(tab) == "Project /  / Meeting / Agenda / Minutes"
-  expect tab.has_text(css(".toast"), "Deleted this mirror.")
+  expect tab.is_visible("Deleted this mirror. Its other places are blank.")
   expect not tab.has_text(css(".toast"), "words")
 }
 
 // The ways for a mirror to have become blank.
 type Past = erased | reloaded | changed_in_other_tab | erased_in_other_tab | typed_over
 
-test "the page says that words were kept just when the other place has them" (
-  past: Past,
-  is_in_meeting: Bool,
-) {
+test "the page says that words were kept just when the other place has them" {
   set_time_limit(120s)
+  (past, is_in_meeting) = (Past.all[each(0..Past.all.size)], each(true, false))
   tab = open_erased()
   match past {
     :erased => {}

@@ -94,7 +94,11 @@ fn is_emptied_mirror(place: Place) -> Bool {
 
 fn erase_mirror(place: Place) {
   notebook.change(it => it.erase_emptied_mirror(place))
-  toasts.show("Deleted this mirror. Its other places keep their words.")
+  if notebook.outline.text(place.item()).is_blank() {
+    toasts.show("Deleted this mirror. Its other places are blank.")
+  } else {
+    toasts.show("Deleted this mirror. Its other places keep their words.")
+  }
 }
 
 // In a row that wraps, the arrows go through its lines before they leave it. A bullet is one line
