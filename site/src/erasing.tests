@@ -1,6 +1,6 @@
 // Erasing a mirror's words, and then removing its row.
 import random
-import test_tabs { BrowserTab, css, open_tab, role, wait }
+import test_tabs { BrowserTab, css, open_blank_tab, open_tab, role, wait }
 import ./driving { field, open_with, shown, words_at_caret }
 
 with test_tabs
@@ -221,4 +221,32 @@ test "the page says that words were kept just when the other place has them" {
   left = tab.value(if is_in_meeting { in_project() } else { in_meeting() })
   expect left == if past == :erased { "Call Sam" } else { "" }
   expect tab.has_text(css("body"), "keep their words") == not left.is_empty()
+}
+
+test "cutting an emptied mirror brings nothing back" {
+  tab = open_erased()
+  press_all(tab, "escape ctrl+x")
+  expect read_rows(tab) == "Project /  / Meeting / Agenda / Minutes"
+}
+
+test "zooming past a half-erased row leaves it, though its field is never blurred" {
+  tab = open_meeting()
+  tab.press_in(field([18, 20]), "tab")
+  tab.press_in(in_meeting(), "end")
+  backspace(tab, 4)
+  press_all(tab, "ctrl+. ctrl+,")
+  backspace(tab, 5)
+  tab.press("ctrl+,")
+  expect read_rows(tab) == "Project / Call / Minutes / Meeting / Agenda"
+}
+
+test "on a phone, the bar's button gives an emptied mirror's words back" {
+  tab = open_blank_tab()
+  tab.add_touch_screen()
+  tab.visit("/")
+  tab.tap(field([1, 3]))
+  press_all(tab, "ctrl+a backspace")
+  expect tab.value(field([9, 3])) == ""
+  tab.tap("Delete from here")
+  expect tab.count(field([1, 3])) == 0 and tab.value(field([9, 3])) == "Launch checklist"
 }
