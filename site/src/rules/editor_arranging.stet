@@ -75,6 +75,13 @@ pub fn Editor.delete(edit self, run: Run) {
       }
   }
 
+  // Whatever was remembered, it overwrites no words, and changes no checkbox.
+  claim every item, content in (old @outline).contents {
+    @outline.contents.get(item) is some(now)
+      and now.mark == content.mark
+      and (content.text.is_empty() or now.text == content.text)
+  }
+
   spec siblings = (old @outline).children(run.parent.item())
   claim @outline.children(run.parent.item()) == siblings[..run.start] + siblings[run.end..]
   claim every other: Id {
@@ -87,7 +94,6 @@ pub fn Editor.delete(edit self, run: Run) {
 
   going = run.appearances(@outline)
   for at, row in going {
-    invariant identical(@outline.nesting, (old @outline).nesting)
     invariant every item, content in (old @outline).contents {
       if going[..at].any(done => done.item == item) {
         @outline.contents.get(item) == restored(content, (old @erasings).get(item))
