@@ -25,6 +25,26 @@ pub fn Editor.move(edit self, run: Run, to: Gap) {
   claim fails == (old @outline).nesting.covers(run.appearances(old @outline), to.parent.item())
   claim if fails { identical(self, old self) }
 
+  // The rows leave their parent, and land at the gap. Nothing else changes, apart from folds.
+  spec source = run.parent.item()
+  spec target = to.parent.item()
+  spec siblings = (old @outline).items_under(source)
+  spec moved = siblings[run.start..run.end]
+  spec left = siblings[..run.start] + siblings[run.end..]
+  spec others = if source == target { left } else { (old @outline).items_under(target) }
+  spec gap = if source == target and to.at > run.start {
+    max(to.at - moved.size, run.start)
+  } else {
+    to.at
+  }
+
+  claim if succeeds {
+    @outline.items_under(target) == others[..gap] + moved + others[gap..]
+  }
+
+  claim if succeeds and source != target { @outline.items_under(source) == left }
+  claim differs_only_under(old @outline, @outline, [source, target])
+
   at = @outline.nesting.move(run.parent.item(), run.start, run.end, to.parent.item(), to.at)
   @follow(Run { parent: to.parent, start: at, end: at + run.size() })
 }
@@ -33,12 +53,24 @@ pub fn Editor.mirror(edit self, run: Run, to: Gap) {
   claim fails == (old @outline).nesting.covers(run.appearances(old @outline), to.parent.item())
   claim if fails { identical(self, old self) }
 
+  // The very same items appear at the gap too. Nothing else changes, apart from folds.
+  spec target = to.parent.item()
+  spec mirrored = (old @outline).items_under(run.parent.item())[run.start..run.end]
+  spec others = (old @outline).items_under(target)
+  claim if succeeds {
+    @outline.items_under(target) == others[..to.at] + mirrored + others[to.at..]
+  }
+
+  claim differs_only_under(old @outline, @outline, [target])
+
   @outline.nesting.insert(to.parent.item(), to.at, run.appearances(@outline))
   @follow(Run { parent: to.parent, start: to.at, end: to.at + run.size() })
 }
 
 // Takes the cursor to where some rows have landed. Whoever was typing can go on doing so.
 fn Editor.follow(edit self, run: Run) {
+  claim differs_only_under(old @outline, @outline, [])
+
   first = @child(run.parent, run.start)
   @uncover(first)
   if @cursor is :typing(place, caret) and place.item() == first.item() and run.size() == 1 {

@@ -28,6 +28,8 @@ fn Editor.type_at_column(edit self, place: Place, column: Int) {
 }
 
 pub fn Editor.set_folded(edit self, place: Place, is_folded: Bool) {
+  claim differs_only_under(old @outline, @outline, [])
+
   if @child_count(place) == 0 { return }
   @outline.nesting.set_folded(place.parent().item(), @position(place), is_folded)
   if is_folded and @cursor.is_beneath(place) { @cursor = :selecting(place, place) }
@@ -84,7 +86,11 @@ pub fn Editor.go_to_next_place(edit self, from: Place) {
 // Zooms out and unfolds just as far as it takes to show a row.
 fn Editor.uncover(edit self, place: Place) {
   @zoom = @zoom.shared_with(place.parent())
-  for depth in @zoom.depth() + 1..place.depth() { @set_folded(place.ancestor(depth), false) }
+  for depth in @zoom.depth() + 1..place.depth() {
+    invariant differs_only_under(old @outline, @outline, [])
+
+    @set_folded(place.ancestor(depth), false)
+  }
 }
 
 // Mends the zoom and the cursor after rows have gone or been hidden, as by another tab.

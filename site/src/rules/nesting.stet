@@ -56,6 +56,9 @@ pub spec fn keeps_branch(before: Nesting, after: Nesting, top: Id) -> Bool {
   }
 }
 
+// A list of rows, without their folds.
+pub spec fn items_of(rows: [Appearance]) -> [Id] { rows.map(row => row.item) }
+
 // The items of these branches, once each, in the order in which a reader first meets them.
 pub fn Nesting.items_in(self, tops: [Appearance]) -> Set<Id> {
   claim every item: Id { result.has(item) == @covers(tops, item) }
@@ -151,6 +154,9 @@ pub fn Nesting.move(edit self, from: Id, start: Int, end: Int, to: Id, at: Int) 
     0 <= result <= others.size and @children(to) == others[..result] + moved + others[result..]
   }
 
+  // They land at that gap: what's before them is what was before it, less the rows themselves.
+  spec moved_from_before = if from == to { min(max(at, start), end) - start } else { 0 }
+  claim if succeeds { result == at - moved_from_before }
   claim if succeeds and from != to { @children(from) == left }
   claim every other: Id {
     other == from or other == to or @children(other) == (old self).children(other)
@@ -173,8 +179,7 @@ pub fn Nesting.move(edit self, from: Id, start: Int, end: Int, to: Id, at: Int) 
 pub fn Nesting.set_folded(edit self, parent: Id, at: Int, is_folded: Bool) {
   require 0 <= at < @children(parent).size
   claim every any_parent: Id {
-    @children(any_parent).map(child => child.item)
-      == (old self).children(any_parent).map(child => child.item)
+    items_of(@children(any_parent)) == items_of((old self).children(any_parent))
   }
 
   @lists[parent][at].is_folded = is_folded

@@ -1,6 +1,6 @@
 // An outline keeps what each item says apart from where it appears. There's one copy of an item's
 // words however often it's mirrored, so its appearances can't disagree.
-import ./nesting { Appearance, Id, Nesting, root }
+import ./nesting { Appearance, Id, Nesting, items_of, root }
 
 // A note is just words. The other two are to-dos.
 pub type Mark = note | open | done
@@ -31,6 +31,15 @@ pub fn Outline.same_as(self, other: Outline) -> Bool {
 }
 
 pub fn Outline.children(self, parent: Id) -> [Appearance] { @nesting.children(parent) }
+
+pub spec fn Outline.items_under(self, parent: Id) -> [Id] { items_of(@children(parent)) }
+
+// Whether the two differ only in their folds, and in the children of these parents.
+pub spec fn differs_only_under(before: Outline, after: Outline, parents: [Id]) -> Bool {
+  identical(after.contents, before.contents) and every other: Id {
+    parents.has(other) or after.items_under(other) == before.items_under(other)
+  }
+}
 
 pub fn Outline.text(self, item: Id) -> Str { @contents[item].text }
 
