@@ -202,23 +202,34 @@ fn Editor.replace_marks(edit self, run: Run, from: Mark, to: Mark) {
   }
 }
 
+// These three make way before they know whether they'll be refused, so they work on a copy.
 pub fn Editor.paste(edit self, text: Str) {
+  claim if fails { identical(self, old self) }
+
   if text.is_blank() { return }
-  gap = @make_room()
-  count = pasting.paste(edit @outline, gap.parent.item(), gap.at, text)
-  @select(Run { parent: gap.parent, start: gap.at, end: gap.at + count })
+  var next = self
+  gap = next.make_room()
+  count = pasting.paste(edit next.outline, gap.parent.item(), gap.at, text)
+  next.select(Run { parent: gap.parent, start: gap.at, end: gap.at + count })
+  self = next
 }
 
 pub fn Editor.paste_at_end(edit self, text: Str) {
-  @zoom = Place {}
-  @cursor = :nowhere
-  @paste(text)
+  claim if fails { identical(self, old self) }
+
+  var next = Editor { ..self, zoom: Place {}, cursor: :nowhere }
+  next.paste(text)
+  self = next
 }
 
 pub fn Editor.mirror_here(edit self, item: Id) {
-  gap = @make_room()
-  @outline.nesting.insert(gap.parent.item(), gap.at, [Appearance { item }])
-  @type_at_end(@child(gap.parent, gap.at))
+  claim if fails { identical(self, old self) }
+
+  var next = self
+  gap = next.make_room()
+  next.outline.nesting.insert(gap.parent.item(), gap.at, [Appearance { item }])
+  next.type_at_end(next.child(gap.parent, gap.at))
+  self = next
 }
 
 // Where rows go when they're brought to the cursor.

@@ -51,3 +51,15 @@ test "pasted rows take the place of a blank row, and follow any other" {
   editor.paste("d")
   expect written(editor) == "a / b / c / d / z"
 }
+
+test "a refused paste or pick leaves the blank row, the zoom and the cursor as they were" {
+  var editor = editing("a /   -", "")
+  editor.zoom = place_of(editor, "a")
+  before = copy editor
+  expect editor.mirror_here(editor.zoom.item()) fails InsideItself {}
+  expect editor.paste(`a {mirror of #1}`) fails InsideItself {}
+  expect editor.paste_at_end("b \{#9}\n  b \{mirror of #9}") fails InsideItself {}
+  expect written(editor) == "a /   "
+    and editor.zoom == before.zoom
+    and editor.cursor == before.cursor
+}
