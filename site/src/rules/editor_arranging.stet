@@ -108,11 +108,7 @@ pub fn Editor.delete(edit self, run: Run) {
   }
 
   // Whatever was remembered, it overwrites no words, and changes no checkbox.
-  claim every item, content in (old @outline).contents {
-    @outline.contents.get(item) is some(now)
-      and now.mark == content.mark
-      and (content.text.is_empty() or now.text == content.text)
-  }
+  claim keeps_words(old @outline, @outline)
 
   spec siblings = (old @outline).children(run.parent.item())
   claim @outline.children(run.parent.item()) == siblings[..run.start] + siblings[run.end..]
@@ -202,9 +198,40 @@ fn Editor.replace_marks(edit self, run: Run, from: Mark, to: Mark) {
   }
 }
 
+// Whether rows have come to the cursor at no cost to those that were there. Only a blank row that
+// was being typed in may have gone, and it's whole wherever else it appears.
+spec fn loses_only_blank_row(before: Editor, after: Outline) -> Bool {
+  gap = before.insertion_gap()
+  (parent, start) = (gap.parent.item(), before.arrival_position())
+  (siblings, now) = (before.outline.children(parent), after.children(parent))
+  keeps_words(before.outline, after)
+    and (every item, _ in before.outline.contents {
+      item == parent or after.children(item) == before.outline.children(item)
+    })
+    and 0 <= start <= gap.at <= siblings.size
+    and (every gone in siblings[start..gap.at] {
+      before.outline.contents.get(gone.item)?.text == ""
+        and keeps_branch(before.outline.nesting, after.nesting, gone.item)
+    })
+    and if before.outline.contents.has(parent) {
+      end = now.size - (siblings.size - gap.at)
+      start <= end and now[..start] == siblings[..start] and now[end..] == siblings[gap.at..]
+    }
+}
+
+spec fn Editor.arrival_position(self) -> Int {
+  is_in_blank_row = @cursor is :typing(place, _)
+    and place != @zoom
+    and @outline.contents.get(place.item())?.text == ""
+    and @outline.children(place.item()).is_empty()
+  @insertion_gap().at - Int(is_in_blank_row)
+}
+
 // These three make way before they know whether they'll be refused, so they work on a copy.
 pub fn Editor.paste(edit self, text: Str) {
   claim if fails { identical(self, old self) }
+  claim if succeeds and not text.is_blank() { loses_only_blank_row(old self, @outline) }
+  claim if text.is_blank() { identical(self, old self) }
 
   if text.is_blank() { return }
   var next = self
@@ -216,6 +243,9 @@ pub fn Editor.paste(edit self, text: Str) {
 
 pub fn Editor.paste_at_end(edit self, text: Str) {
   claim if fails { identical(self, old self) }
+  claim if succeeds {
+    loses_only_blank_row(Editor { ..old self, zoom: Place {}, cursor: :nowhere }, @outline)
+  }
 
   var next = Editor { ..self, zoom: Place {}, cursor: :nowhere }
   next.paste(text)
@@ -223,7 +253,16 @@ pub fn Editor.paste_at_end(edit self, text: Str) {
 }
 
 pub fn Editor.mirror_here(edit self, item: Id) {
-  claim if fails { identical(self, old self) }
+  spec parent = (old self).insertion_gap().parent.item()
+  claim fails == (item == parent or (old @outline).nesting.holds(item, parent))
+  claim if fails { identical(self, old self) } else { loses_only_blank_row(old self, @outline) }
+  spec siblings = (old @outline).children(parent)
+  claim if succeeds {
+    @outline.children(parent)
+      == siblings[..(old self).arrival_position()]
+        + [Appearance { item }]
+        + siblings[(old self).insertion_gap().at..]
+  }
 
   var next = self
   gap = next.make_room()

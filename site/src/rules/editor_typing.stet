@@ -118,6 +118,16 @@ fn Editor.remove_row(edit self, place: Place) {
       == if item == place.item() { restored(content, (old @erasings).get(item)) } else { content }
   }
 
+  // Only that one row goes, and its branch is whole wherever else it appears.
+  spec parent = place.parent().item()
+  claim place.position((old @outline).nesting) is some(row)
+    and @outline.children(parent) == (old @outline).children(parent).without(row)
+  claim every other: Id {
+    other == parent or @outline.children(other) == (old @outline).children(other)
+  }
+
+  claim keeps_branch((old @outline).nesting, @outline.nesting, place.item())
+
   @give_words_back(place.item())
   position = @position(place)
   @outline.nesting.remove(place.parent().item(), position, position + 1)

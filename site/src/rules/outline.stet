@@ -41,6 +41,15 @@ pub spec fn differs_only_under(before: Outline, after: Outline, parents: [Id]) -
   }
 }
 
+// Whether every item still has its checkbox, and its words if it had any.
+pub spec fn keeps_words(before: Outline, after: Outline) -> Bool {
+  every item, content in before.contents {
+    after.contents.get(item) is some(now)
+      and now.mark == content.mark
+      and (content.text.is_empty() or now.text == content.text)
+  }
+}
+
 pub fn Outline.text(self, item: Id) -> Str { @contents[item].text }
 
 pub fn Outline.mark(self, item: Id) -> Mark { @contents[item].mark }

@@ -19,6 +19,19 @@ type Draft {
 pub fn paste(edit outline: Outline, parent: Id, at: Int, text: Str) -> Int {
   claim if fails { identical(outline, old outline) }
 
+  // A paste overwrites nothing. Of the items that were there, only the parent changes, by gaining
+  // rows.
+  claim every item, content in (old outline).contents {
+    outline.contents.get(item) == content
+      and (item == parent or outline.children(item) == (old outline).children(item))
+  }
+
+  claim if succeeds and (old outline).contents.has(parent) {
+    rows = outline.children(parent)
+    0 <= at <= at + result <= rows.size
+      and rows[..at] + rows[at + result..] == (old outline).children(parent)
+  }
+
   draft = read_draft(text)
   var grown = outline
   tops = bring_across(edit grown, draft)
@@ -91,12 +104,25 @@ fn Draft.create_named_only(edit self, line: Line, label: Id) -> Id {
   item
 }
 
+spec fn only_adds(before: Outline, after: Outline) -> Bool {
+  every item, content in before.contents {
+    after.contents.get(item) == content and after.children(item) == before.children(item)
+  }
+}
+
 // Gives each of the draft's items a counterpart in the outline, and returns the top ones.
 fn bring_across(edit outline: Outline, draft: Draft) -> List<Appearance> {
+  claim only_adds(old outline, outline)
+
   rejoined = draft.labels.filter((item, label) => draft.reads_the_same(item, outline, label))
   var counterparts = rejoined, created = List<Id>()
   var waiting = draft.outline.children(root).reversed()
   while waiting.pop() is some(next) {
+    invariant only_adds(old outline, outline)
+    invariant every item in created {
+      counterparts.get(item) is some(new) and not (old outline).contents.has(new)
+    }
+
     if counterparts.has(next.item) { continue }
     counterparts[next.item] = outline.create(draft.outline.contents[next.item])
     created.push(next.item)
@@ -104,6 +130,8 @@ fn bring_across(edit outline: Outline, draft: Draft) -> List<Appearance> {
   }
 
   for item in created {
+    invariant only_adds(old outline, outline)
+
     outline.nesting.insert(counterparts[item], 0, draft.children_as(item, counterparts))
   }
 

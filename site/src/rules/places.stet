@@ -55,6 +55,10 @@ pub fn Place.child(self, nesting: Nesting, position: Int) -> Place {
 
 // Its position among its siblings, or none for the top or a row that has gone.
 pub fn Place.position(self, nesting: Nesting) -> Int? {
+  claim if result is some(position) {
+    nesting.children(@parent().item()).get(position)?.item == @item()
+  }
+
   steps_under(nesting, parent_item(self)).find(try @steps.last())
 }
 
@@ -71,10 +75,26 @@ pub fn Place.surviving(self, nesting: Nesting) -> Place {
   reached
 }
 
+// The step to the row at this position among its siblings.
+pub spec fn step_to(siblings: [Appearance], position: Int) -> Step {
+  require 0 <= position < siblings.size
+
+  item = siblings[position].item
+  Step { item, twin: siblings[..position].count(sibling => sibling.item == item) }
+}
+
 // The step to each of an item's children.
 pub fn steps_under(nesting: Nesting, parent: Id) -> List<Step> {
+  spec children = nesting.children(parent)
+  claim result.size == children.size and every at, step in result { step == step_to(children, at) }
+
   var steps = List<Step>(), seen = Map<Id, Int>()
-  for child in nesting.children(parent) {
+  for position, child in nesting.children(parent) {
+    invariant steps.size == position and every at, step in steps { step == step_to(children, at) }
+    invariant every item: Id {
+      (seen.get(item) else 0) == children[..position].count(each => each.item == item)
+    }
+
     steps.push(Step { item: child.item, twin: seen.get(child.item) else 0 })
     seen.increment(child.item)
   }
