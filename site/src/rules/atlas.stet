@@ -1,4 +1,6 @@
 // Where each item appears. An item that has lost its last appearance isn't in the atlas.
+part atlas_proofs
+
 import ./nesting { Appearance, Id, Nesting, root }
 import ./places { Place, Step, steps_under }
 
@@ -14,19 +16,42 @@ pub type Atlas {
   pub readonly items: Set<Id>,
   homes: Map<Id, List<Home>>,
   place_counts: Map<Id, Int>,
+
+  // What it's an atlas of.
+  pub readonly source: ProofOnly<Nesting>,
 }
+  claim every item: Id { @items.has(item) == @source.shows(item) }
+  claim are_homes(@source, @homes)
 
 pub fn Atlas.new(nesting: Nesting) -> Atlas {
+  claim identical(result.source, nesting)
+
   items = nesting.items_in([Appearance { item: root }])
+  homes = find_homes(nesting, items)
+  place_counts = count_places(nesting, homes)
+  Atlas { items, homes, place_counts, source: proof_only(nesting) }
+}
+
+fn find_homes(nesting: Nesting, items: Set<Id>) -> Map<Id, List<Home>> {
+  proved require every item: Id { items.has(item) == nesting.shows(item) }
+  claim are_homes(nesting, result)
+
   var homes = Map<Id, List<Home>>()
+  spec var done = List<Id>()
   for parent in items {
+    invariant every item: Id { done.has(item) == (items.has(item) and not _rest.has(item)) }
+    invariant has_found(nesting, homes, Progress { done, parent: root, position: 0 })
+
     for position, step in steps_under(nesting, parent) {
+      invariant has_found(nesting, homes, Progress { done, parent, position })
+
       homes.get_or_insert(step.item, []).push(Home { parent, position, step })
     }
+
+    spec done += [parent]
   }
 
-  place_counts = count_places(nesting, homes)
-  Atlas { items, homes, place_counts }
+  homes
 }
 
 // An item has as many places as its parents have together, so it's counted after all of them.
@@ -46,7 +71,12 @@ fn count_places(nesting: Nesting, homes: Map<Id, List<Home>>) -> Map<Id, Int> {
 
 // Whether the item itself has several appearances. One that's only inside a mirrored branch has
 // several places, but isn't a mirror.
-pub fn Atlas.is_mirrored(self, item: Id) -> Bool { (@homes.get(item)?.size else 0) > 1 }
+pub fn Atlas.is_mirrored(self, item: Id) -> Bool {
+  claim result == @source.mirrors(item)
+
+  proof mirror_has_two_homes(@source, @homes, item)
+  (@homes.get(item)?.size else 0) > 1
+}
 
 pub fn Atlas.place_count(self, item: Id) -> Int { @place_counts.get(item) else 0 }
 

@@ -25,6 +25,25 @@ pub proof fn never_inside_itself(nesting: Nesting, item: Id) {
   holder_is_higher(nesting, item)
 }
 
+// A number that gets smaller on the way up, for proofs that climb to the root.
+pub spec fn Nesting.level(self, item: Id) -> Int {
+  claim result >= 0
+
+  max(height(@lifts, root) - height(@lifts, item), 0)
+}
+
+pub proof fn children_are_shown(nesting: Nesting, parent: Id) {
+  require nesting.shows(parent)
+  claim every child in nesting.children(parent) {
+    nesting.shows(child.item)
+      and child.item != root
+      and nesting.level(parent) < nesting.level(child.item)
+  }
+
+  holds_children(nesting, root, parent)
+  holder_is_higher(nesting, root)
+}
+
 proof fn holder_is_higher(nesting: Nesting, outer: Id) {
   claim every inner: Id {
     if nesting.holds(outer, inner) { height(nesting.lifts, inner) < height(nesting.lifts, outer) }
