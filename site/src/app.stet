@@ -8,6 +8,8 @@ import ./clipboard
 import ./commands
 import ./keyboard
 import ./overlay
+import ./rules/editor { Editor }
+import ./rules/nesting { Nesting }
 import ./views/help_dialog { HelpDialog }
 import ./views/pick_dialog { PickDialog }
 import ./views/row_drag { DragLabel }
@@ -21,6 +23,9 @@ import ./views/touch_bar { TouchBar }
 import ./views/whereabouts { WhereaboutsDialog }
 
 const config = site.Config { base: "./", render: :in_browser }
+
+// Nothing on the page can take a row away except by these, which claim what they leave.
+claim never uses Nesting.remove except [Nesting.move, Editor.cut, Editor.remove_row]
 
 view Page() {
   <div

@@ -7,7 +7,7 @@ spec fn homes_of(homes: Map<Id, List<Home>>, item: Id) -> [Home] { homes.get(ite
 
 spec fn is_home(nesting: Nesting, item: Id, home: Home) -> Bool {
   nesting.shows_at(item, home.parent, home.position)
-    and home.step == step_to(nesting.children(home.parent), home.position)
+    and home.step == step_to(nesting, home.parent, home.position)
 }
 
 // Each item's list has each of its homes once, and nothing else.
@@ -38,7 +38,7 @@ spec fn has_found(nesting: Nesting, homes: Map<Id, List<Home>>, progress: Progre
 spec fn home_at(nesting: Nesting, parent: Id, position: Int) -> Home {
   require 0 <= position < nesting.children(parent).size
 
-  Home { parent, position, step: step_to(nesting.children(parent), position) }
+  Home { parent, position, step: step_to(nesting, parent, position) }
 }
 
 proof fn mirror_has_two_homes(nesting: Nesting, homes: Map<Id, List<Home>>, item: Id) {

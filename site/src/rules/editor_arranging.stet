@@ -210,7 +210,7 @@ spec fn loses_only_blank_row(before: Editor, after: Outline) -> Bool {
     })
     and 0 <= start <= gap.at <= siblings.size
     and (every gone in siblings[start..gap.at] {
-      before.outline.contents.get(gone.item)?.text == ""
+      before.outline.is_bare(gone.item)
         and keeps_branch(before.outline.nesting, after.nesting, gone.item)
     })
     and if before.outline.contents.has(parent) {
@@ -220,10 +220,8 @@ spec fn loses_only_blank_row(before: Editor, after: Outline) -> Bool {
 }
 
 spec fn Editor.arrival_position(self) -> Int {
-  is_in_blank_row = @cursor is :typing(place, _)
-    and place != @zoom
-    and @outline.contents.get(place.item())?.text == ""
-    and @outline.children(place.item()).is_empty()
+  is_in_blank_row =
+    @cursor is :typing(place, _) and place != @zoom and @outline.is_bare(place.item())
   @insertion_gap().at - Int(is_in_blank_row)
 }
 

@@ -31,6 +31,8 @@ pub fn Editor.write(edit self, place: Place, text: Str, caret: Int) {
 
 // What Enter does, when the text from `start` up to `end` is selected.
 pub fn Editor.split(edit self, place: Place, start: Int, end: Int) {
+  claim if (old @outline).nesting.mirrors(place.item()) { keeps_words(old @outline, @outline) }
+
   if place == @zoom { return @start_row(place, 0, "") }
 
   item = place.item()
@@ -63,6 +65,8 @@ fn Editor.start_row(edit self, parent: Place, at: Int, text: Str) {
 
 // What Backspace does at the start of a row. A to-do loses its checkbox first.
 pub fn Editor.erase_backward(edit self, place: Place) {
+  claim if (old @outline).nesting.mirrors(place.item()) { keeps_words(old @outline, @outline) }
+
   if @outline.mark(place.item()) != :note and not @is_mirror(place) {
     @outline.set_mark(place.item(), :note)
     @cursor = :typing(place, 0)
@@ -76,6 +80,8 @@ pub fn Editor.erase_backward(edit self, place: Place) {
 
 // What Backspace and Delete do in a mirror that has no words, even if it has children.
 pub fn Editor.erase_emptied_mirror(edit self, place: Place) {
+  claim loses_only_row(old @outline, @outline, place)
+
   above = @row_above(place)
   @delete(@run_between(place, place))
   if above is some(row) { @type_at_end(row) }
@@ -83,10 +89,28 @@ pub fn Editor.erase_emptied_mirror(edit self, place: Place) {
 
 // What Delete does at the end of a row.
 pub fn Editor.erase_forward(edit self, place: Place) {
+  claim if (old @outline).nesting.mirrors(place.item()) { keeps_words(old @outline, @outline) }
+
   if @row_below(place) is some(below) { @join(place, below) }
 }
 
 fn Editor.join(edit self, upper: Place, lower: Place) {
+  spec before = old @outline
+  claim if fails { identical(self, old self) }
+
+  // A blank row just goes. Rows are merged only if neither of them appears anywhere else.
+  claim if before.is_bare(lower.item()) {
+    succeeds and loses_only_row(before, @outline, lower)
+  } else if before.is_bare(upper.item()) and upper.parent() == lower.parent() {
+    succeeds and loses_only_row(before, @outline, upper)
+  } else {
+    succeeds == can_merge(before, upper.item(), lower.item())
+      and if succeeds {
+        takes_words(before, @outline, upper.item(), lower.item())
+          and takes_children(before, @outline, upper, lower)
+      }
+  }
+
   position = @position(lower)
   if @is_blank(lower) {
     @remove_row(lower)
@@ -99,17 +123,74 @@ fn Editor.join(edit self, upper: Place, lower: Place) {
   }
 }
 
-// The upper row takes the lower one's words and children, and its checkbox if it has none.
+spec fn can_merge(before: Outline, kept: Id, merged: Id) -> Bool {
+  not (before.nesting.mirrors(kept)
+    or before.nesting.mirrors(merged)
+    or before.nesting.holds(merged, kept))
+}
+
+// The upper item has taken the lower one's words, and its checkbox if it had none.
+spec fn takes_words(before: Outline, after: Outline, kept: Id, merged: Id) -> Bool {
+  (some(first), some(second), some(now)) = (
+    before.contents.get(kept),
+    before.contents.get(merged),
+    after.contents.get(kept),
+  ) else return false
+  now.text == outline.one_line("{first.text}{second.text}")
+    and now.mark == (if first.mark == :note { second.mark } else { first.mark })
+    and every other: Id {
+      other == kept or other == merged or after.contents.get(other) == before.contents.get(other)
+    }
+}
+
+// The lower row, if it's one that existed, has gone, and the upper one has its children.
+spec fn takes_children(before: Outline, after: Outline, upper: Place, lower: Place) -> Bool {
+  row = lower.position(before.nesting) else return true
+  (kept, merged, parent) = (upper.item(), lower.item(), lower.parent().item())
+  (adopted, left) = (before.children(merged), before.children(parent).without(row))
+  (if upper == lower.parent() and row == 0 { after.children(kept) == adopted + left })
+    and (if kept != parent and kept != merged {
+      after.children(kept) == before.children(kept) + adopted and after.children(parent) == left
+    })
+    and every other: Id {
+      other == kept
+        or other == merged
+        or other == parent
+        or after.children(other) == before.children(other)
+    }
+}
+
 fn Editor.merge(edit self, upper: Place, lower: Place) {
+  claim succeeds == can_merge(old @outline, upper.item(), lower.item())
+  claim if fails { identical(self, old self) }
+  claim if succeeds {
+    takes_words(old @outline, @outline, upper.item(), lower.item())
+  }
+
+  claim if succeeds { takes_children(old @outline, @outline, upper, lower) }
+
   if @is_mirror(upper) or @is_mirror(lower) { fail JoinsMirror {} }
 
   (kept, merged, adopted) = (upper.item(), lower.item(), @child_count(lower))
   at = if upper == lower.parent() { 1 } else { @child_count(upper) }
   _ = @outline.nesting.move(merged, 0, adopted, kept, at)
+  proof places.position_is_kept((old @outline).nesting, @outline.nesting, lower)
   @type_at_end(upper)
   @set_words(kept, "{@outline.text(kept)}{@outline.text(merged)}")
   if @outline.mark(kept) == :note { @outline.set_mark(kept, @outline.mark(merged)) }
   @remove_row(lower)
+}
+
+// Only this one row has gone, and its branch is whole wherever else it appears.
+spec fn loses_only_row(before: Outline, after: Outline, place: Place) -> Bool {
+  row = place.position(before.nesting) else return false
+  parent = place.parent().item()
+  after.children(parent) == before.children(parent).without(row)
+    and (every other: Id {
+      other == parent or after.children(other) == before.children(other)
+    })
+    and keeps_branch(before.nesting, after.nesting, place.item())
+    and keeps_words(before, after)
 }
 
 fn Editor.remove_row(edit self, place: Place) {
@@ -118,15 +199,7 @@ fn Editor.remove_row(edit self, place: Place) {
       == if item == place.item() { restored(content, (old @erasings).get(item)) } else { content }
   }
 
-  // Only that one row goes, and its branch is whole wherever else it appears.
-  spec parent = place.parent().item()
-  claim place.position((old @outline).nesting) is some(row)
-    and @outline.children(parent) == (old @outline).children(parent).without(row)
-  claim every other: Id {
-    other == parent or @outline.children(other) == (old @outline).children(other)
-  }
-
-  claim keeps_branch((old @outline).nesting, @outline.nesting, place.item())
+  claim loses_only_row(old @outline, @outline, place)
 
   @give_words_back(place.item())
   position = @position(place)

@@ -34,6 +34,11 @@ pub fn Outline.children(self, parent: Id) -> [Appearance] { @nesting.children(pa
 
 pub spec fn Outline.items_under(self, parent: Id) -> [Id] { items_of(@children(parent)) }
 
+// Whether an item has neither words nor children.
+pub spec fn Outline.is_bare(self, item: Id) -> Bool {
+  @contents.get(item)?.text == "" and @children(item).is_empty()
+}
+
 // Whether the two differ only in their folds, and in the children of these parents.
 pub spec fn differs_only_under(before: Outline, after: Outline, parents: [Id]) -> Bool {
   identical(after.contents, before.contents) and every other: Id {

@@ -59,6 +59,11 @@ pub fn Place.position(self, nesting: Nesting) -> Int? {
     nesting.children(@parent().item()).get(position)?.item == @item()
   }
 
+  spec parent = parent_item(self)
+  claim every position in 0..nesting.children(parent).size {
+    (result == position) == (@steps.last() == step_to(nesting, parent, position))
+  }
+
   steps_under(nesting, parent_item(self)).find(try @steps.last())
 }
 
@@ -76,9 +81,10 @@ pub fn Place.surviving(self, nesting: Nesting) -> Place {
 }
 
 // The step to the row at this position among its siblings.
-pub spec fn step_to(siblings: [Appearance], position: Int) -> Step {
-  require 0 <= position < siblings.size
+pub spec fn step_to(nesting: Nesting, parent: Id, position: Int) -> Step {
+  require 0 <= position < nesting.children(parent).size
 
+  siblings = nesting.children(parent)
   item = siblings[position].item
   Step { item, twin: siblings[..position].count(sibling => sibling.item == item) }
 }
@@ -86,11 +92,13 @@ pub spec fn step_to(siblings: [Appearance], position: Int) -> Step {
 // The step to each of an item's children.
 pub fn steps_under(nesting: Nesting, parent: Id) -> List<Step> {
   spec children = nesting.children(parent)
-  claim result.size == children.size and every at, step in result { step == step_to(children, at) }
+  claim result.size == children.size
+    and every at, step in result { step == step_to(nesting, parent, at) }
 
   var steps = List<Step>(), seen = Map<Id, Int>()
   for position, child in nesting.children(parent) {
-    invariant steps.size == position and every at, step in steps { step == step_to(children, at) }
+    invariant steps.size == position
+      and every at, step in steps { step == step_to(nesting, parent, at) }
     invariant every item: Id {
       (seen.get(item) else 0) == children[..position].count(each => each.item == item)
     }
@@ -100,4 +108,25 @@ pub fn steps_under(nesting: Nesting, parent: Id) -> List<Step> {
   }
 
   steps
+}
+
+// No two rows have the same step, even if they're twins.
+pub proof fn steps_differ(nesting: Nesting, parent: Id, earlier: Int, later: Int) {
+  require 0 <= earlier < later < nesting.children(parent).size
+
+  about step_to(nesting, parent, earlier), step_to(nesting, parent, later)
+  claim step_to(nesting, parent, earlier) != step_to(nesting, parent, later)
+
+  siblings = nesting.children(parent)
+  prove siblings[..later]
+    == siblings[..earlier] + [siblings[earlier]] + siblings[earlier + 1..later]
+}
+
+// A row keeps its position, whatever happens after it.
+pub proof fn position_is_kept(before: Nesting, after: Nesting, place: Place) {
+  spec parent = parent_item(place)
+  claim if place.position(before) is some(row)
+      and before.children(parent)[..row + 1].is_prefix_of(after.children(parent)) {
+    step_to(after, parent, row) == place.steps.last()
+  }
 }
