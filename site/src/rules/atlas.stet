@@ -54,6 +54,8 @@ fn find_homes(nesting: Nesting, items: Set<Id>) -> Map<Id, List<Home>> {
   homes
 }
 
+fn homes_of(homes: Map<Id, List<Home>>, item: Id) -> [Home] { homes.get(item) else [] }
+
 // An item has as many places as its parents have together, so it's counted after all of them.
 fn count_places(nesting: Nesting, homes: Map<Id, List<Home>>) -> Map<Id, Int> {
   var counts = Map<Id, Int>(), homes_counted = Map<Id, Int>(), ready: List<Id> = [root]
@@ -82,18 +84,55 @@ pub fn Atlas.place_count(self, item: Id) -> Int { @place_counts.get(item) else 0
 
 // Every place where the item appears, in reading order, or `limit` of them if there are more.
 pub fn Atlas.places(self, item: Id, limit: Int) -> List<Place> {
-  var routes = List<List<Home>>(), climbs: List<List<Home>> = [[]]
-  while routes.size < limit and climbs.pop() is some(climb) {
-    reached = climb.first()?.parent else item
-    if reached == root {
-      routes.push(climb)
-    } else if @homes.get(reached) is some(homes) {
-      for home in reverse homes { climbs.push([home] + climb) }
+  claim every place in result {
+    place.leads_to(@source, item) and result.count_of(place) == 1
+  }
+
+  claim if result.size < limit {
+    every place: Place {
+      if place.leads_to(@source, item) { result.has(place) }
     }
   }
 
+  var routes = @routes(item, limit)
   routes.sort_by(route => route.map(home => home.position))
-  routes.map(route => Place { steps: route.map(home => home.step) })
+  found = routes.map(route => Place { steps: route.map(home => home.step) })
+  proof routes_are_places(@source, item, routes, found)
+  found
+}
+
+// Climbs from the item to the root, by each home in turn.
+fn Atlas.routes(self, item: Id, limit: Int) -> List<List<Home>> {
+  claim every route in result { is_route(@source, item, route) }
+  claim every place: Place {
+    if place.leads_to(@source, item) {
+      Int(result.size < limit) <= endings(place, item, result) <= 1
+    }
+  }
+
+  var routes = List<List<Home>>(), climbs: List<List<Home>> = [[]]
+  while routes.size < limit and climbs.pop() is some(climb) {
+    invariant every route in routes { is_route(@source, item, route) }
+    invariant every each in climbs { is_climb(@source, item, each) }
+
+    // Each place has been found, or is being climbed toward, exactly once.
+    invariant every place: Place {
+      if place.leads_to(@source, item) {
+        endings(place, item, routes) + endings(place, item, climbs) == 1
+      }
+    }
+
+    reached = climb.first()?.parent else item
+    if reached == root {
+      routes.push(climb)
+    } else {
+      longer = homes_of(@homes, reached).map(home => [home] + climb)
+      proof climbs_on(@source, @homes, item, climb, longer)
+      climbs.append(longer.reversed())
+    }
+  }
+
+  routes
 }
 
 // The item, and everything that it's beneath.

@@ -15,6 +15,18 @@ pub fn Place.depth(self) -> Int { @steps.size }
 
 pub fn Place.is_top(self) -> Bool { @steps.is_empty() }
 
+// The item that's reached after this many steps.
+pub spec fn Place.item_at(self, depth: Int) -> Id { @steps.get(depth - 1)?.item else root }
+
+// Whether it's a path from the top of the outline to the item, with a row for each step.
+pub spec fn Place.leads_to(self, nesting: Nesting, item: Id) -> Bool {
+  @item() == item and every depth, step in @steps { has_step(nesting, @item_at(depth), step) }
+}
+
+pub spec fn has_step(nesting: Nesting, parent: Id, step: Step) -> Bool {
+  any position in 0..nesting.children(parent).size { step == step_to(nesting, parent, position) }
+}
+
 pub fn Place.ancestor(self, depth: Int) -> Place { Place { steps: @steps[..depth] } }
 
 pub fn Place.parent(self) -> Place { @ancestor(@depth() - 1) }
