@@ -1,12 +1,19 @@
 // Finds items by their words, and every path to each.
 import text_search
 import ./atlas { Atlas }
-import ./nesting { Id, root }
+import ./nesting { Id, Nesting, never_inside_itself, root }
 import ./outline { Outline }
 import ./places { Place }
 
 // The items that have all of the query's words, in reading order. Case and accents are ignored.
 pub fn matches(outline: Outline, atlas: Atlas, query: Str) -> List<Id> {
+  claim every item: Id {
+    result.has(item) == (atlas.source.holds(root, item) and has_words(outline.text(item), query))
+  }
+
+  claim result.all_distinct(item => item)
+
+  proof never_inside_itself(atlas.source, root)
   words = query.words().list().map(word => text_search.fold(word))
   atlas.items.keys().filter(item => {
     text = text_search.fold(outline.text(item))
@@ -14,11 +21,33 @@ pub fn matches(outline: Outline, atlas: Atlas, query: Str) -> List<Id> {
   })
 }
 
+spec fn has_words(text: Str, query: Str) -> Bool {
+  every word in query.words().list() { text_search.fold(text).contains(text_search.fold(word)) }
+}
+
 // Every place of the first item, then of the second, and so on, up to `limit` in all.
 pub fn paths(atlas: Atlas, items: [Id], limit: Int) -> List<Place> {
+  claim lists_paths(result, atlas.source, items, limit)
+
   var found = List<Place>()
-  for item in items { found.append(atlas.places(item, limit - found.size)) }
+  for at, item in items {
+    invariant lists_paths(found, atlas.source, items[..at], limit)
+
+    found.append(atlas.places(item, limit - found.size))
+  }
+
   found
+}
+
+// Each is a real path to one of the items, none is repeated, and none is missing unless the list is
+// full.
+spec fn lists_paths(found: [Place], nesting: Nesting, items: [Id], limit: Int) -> Bool {
+  every place: Place {
+    is_wanted = items.has(place.item()) and place.leads_to(nesting, place.item())
+    (if found.has(place) { is_wanted })
+      and (if items.all_distinct(item => item) { found.count_of(place) <= 1 })
+      and (if is_wanted and found.size < limit { found.has(place) })
+  }
 }
 
 pub data Piece { text: Text, is_match: Bool }
