@@ -1,5 +1,5 @@
 // Where each item appears. An item that has lost its last appearance isn't in the atlas.
-part atlas_proofs
+part atlas_count_proofs, atlas_proofs
 
 import ./nesting { Appearance, Id, Nesting, root }
 import ./places { Place, Step, steps_under }
@@ -10,11 +10,12 @@ pub const most_places = 1_000_000
 
 // One appearance of an item, seen from below.
 data Home { parent: Id, position: Int, step: Step }
+type Homes = Map<Id, List<Home>>
 
 pub type Atlas {
   // In reading order, starting with the root.
   pub readonly items: Set<Id>,
-  homes: Map<Id, List<Home>>,
+  homes: Homes,
   place_counts: Map<Id, Int>,
 
   // What it's an atlas of.
@@ -22,6 +23,7 @@ pub type Atlas {
 }
   claim every item: Id { @items.has(item) == @source.shows(item) }
   claim are_homes(@source, @homes)
+  claim are_counts(@source, @homes, @place_counts)
 
 pub fn Atlas.new(nesting: Nesting) -> Atlas {
   claim identical(result.source, nesting)
@@ -32,15 +34,15 @@ pub fn Atlas.new(nesting: Nesting) -> Atlas {
   Atlas { items, homes, place_counts, source: proof_only(nesting) }
 }
 
-fn find_homes(nesting: Nesting, items: Set<Id>) -> Map<Id, List<Home>> {
+fn find_homes(nesting: Nesting, items: Set<Id>) -> Homes {
   proved require every item: Id { items.has(item) == nesting.shows(item) }
   claim are_homes(nesting, result)
 
-  var homes = Map<Id, List<Home>>()
+  var homes = Homes()
   spec var done = List<Id>()
   for parent in items {
     invariant every item: Id { done.has(item) == (items.has(item) and not _rest.has(item)) }
-    invariant has_found(nesting, homes, Progress { done, parent: root, position: 0 })
+    invariant has_found(nesting, homes, finished(done))
 
     for position, step in steps_under(nesting, parent) {
       invariant has_found(nesting, homes, Progress { done, parent, position })
@@ -54,20 +56,47 @@ fn find_homes(nesting: Nesting, items: Set<Id>) -> Map<Id, List<Home>> {
   homes
 }
 
-fn homes_of(homes: Map<Id, List<Home>>, item: Id) -> [Home] { homes.get(item) else [] }
+fn homes_of(homes: Homes, item: Id) -> [Home] { homes.get(item) else [] }
 
 // An item has as many places as its parents have together, so it's counted after all of them.
-fn count_places(nesting: Nesting, homes: Map<Id, List<Home>>) -> Map<Id, Int> {
+fn count_places(nesting: Nesting, homes: Homes) -> Map<Id, Int> {
+  proved require are_homes(nesting, homes)
+  claim are_counts(nesting, homes, result)
+
   var counts = Map<Id, Int>(), homes_counted = Map<Id, Int>(), ready: List<Id> = [root]
   counts[root] = 1
+  spec var done = List<Id>()
+  proof count_starts(nesting, homes)
   while ready.pop() is some(parent) {
-    for child in nesting.children(parent) {
+    invariant has_counted(nesting, homes, finished(done), counts, homes_counted)
+    invariant are_due(nesting, homes, finished(done), done + ready)
+
+    for position, child in nesting.children(parent) {
+      invariant has_counted(
+        nesting,
+        homes,
+        Progress { done, parent, position },
+        counts,
+        homes_counted,
+      )
+      invariant are_due(
+        nesting,
+        homes,
+        Progress { done, parent, position },
+        done + ready + [parent],
+      )
+
+      proof passes_child(nesting, homes, Progress { done, parent, position })
       counts[child.item] = min((counts.get(child.item) else 0) + counts[parent], most_places)
       homes_counted.increment(child.item)
       if homes_counted[child.item] == homes[child.item].size { ready.push(child.item) }
     }
+
+    proof passes_parent(nesting, homes, done, parent)
+    spec done += [parent]
   }
 
+  proof count_ends(nesting, homes, done)
   counts
 }
 
@@ -80,10 +109,19 @@ pub fn Atlas.is_mirrored(self, item: Id) -> Bool {
   (@homes.get(item)?.size else 0) > 1
 }
 
-pub fn Atlas.place_count(self, item: Id) -> Int { @place_counts.get(item) else 0 }
+// How many paths lead to the item. That's borne out by the claims of `places`, which lists each of
+// them once if its limit is high enough, and then has this many.
+pub spec fn Atlas.path_count(self, item: Id) -> Int { ways(@source, @homes, item) }
+
+pub fn Atlas.place_count(self, item: Id) -> Int {
+  claim result == min(@path_count(item), most_places)
+
+  @place_counts.get(item) else 0
+}
 
 // Every place where the item appears, in reading order, or `limit` of them if there are more.
 pub fn Atlas.places(self, item: Id, limit: Int) -> List<Place> {
+  claim result.size == min(@path_count(item), max(limit, 0))
   claim every place in result {
     place.leads_to(@source, item) and result.count_of(place) == 1
   }
@@ -103,6 +141,7 @@ pub fn Atlas.places(self, item: Id, limit: Int) -> List<Place> {
 
 // Climbs from the item to the root, by each home in turn.
 fn Atlas.routes(self, item: Id, limit: Int) -> List<List<Home>> {
+  claim result.size == min(@path_count(item), max(limit, 0))
   claim every route in result { is_route(@source, item, route) }
   claim every place: Place {
     if place.leads_to(@source, item) {
@@ -112,6 +151,8 @@ fn Atlas.routes(self, item: Id, limit: Int) -> List<List<Home>> {
 
   var routes = List<List<Home>>(), climbs: List<List<Home>> = [[]]
   while routes.size < limit and climbs.pop() is some(climb) {
+    invariant routes.size <= max(limit, 0)
+    invariant routes.size + ways_by(@source, @homes, item, climbs) == @path_count(item)
     invariant every route in routes { is_route(@source, item, route) }
     invariant every each in climbs { is_climb(@source, item, each) }
 
@@ -128,6 +169,7 @@ fn Atlas.routes(self, item: Id, limit: Int) -> List<List<Home>> {
     } else {
       longer = homes_of(@homes, reached).map(home => [home] + climb)
       proof climbs_on(@source, @homes, item, climb, longer)
+      proof ways_are_shared_out(@source, @homes, item, climb, longer)
       climbs.append(longer.reversed())
     }
   }

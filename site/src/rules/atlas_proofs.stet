@@ -10,7 +10,7 @@ spec fn is_home(nesting: Nesting, item: Id, home: Home) -> Bool {
 }
 
 // Each item's list has each of its homes once, and nothing else.
-spec fn are_homes(nesting: Nesting, homes: Map<Id, List<Home>>) -> Bool {
+spec fn are_homes(nesting: Nesting, homes: Homes) -> Bool {
   every item: Id {
     every home: Home {
       homes_of(homes, item).count_of(home) == Int(is_home(nesting, item, home))
@@ -21,11 +21,13 @@ spec fn are_homes(nesting: Nesting, homes: Map<Id, List<Home>>) -> Bool {
 // How far a walk over the parents has got: through those that are `done`, and up to this child.
 spec data Progress { done: List<Id>, parent: Id, position: Int }
 
+spec fn finished(done: [Id]) -> Progress { Progress { done, parent: root, position: 0 } }
+
 spec fn Progress.has_passed(self, home: Home) -> Bool {
   @done.has(home.parent) or (home.parent == @parent and 0 <= home.position < @position)
 }
 
-spec fn has_found(nesting: Nesting, homes: Map<Id, List<Home>>, progress: Progress) -> Bool {
+spec fn has_found(nesting: Nesting, homes: Homes, progress: Progress) -> Bool {
   every item: Id {
     every home: Home {
       homes_of(homes, item).count_of(home)
@@ -40,7 +42,7 @@ spec fn home_at(nesting: Nesting, parent: Id, position: Int) -> Home {
   Home { parent, position, step: step_to(nesting, parent, position) }
 }
 
-proof fn mirror_has_two_homes(nesting: Nesting, homes: Map<Id, List<Home>>, item: Id) {
+proof fn mirror_has_two_homes(nesting: Nesting, homes: Homes, item: Id) {
   require are_homes(nesting, homes)
   claim nesting.mirrors(item) == (homes_of(homes, item).size > 1)
 
@@ -118,13 +120,7 @@ spec fn are_longer(longer: [List<Home>], homes: [Home], climb: [Home]) -> Bool {
   longer.size == homes.size and every at, each in longer { each == [homes[at]] + climb }
 }
 
-proof fn climbs_on(
-  nesting: Nesting,
-  homes: Map<Id, List<Home>>,
-  item: Id,
-  climb: [Home],
-  longer: [List<Home>],
-) {
+proof fn climbs_on(nesting: Nesting, homes: Homes, item: Id, climb: [Home], longer: [List<Home>]) {
   require are_homes(nesting, homes)
     and is_climb(nesting, item, climb)
     and top_of(item, climb) != root
@@ -153,7 +149,7 @@ proof fn climbs_on(
 // A place that ends with an unfinished climb comes to it by just one home.
 proof fn takes_one_home(
   nesting: Nesting,
-  homes: Map<Id, List<Home>>,
+  homes: Homes,
   item: Id,
   climb: [Home],
   longer: [List<Home>],

@@ -44,6 +44,20 @@ pub proof fn children_are_shown(nesting: Nesting, parent: Id) {
   holder_is_higher(nesting, root)
 }
 
+pub proof fn has_a_row(nesting: Nesting, outer: Id, item: Id) {
+  require nesting.shows(outer) and nesting.holds(outer, item)
+  claim any parent: Id {
+    any position in 0..nesting.children(parent).size { nesting.shows_at(item, parent, position) }
+  }
+
+  decreases height(nesting.lifts, outer)
+
+  children_are_shown(nesting, outer)
+  if nesting.children(outer).first_where(child => nesting.holds(child.item, item)) is some(child) {
+    has_a_row(nesting, child.item, item)
+  }
+}
+
 proof fn holder_is_higher(nesting: Nesting, outer: Id) {
   claim every inner: Id {
     if nesting.holds(outer, inner) { height(nesting.lifts, inner) < height(nesting.lifts, outer) }
