@@ -5,6 +5,8 @@
 //         - [ ] Proofread
 //     - Monday meeting
 //       - Checklist {mirror of #7}
+part lines_proofs
+
 import ./nesting { Id }
 import ./outline { Content, Mark }
 
@@ -18,19 +20,22 @@ const blanks = ascii_set(" \t")
 const backslash = ascii_set(`\`)
 
 pub fn write(line: Line) -> Text {
-  checkbox = match line.content.mark {
-    :note => ""
-    :open => "[ ] "
-    :done => "[x] "
-  }
+  words = with_tag(escape(line.content.text), line.tag)
+  "{" ".repeat(line.indent)}- {checkbox(line.content.mark)}{words}"
+}
 
-  tag = match line.tag {
-    some(:first(label)) => " \{#{label}}"
-    some(:repeat(label)) => " \{mirror of #{label}}"
-    none => ""
-  }
+table checkbox(mark: Mark) -> Str {
+  :note => ""
+  :open => "[ ] "
+  :done => "[x] "
+}
 
-  "{" ".repeat(line.indent)}- {checkbox}{escape(line.content.text)}{tag}"
+fn with_tag(words: Str, tag: Tag?) -> Text {
+  match tag {
+    some(:first(label)) => "{words} \{#{label}}"
+    some(:repeat(label)) => "{words} \{mirror of #{label}}"
+    none => words
+  }
 }
 
 // Any line can be read, so that lists from other programs can be pasted too.
@@ -92,7 +97,14 @@ fn starts_like_checkbox(text: Str) -> Bool {
 }
 
 fn ends_like_tag(text: Str) -> Bool {
+  claim result == (cut_tag(without_backslashes(text)).1 is not none)
+
   var bare = text
-  while bare.strip_suffix(`\`) is some(shorter) { bare = shorter }
+  while bare.strip_suffix(`\`) is some(shorter) {
+    invariant without_backslashes(bare) == without_backslashes(text)
+
+    bare = shorter
+  }
+
   cut_tag(bare).1 is not none
 }
