@@ -6,11 +6,17 @@ import ./outline { Outline }
 
 const indent_width = 2
 
+pub fn text_of(outline: Outline, tops: [Appearance]) -> Text {
+  lines.write_all(lines_of(outline, tops))
+}
+
 // An item is tagged even if its other appearances are outside these branches, so that it can join
 // them again when it's pasted.
-pub fn text_of(outline: Outline, tops: [Appearance]) -> Text {
+fn lines_of(outline: Outline, tops: [Appearance]) -> List<Line> {
   atlas = Atlas(outline.nesting)
-  var text = "", written = Set<Id>(), waiting = tops.reversed().map(top => (top.item, 0))
+  var copied = List<Line>()
+  var written = Set<Id>()
+  var waiting = tops.reversed().map(top => (top.item, 0))
   while waiting.pop() is some((item, indent)) {
     is_first = written.add(item)
     tag: Tag? = if not is_first {
@@ -21,7 +27,7 @@ pub fn text_of(outline: Outline, tops: [Appearance]) -> Text {
       none
     }
 
-    text.add("{lines.write(Line { indent, content: outline.contents[item], tag })}\n")
+    copied.push(Line { indent, content: outline.contents[item], tag })
     if is_first {
       for child in reverse outline.children(item) {
         waiting.push((child.item, indent + indent_width))
@@ -29,7 +35,7 @@ pub fn text_of(outline: Outline, tops: [Appearance]) -> Text {
     }
   }
 
-  text
+  copied
 }
 
 pub fn whole_text(outline: Outline) -> Text { text_of(outline, outline.children(root)) }

@@ -8,7 +8,7 @@
 part lines_proofs
 
 import ./nesting { Id }
-import ./outline { Content, Mark }
+import ./outline { Content, Mark, is_one_line }
 
 // A mirrored branch is written out at its `first` appearance, and only named at each `repeat`.
 pub type Tag = first(Id) | repeat(Id)
@@ -19,7 +19,28 @@ const tab_width = 4
 const blanks = ascii_set(" \t")
 const backslash = ascii_set(`\`)
 
-pub fn write(line: Line) -> Text {
+pub fn write_all(lines: [Line]) -> Text {
+  claim if every line in lines { is_one_line(line.content.text) } { read_all(result) == lines }
+
+  var text = ""
+  spec var written = List<List<u8>>()
+  for at, line in lines {
+    invariant text == joined(written) and are_written(written, lines[..at])
+
+    one = write(line)
+    text.add("{one}\n")
+    spec written += [one.bytes]
+  }
+
+  proof all_read_back(text, written, lines)
+  text
+}
+
+pub fn read_all(text: Str) -> List<Line> {
+  text.lines().filter(line => not line.is_blank()).map(line => read(line))
+}
+
+fn write(line: Line) -> Text {
   words = with_tag(escape(line.content.text), line.tag)
   "{" ".repeat(line.indent)}- {checkbox(line.content.mark)}{words}"
 }

@@ -43,3 +43,53 @@ spec fn without_backslashes(text: Str) -> Str {
   shorter = text.strip_suffix(`\`) else return text
   without_backslashes(shorter)
 }
+
+spec fn joined(texts: [List<u8>]) -> [u8] { texts.flat_map(text => text + "\n".bytes) }
+
+spec fn are_written(texts: [List<u8>], lines: [Line]) -> Bool {
+  texts.size == lines.size
+    and every at, line in lines { write(line) returns _ and write(line).bytes == texts[at] }
+}
+
+proof fn all_read_back(text: Str, written: [List<u8>], lines: [Line]) {
+  require text == joined(written) and are_written(written, lines)
+  claim if every line in lines { is_one_line(line.content.text) } { read_all(text) == lines }
+
+  if every line in lines { is_one_line(line.content.text) } {
+    prove every at, each in written { is_one_line(each) and each.size > 0 and each[0] < 128 } by {
+      is_a_line(lines[at])
+    }
+
+    splits_back(written)
+    prove text.lines().size == lines.size
+    prove every at, each in text.lines() {
+      each == write(lines[at]) and not each.is_blank() and read(each) == lines[at]
+    } by {
+      is_a_line(lines[at])
+      reads_back(lines[at])
+    }
+  }
+}
+
+proof fn is_a_line(line: Line) {
+  require is_one_line(line.content.text)
+
+  spec text = write(line)
+  claim is_one_line(text) and text.size > 0 and text[0] < 128
+  claim not text.is_blank()
+
+  prove text[line.indent] == '-'
+  utf8_chars_cut(text, line.indent)
+  prove utf8_chars(text.bytes[line.indent..]).has('-')
+}
+
+proof fn splits_back(texts: [List<u8>]) {
+  require every text in texts { is_one_line(text) }
+  claim joined(texts).line_list() == texts
+
+  if texts.size > 0 {
+    splits_back(texts[1..])
+    prove joined(texts) == texts[0] + "\n".bytes + joined(texts[1..])
+    prove joined(texts).find_or_end('\n') == texts[0].size
+  }
+}

@@ -13,6 +13,7 @@ pub type Outline {
   pub readonly next_id: Id,
 }
   claim every item, _ in @contents { item < @next_id }
+  claim every _, content in @contents { is_one_line(content.text) }
 
 pub fn Outline.new() -> Outline {
   var contents = Map<Id, Content>()
@@ -23,7 +24,12 @@ pub fn Outline.new() -> Outline {
 // An outline with these items, none of which appears anywhere yet.
 pub fn Outline.with_contents(contents: Map<Id, Content>, next_id: Id) -> Outline? {
   if not contents.has(root) or contents.any((item, _) => item >= next_id) { return none }
-  Outline { nesting: Nesting(), contents, next_id }
+  var outline = Outline { nesting: Nesting(), contents: Map(), next_id }
+  for item, content in contents {
+    outline.contents[item] = Content { text: one_line(content.text), mark: content.mark }
+  }
+
+  outline
 }
 
 pub fn Outline.same_as(self, other: Outline) -> Bool {
@@ -83,3 +89,5 @@ pub fn Outline.set_mark(edit self, item: Id, mark: Mark) { @contents[item].mark 
 
 // An item has to fit on one line when it's copied out as text.
 pub fn one_line(text: Str) -> Text { text.replace("\r", " ").replace("\n", " ") }
+
+pub spec fn is_one_line(text: [u8]) -> Bool { not text.has('\r') and not text.has('\n') }

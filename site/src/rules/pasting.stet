@@ -53,7 +53,7 @@ pub fn has_rows(text: Str) -> Bool {
 }
 
 fn read_draft(text: Str) -> Draft {
-  all_lines = text.lines().filter(line => not line.is_blank()).map(line => lines.read(line))
+  all_lines = lines.read_all(text)
   var draft = Draft {}, children = Map<Id, List<Appearance>>(), above = List<(Int, Id)>()
   items = draft.create_items(all_lines)
   for number, line in all_lines {

@@ -26,3 +26,9 @@ test "a loop, a missing item or a clash of ids is damage" {
   expect linking([(0, [1]), (1, []), (1, [])]).outline() is none
   expect linking([(0, [3]), (3, [])]).outline() is none
 }
+
+test "a line break in saved words doesn't become a second bullet when they're copied" {
+  var kept = linking([(0, [1]), (1, [])])
+  kept.items[1].text = "a\n- b"
+  expect whole_text(kept.outline() else panic("it isn't damaged")) == "- a - b\n"
+}
