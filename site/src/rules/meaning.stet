@@ -1,0 +1,149 @@
+// What indented lines stand for. Copying and pasting are both proved against this, and nothing here
+// is built into the page.
+part meaning_proofs
+
+import ./lines { Line }
+import ./nesting { Id }
+import ./outline { Outline, is_one_line }
+
+// A way down through some branches, by each row's position among its siblings.
+pub spec type Way = top(position: Int) | under(parent: Way, position: Int)
+
+pub spec fn item_at(outline: Outline, tops: [Id], way: Way) -> Id? {
+  match way {
+    :top(position) => tops.get(position)
+    :under(parent, position) => match item_at(outline, tops, parent) {
+      some(item) => outline.items_under(item).get(position)
+      none => none
+    }
+  }
+}
+
+// The number of the line that a way leads to. A repeat leads on to where its branch is written out.
+pub spec fn line_at(lines: [Line], way: Way) -> Int? {
+  match way {
+    :top(position) => child_line(lines, no_line, position)
+    :under(parent, position) => match line_at(lines, parent) {
+      some(number) => child_line(lines, number, position)
+      none => none
+    }
+  }
+}
+
+// Whether these branches have the rows that the lines do, with their words and checkboxes.
+pub spec fn reads_as(outline: Outline, tops: [Id], lines: [Line]) -> Bool {
+  every way: Way {
+    match (item_at(outline, tops, way), line_at(lines, way)) {
+      (some(item), some(number)) =>
+        lines.get(number) is some(line) and outline.contents.get(item) == line.content
+      (none, none) => true
+      else => false
+    }
+  }
+}
+
+// Whether ways that meet in the text also meet in the branches.
+pub spec fn has_mirrors_of(outline: Outline, tops: [Id], lines: [Line]) -> Bool {
+  every one: Way {
+    every other: Way {
+      if line_at(lines, one) == line_at(lines, other) {
+        item_at(outline, tops, one) == item_at(outline, tops, other)
+      }
+    }
+  }
+}
+
+pub spec fn label_at(lines: [Line], way: Way) -> Id? {
+  number = line_at(lines, way) else return none
+  if lines.get(number) is some(line) and line.tag is some(:first(label)) { label } else { none }
+}
+
+// Whether each labeled line's row is the very item that the label names.
+pub spec fn has_labeled_items(outline: Outline, tops: [Id], lines: [Line]) -> Bool {
+  every way: Way {
+    if label_at(lines, way) is some(label) { item_at(outline, tops, way) == label }
+  }
+}
+
+// What copying claims. The lines say what the branches do, each mirror has its id for a label, and
+// ways that meet in the branches meet in the text.
+pub spec fn is_copy_of(lines: [Line], outline: Outline, tops: [Id]) -> Bool {
+  is_tidy(lines)
+    and reads_as(outline, tops, lines)
+    and has_labeled_items(outline, tops, lines)
+    and (every way: Way {
+      if item_at(outline, tops, way) is some(item) and outline.nesting.mirrors(item) {
+        label_at(lines, way) == item
+      }
+    })
+    and every one: Way {
+      every other: Way {
+        if item_at(outline, tops, one) == item_at(outline, tops, other) {
+          line_at(lines, one) == line_at(lines, other)
+        }
+      }
+    }
+}
+
+// Lines as copying writes them. A label is written out once, above its repeats, and nothing is
+// indented under those.
+pub spec fn is_tidy(lines: [Line]) -> Bool {
+  every number, line in lines {
+    is_one_line(line.content.text)
+      and not is_repeat(lines, parent_line(lines[..number], line.indent))
+      and match line.tag {
+        some(:first(label)) => first_line(lines, label) == number
+        some(:repeat(label)) => first_line(lines, label) is some(first) and first < number
+        none => true
+      }
+  }
+}
+
+pub spec fn is_repeat(lines: [Line], number: Int) -> Bool {
+  lines.get(number) is some(line) and line.tag is some(:repeat(_))
+}
+
+pub spec fn first_line(lines: [Line], label: Id) -> Int? {
+  lines.find_where(line => line.tag == some(:first(label)))
+}
+
+// The line at which this one's branch is written out.
+pub spec fn written_at(lines: [Line], number: Int) -> Int {
+  if lines.get(number) is some(line) and line.tag is some(:repeat(label)) {
+    first_line(lines, label) else number
+  } else {
+    number
+  }
+}
+
+// What the lines at the top have for a parent.
+pub const no_line = -1
+
+// The parent of a line that comes after these: the last of them that's indented less.
+pub spec fn parent_line(above: [Line], indent: Int) -> Int {
+  claim no_line <= result < above.size
+
+  last = above.last() else return no_line
+  if last.indent < indent { above.size - 1 } else { parent_line(above[..above.size - 1], indent) }
+}
+
+pub spec fn lines_under(lines: [Line], parent: Int) -> [Int] {
+  claim every number in result {
+    0 <= number < lines.size
+      and parent < number
+      and parent_line(lines[..number], lines[number].indent) == parent
+  }
+
+  last = lines.last() else return []
+  above = lines[..lines.size - 1]
+  if parent_line(above, last.indent) == parent {
+    lines_under(above, parent) + [above.size]
+  } else {
+    lines_under(above, parent)
+  }
+}
+
+spec fn child_line(lines: [Line], parent: Int, position: Int) -> Int? {
+  number = lines_under(lines, parent).get(position) else return none
+  written_at(lines, number)
+}
