@@ -88,6 +88,10 @@ pub fn Outline.set_text(edit self, item: Id, text: Str) { @contents[item].text =
 pub fn Outline.set_mark(edit self, item: Id, mark: Mark) { @contents[item].mark = mark }
 
 // An item has to fit on one line when it's copied out as text.
-pub fn one_line(text: Str) -> Text { text.replace("\r", " ").replace("\n", " ") }
+pub fn one_line(text: Str) -> Text {
+  claim is_one_line(result) and if is_one_line(text) { result == text }
+
+  text.replace("\r", " ").replace("\n", " ")
+}
 
 pub spec fn is_one_line(text: [u8]) -> Bool { not text.has('\r') and not text.has('\n') }

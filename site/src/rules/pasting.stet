@@ -1,6 +1,9 @@
 // Reads indented text into an outline. The text first becomes a draft, which is a small outline of
 // its own, and then the draft's items are brought across.
+part drafting_proofs
+
 import ./lines { Line }
+import ./meaning { is_tidy }
 import ./nesting { Appearance, Id, root }
 import ./outline { Outline }
 
@@ -32,7 +35,7 @@ pub fn paste(edit outline: Outline, parent: Id, at: Int, text: Str) -> Int {
       and rows[..at] + rows[at + result..] == (old outline).children(parent)
   }
 
-  draft = read_draft(text)
+  draft = read_draft(lines.read_all(text))
   var grown = outline
   tops = bring_across(edit grown, draft)
   grown.nesting.insert(parent, at, tops)
@@ -52,13 +55,48 @@ pub fn has_rows(text: Str) -> Bool {
   line.has('\n') or lines.read(line).tag is not none or (line.starts_with("- ") and text.has('\n'))
 }
 
-fn read_draft(text: Str) -> Draft {
-  all_lines = lines.read_all(text)
-  var draft = Draft {}, children = Map<Id, List<Appearance>>(), above = List<(Int, Id)>()
+fn read_draft(all_lines: [Line]) -> Draft {
+  claim if succeeds and is_tidy(all_lines) {
+    any items: List<Id> { is_draft_of(result, all_lines, items) }
+  }
+
+  var draft = Draft {}
   items = draft.create_items(all_lines)
+  children = children_by_indent(all_lines, items)
+  spec unnested = draft
+  for parent, list in children {
+    invariant identical(draft.outline.contents, unnested.outline.contents)
+    invariant every each: Id {
+      draft.outline.children(each) == if _rest.has(each) { [] } else { rows_in(children, each) }
+    }
+
+    draft.outline.nesting.insert(parent, 0, list)
+  }
+
+  prove if is_tidy(all_lines) { is_draft_of(draft, all_lines, items) }
+  draft
+}
+
+fn children_by_indent(all_lines: [Line], items: [Id]) -> Map<Id, List<Appearance>> {
+  claim if are_numbered(all_lines, items) { are_listed(result, all_lines, items, all_lines.size) }
+
+  var children = Map<Id, List<Appearance>>(), above = List<(Int, Id)>()
   for number, line in all_lines {
-    while above.last() is some((indent, _)) and indent >= line.indent { _ = above.pop() }
+    invariant if are_numbered(all_lines, items) { are_listed(children, all_lines, items, number) }
+    invariant every indent: Size {
+      parent_in(above, indent) == parent_item(all_lines[..number], items, indent)
+    }
+
+    while above.last() is some((indent, _)) and indent >= line.indent {
+      invariant every less in 0..=line.indent {
+        parent_in(above, less) == parent_item(all_lines[..number], items, less)
+      }
+
+      _ = above.pop()
+    }
+
     parent = above.last()?.1 else root
+    prove parent == parent_item(all_lines[..number], items, line.indent)
 
     // Repeats arrive folded, so that the outline looks like the text.
     appearance = Appearance { item: items[number], is_folded: line.tag is some(:repeat(_)) }
@@ -66,15 +104,23 @@ fn read_draft(text: Str) -> Draft {
     above.push((line.indent, items[number]))
   }
 
-  for parent, list in children { draft.outline.nesting.insert(parent, 0, list) }
-  draft
+  children
 }
 
 // Returns the item that each line stands for. A repeat means the nearest branch above it that has
 // its label, or else the first one below.
 fn Draft.create_items(edit self, all_lines: [Line]) -> List<Id> {
+  proved require @labels.is_empty() and @named_only.is_empty() and @outline.contents.has(root)
+  claim identical(@outline.nesting, (old @outline).nesting)
+  claim if is_tidy(all_lines) {
+    has_created(self, all_lines, result, all_lines.size) and are_numbered(all_lines, result)
+  }
+
   var items = List.filled(all_lines.size, root), labeled = Map<Id, Id>()
   for number, line in all_lines {
+    invariant identical(@outline.nesting, (old @outline).nesting)
+    invariant if is_tidy(all_lines) { has_created(self, all_lines, items, number) }
+
     if line.tag is some(:repeat(_)) { continue }
     items[number] = @outline.create(line.content)
     if line.tag is some(:first(label)) {
@@ -84,6 +130,12 @@ fn Draft.create_items(edit self, all_lines: [Line]) -> List<Id> {
   }
 
   for number, line in all_lines {
+    invariant identical(@outline.nesting, (old @outline).nesting)
+    invariant if is_tidy(all_lines) {
+      has_created(self, all_lines, items, all_lines.size)
+        and are_tied(all_lines, items, labeled, number)
+    }
+
     match line.tag {
       some(:first(label)) => labeled[label] = items[number]
       some(:repeat(label)) => {
