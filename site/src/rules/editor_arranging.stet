@@ -1,6 +1,8 @@
 // Moving, mirroring, ticking and deleting whole rows.
 part of editor
 
+import ./lines { Line }
+import ./meaning { has_mirrors_of, is_tidy, reads_as }
 import ./nesting { Id, keeps_branch }
 import ./pasting
 
@@ -219,6 +221,18 @@ spec fn loses_only_blank_row(before: Editor, after: Outline) -> Bool {
     }
 }
 
+spec fn has_arrived(copied: [Line], before: Editor, after: Outline) -> Bool {
+  gap = before.insertion_gap()
+  (parent, start) = (gap.parent.item(), before.arrival_position())
+  now = after.items_under(parent)
+  end = now.size - (before.outline.children(parent).size - gap.at)
+  if before.outline.contents.has(parent) {
+    0 <= start <= end <= now.size
+      and reads_as(after, now[start..end], copied)
+      and has_mirrors_of(after, now[start..end], copied)
+  }
+}
+
 spec fn Editor.arrival_position(self) -> Int {
   is_in_blank_row =
     @cursor is :typing(place, _) and place != @zoom and @outline.is_bare(place.item())
@@ -230,6 +244,12 @@ pub fn Editor.paste(edit self, text: Str) {
   claim if fails { identical(self, old self) }
   claim if succeeds and not text.is_blank() { loses_only_blank_row(old self, @outline) }
   claim if text.is_blank() { identical(self, old self) }
+
+  // Copied text arrives at the cursor with its mirrors. `pasting.paste` claims more about that.
+  spec copied = lines.read_all(text)
+  claim if succeeds and not text.is_blank() and is_tidy(copied) {
+    has_arrived(copied, old self, @outline)
+  }
 
   if text.is_blank() { return }
   var next = self

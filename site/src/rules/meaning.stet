@@ -19,6 +19,53 @@ pub spec fn item_at(outline: Outline, tops: [Id], way: Way) -> Id? {
   }
 }
 
+// Whatever is copied pastes back with its mirrors intact, in the same outline or any other.
+pub proof fn pastes_back(
+  source: Outline,
+  copied: List<Id>,
+  lines: [Line],
+  before: Outline,
+  after: Outline,
+  pasted: [Id],
+) {
+  require copied.size <= 1 << 48  // No list that code can hold is longer.
+  require is_copy_of(lines, source, copied) and is_paste_of(lines, before, after, pasted)
+
+  // It has the same rows, in the same order and nesting, with the same words and checkboxes.
+  claim every way: Way {
+    match (item_at(source, copied, way), item_at(after, pasted, way)) {
+      (some(was), some(now)) => after.contents.get(now) == source.contents.get(was)
+      (none, none) => true
+      else => false
+    }
+  }
+
+  // Two rows that were one bullet are still one. Two that are now one new bullet were one before.
+  claim every one: Way {
+    every other: Way {
+      were_one = item_at(source, copied, one) == item_at(source, copied, other)
+      are_one = item_at(after, pasted, one) == item_at(after, pasted, other)
+      is_new = item_at(after, pasted, one) is some(item) and not before.contents.has(item)
+      if were_one { are_one } else { not (are_one and is_new) }
+    }
+  } by {
+    cases line_at(lines, one) == line_at(lines, other)
+  }
+
+  // While the copied branches are as they were, each mirror in them joins its other places again.
+  claim if identical(before.contents, source.contents)
+      and every way: Way { item_at(before, copied, way) == item_at(source, copied, way) } {
+    every way: Way {
+      if item_at(source, copied, way) is some(item) and source.nesting.mirrors(item) {
+        item_at(after, pasted, way) == item
+      }
+    }
+  } by {
+    prove reads_as(before, copied, lines) and has_labeled_items(before, copied, lines)
+    prove rejoins(lines, before, copied, after, pasted)
+  }
+}
+
 // The number of the line that a way leads to. A repeat leads on to where its branch is written out.
 pub spec fn line_at(lines: [Line], way: Way) -> Int? {
   match way {
@@ -66,10 +113,11 @@ pub spec fn has_labeled_items(outline: Outline, tops: [Id], lines: [Line]) -> Bo
 }
 
 // What copying claims. The lines say what the branches do, each mirror has its id for a label, and
-// ways that meet in the branches meet in the text.
+// two ways meet in the text just when they meet in the branches.
 pub spec fn is_copy_of(lines: [Line], outline: Outline, tops: [Id]) -> Bool {
   is_tidy(lines)
     and reads_as(outline, tops, lines)
+    and has_mirrors_of(outline, tops, lines)
     and has_labeled_items(outline, tops, lines)
     and (every way: Way {
       if item_at(outline, tops, way) is some(item) and outline.nesting.mirrors(item) {
@@ -83,6 +131,38 @@ pub spec fn is_copy_of(lines: [Line], outline: Outline, tops: [Id]) -> Bool {
         }
       }
     }
+}
+
+// What pasting claims of the rows that it adds. They say what the lines do, with the same mirrors
+// and no new ones. Labeled branches join the originals, if what was copied is still there.
+pub spec fn is_paste_of(lines: [Line], before: Outline, after: Outline, tops: [Id]) -> Bool {
+  reads_as(after, tops, lines)
+    and has_mirrors_of(after, tops, lines)
+    and adds_no_mirror(lines, before, after, tops)
+    and every originals: List<Id> { rejoins(lines, before, originals, after, tops) }
+}
+
+spec fn adds_no_mirror(lines: [Line], before: Outline, after: Outline, tops: [Id]) -> Bool {
+  every one: Way {
+    every other: Way {
+      if item_at(after, tops, one) == item_at(after, tops, other)
+          and line_at(lines, one) != line_at(lines, other) {
+        item_at(after, tops, one) is some(item) and before.contents.has(item)
+      }
+    }
+  }
+}
+
+spec fn rejoins(
+  lines: [Line],
+  before: Outline,
+  originals: [Id],
+  after: Outline,
+  tops: [Id],
+) -> Bool {
+  if reads_as(before, originals, lines) and has_labeled_items(before, originals, lines) {
+    has_labeled_items(after, tops, lines)
+  }
 }
 
 // Lines as copying writes them. A label is written out once, above its repeats, and nothing is

@@ -58,3 +58,29 @@ proof fn way_leads_alike(items: [Id], lines: [Line], outline: Outline, tops: [Id
 
   if way is :under(parent, _) { way_leads_alike(items, lines, outline, tops, parent) }
 }
+
+pub proof fn unlabeled_line_has_one_row(lines: [Line], one: Way, other: Way) {
+  require line_at(lines, one) is not none
+    and line_at(lines, one) == line_at(lines, other)
+    and label_at(lines, one) is none
+  claim match (one, other) {
+    (:top(position), :top(other_position)) => position == other_position
+    (:under(parent, position), :under(other_parent, other_position)) =>
+      position == other_position and line_at(lines, parent) == line_at(lines, other_parent)
+    else => false
+  }
+
+  lines_are_in_order(lines, no_line)
+  if one is :under(parent, _) and line_at(lines, parent) is some(number) {
+    lines_are_in_order(lines, number)
+  }
+}
+
+proof fn lines_are_in_order(lines: [Line], parent: Int) {
+  spec numbers = lines_under(lines, parent)
+  claim every later in 0..numbers.size {
+    every earlier in 0..later { numbers[earlier] < numbers[later] }
+  }
+
+  if lines.size > 0 { lines_are_in_order(lines[..lines.size - 1], parent) }
+}

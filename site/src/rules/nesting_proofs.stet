@@ -25,6 +25,13 @@ pub proof fn never_inside_itself(nesting: Nesting, item: Id) {
   holder_is_higher(nesting, item)
 }
 
+// A number that gets smaller on the way down, for proofs that go through a branch.
+pub spec fn Nesting.height_of(self, item: Id) -> Int {
+  claim result >= 0
+
+  height(@lifts, item)
+}
+
 // A number that gets smaller on the way up, for proofs that climb to the root.
 pub spec fn Nesting.level(self, item: Id) -> Int {
   claim result >= 0
@@ -89,7 +96,7 @@ proof fn holds_children(nesting: Nesting, outer: Id, middle: Id) {
   }
 }
 
-proof fn covers_children(nesting: Nesting, tops: [Appearance], item: Id) {
+pub proof fn covers_children(nesting: Nesting, tops: [Appearance], item: Id) {
   require nesting.covers(tops, item)
   claim every child in nesting.children(item) { nesting.covers(tops, child.item) }
 

@@ -67,6 +67,7 @@ pub fn Outline.mark(self, item: Id) -> Mark { @contents[item].mark }
 
 // Makes an item that doesn't appear anywhere yet.
 pub fn Outline.create(edit self, content: Content) -> Id {
+  require @children(@next_id).is_empty()
   claim not (old @contents).has(result)
   claim every item, kept in old @contents { @contents.get(item) == kept }
 

@@ -1,9 +1,9 @@
 // Reads indented text into an outline. The text first becomes a draft, which is a small outline of
 // its own, and then the draft's items are brought across.
-part drafting_proofs
+part drafting_proofs, pasting_proofs
 
 import ./lines { Line }
-import ./meaning { is_tidy }
+import ./meaning { is_paste_of, is_tidy }
 import ./nesting { Appearance, Id, root }
 import ./outline { Outline }
 
@@ -35,10 +35,28 @@ pub fn paste(edit outline: Outline, parent: Id, at: Int, text: Str) -> Int {
       and rows[..at] + rows[at + result..] == (old outline).children(parent)
   }
 
-  draft = read_draft(lines.read_all(text))
+  // If the text was copied from an outline, the rows that are gained stand for it.
+  claim if succeeds and (old outline).contents.has(parent) and is_tidy(lines.read_all(text)) {
+    is_paste_of(
+      lines.read_all(text),
+      old outline,
+      outline,
+      outline.items_under(parent)[at..at + result],
+    )
+  }
+
+  all_lines = lines.read_all(text)
+  draft = read_draft(all_lines)
   var grown = outline
   tops = bring_across(edit grown, draft)
+  spec unplaced = grown
   grown.nesting.insert(parent, at, tops)
+  prove if is_tidy(all_lines) { is_paste_of(all_lines, outline, grown, items_of(tops)) } by {
+    brought_draft_is_paste(all_lines, draft, outline, unplaced, items_of(tops))
+    placing_changes_no_way(unplaced, grown, parent, tops)
+  }
+
+  prove grown.items_under(parent)[at..at + tops.size] == items_of(tops)
   outline = grown
   tops.size
 }
@@ -156,23 +174,34 @@ fn Draft.create_named_only(edit self, line: Line, label: Id) -> Id {
   item
 }
 
-spec fn only_adds(before: Outline, after: Outline) -> Bool {
-  every item, content in before.contents {
-    after.contents.get(item) == content and after.children(item) == before.children(item)
-  }
-}
-
 // Gives each of the draft's items a counterpart in the outline, and returns the top ones.
 fn bring_across(edit outline: Outline, draft: Draft) -> List<Appearance> {
   claim only_adds(old outline, outline)
+  claim if succeeds {
+    any chosen: Map<Id, Id> {
+      is_brought(draft, old outline, outline, chosen, items_of(result))
+    }
+  }
 
-  rejoined = draft.labels.filter((item, label) => draft.reads_the_same(item, outline, label))
-  var counterparts = rejoined, created = List<Id>()
+  var counterparts = draft.rejoined(outline), created = List<Id>()
   var waiting = draft.outline.children(root).reversed()
   while waiting.pop() is some(next) {
-    invariant only_adds(old outline, outline)
-    invariant every item in created {
-      counterparts.get(item) is some(new) and not (old outline).contents.has(new)
+    invariant only_adds(old outline, outline) and identical(outline.nesting, (old outline).nesting)
+    invariant are_counterparts(draft, old outline, outline, counterparts)
+    invariant every item: Id {
+      created.count_of(item) == Int(is_new(old outline, counterparts, item))
+    }
+
+    invariant every _, theirs in counterparts {
+      (old outline).contents.has(theirs) or outline.children(theirs).is_empty()
+    }
+
+    invariant every parent: Id {
+      if parent == root or created.has(parent) {
+        every child in draft.outline.children(parent) {
+          counterparts.has(child.item) or waiting.has(child)
+        }
+      }
     }
 
     if counterparts.has(next.item) { continue }
@@ -181,8 +210,17 @@ fn bring_across(edit outline: Outline, draft: Draft) -> List<Appearance> {
     waiting.append(draft.outline.children(next.item).reversed())
   }
 
-  for item in created {
-    invariant only_adds(old outline, outline)
+  spec unnested = outline
+  for at, item in created {
+    invariant only_adds(old outline, outline) and identical(outline.contents, unnested.contents)
+    invariant every number, each in created {
+      counterparts.get(each) is some(new)
+        and if number < at {
+          are_rows_for(draft, counterparts, each, outline.items_under(new))
+        } else {
+          outline.children(new).is_empty()
+        }
+    }
 
     outline.nesting.insert(counterparts[item], 0, draft.children_as(item, counterparts))
   }
@@ -190,17 +228,42 @@ fn bring_across(edit outline: Outline, draft: Draft) -> List<Appearance> {
   draft.children_as(root, counterparts)
 }
 
+// The labeled items that join the outline's own.
+fn Draft.rejoined(self, outline: Outline) -> Map<Id, Id> {
+  claim every item, label in result { @agrees(item, outline, label) }
+  claim every item, label in @labels {
+    if @agrees(item, outline, label) { result.get(item) == label }
+  }
+
+  var found = Map<Id, Id>()
+  for item, label in @labels {
+    if @reads_the_same(item, outline, label) { found[item] = label }
+  }
+
+  found
+}
+
 fn Draft.children_as(self, parent: Id, counterparts: Map<Id, Id>) -> List<Appearance> {
+  claim are_rows_for(self, counterparts, parent, items_of(result))
+
   @outline.children(parent).map(child => Appearance { ..child, item: counterparts[child.item] })
 }
 
 // A tagged branch joins the one that it was copied from only if the two still agree throughout.
 // Otherwise one version would have to be thrown away, or the label is from another outline.
 fn Draft.reads_the_same(self, top: Id, outline: Outline, original: Id) -> Bool {
+  claim result == @agrees(top, outline, original)
+
   if not outline.contents.has(original) { return false }
 
   var compared = Set<(Id, Id)>(), waiting: List<(Id, Id)> = [(top, original)]
   while waiting.pop() is some((ours, theirs)) {
+    invariant compared.has((top, original)) or waiting.has((top, original))
+    invariant every pair in compared { @is_compared(pair, outline, compared, waiting) }
+    invariant if @agrees(top, outline, original) {
+      every pair in waiting { @agrees(pair.0, outline, pair.1) }
+    }
+
     if not compared.add((ours, theirs)) { continue }
     if @outline.contents[ours] != outline.contents[theirs] { return false }
     if @labels.get(ours) is some(label) and label != theirs { return false }
@@ -208,10 +271,21 @@ fn Draft.reads_the_same(self, top: Id, outline: Outline, original: Id) -> Bool {
     (our_children, their_children) = (@outline.children(ours), outline.children(theirs))
     if @named_only.has(ours) and our_children.is_empty() { continue }
     if our_children.size != their_children.size { return false }
+    spec earlier = waiting
     for position, child in our_children {
+      invariant waiting.size == earlier.size + position and earlier.is_prefix_of(waiting)
+      invariant every done in 0..position {
+        waiting.has((our_children[done].item, their_children[done].item))
+      }
+
+      invariant if @agrees(top, outline, original) {
+        every pair in waiting { @agrees(pair.0, outline, pair.1) }
+      }
+
       waiting.push((child.item, their_children[position].item))
     }
   }
 
+  proof compared_pairs_agree(self, outline, compared, top, original)
   true
 }
