@@ -70,7 +70,8 @@ pub fn outline_of(text: Str) -> Outline {
 // Whether a text is meant as rows, and not as words to go in one.
 pub fn has_rows(text: Str) -> Bool {
   line = text.trim()
-  line.has('\n') or lines.read(line).tag is not none or (line.starts_with("- ") and text.has('\n'))
+  is_one_bullet = text.trim_start().starts_with("- ") and text.has('\n')
+  line.has('\n') or lines.read(line).tag is not none or is_one_bullet
 }
 
 fn read_draft(all_lines: [Line]) -> Draft {

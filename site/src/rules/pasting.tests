@@ -93,9 +93,41 @@ test "mirrors inside mirrors don't make the text or the work grow" {
 }
 
 expect has_rows("a\nb") and has_rows("- [ ] a\n") and not has_rows("a\n") and not has_rows("- a")
+expect has_rows("- \n") and not has_rows("-\n")
 
 test "a branch doesn't join a lookalike if that would part it from a mirror of its child" {
   var outline = outline_of("- A\n  - B")
   _ = paste(edit outline, root, 1, "- A \{#1}\n  - B \{#9}\n- B \{mirror of #9}")
   expect whole_text(outline) == "- A\n  - B\n- A\n  - B \{#4}\n- B \{mirror of #4}\n"
+}
+
+test "whatever is copied is taken for rows when it's pasted" (
+  steps: List<Growth>,
+  content: Content,
+) {
+  var outline = grown(steps)
+  _ = outline.add(root, 0, content)
+  expect has_rows(text_of(outline, outline.children(root)[..1])) and has_rows(whole_text(outline))
+}
+
+fn is_refused(take outline: Outline, parent: Id, text: Str) -> Bool {
+  _ = paste(edit outline, parent, 0, text) catch _ { return true }
+  false
+}
+
+test "a copied row is refused just where one of its mirrors would be inside itself" (
+  steps: List<Growth>,
+  row: u8,
+) {
+  var outline = grown(steps)
+  _ = outline.add(root, 0, Content {})
+  (everywhere, atlas) = (all_places(outline), Atlas(outline.nesting))
+  copied = everywhere[Int(row) % everywhere.size]
+  mirrors =
+    ([copied] + all_places(outline, under: copied)).filter(place => atlas.is_mirrored(place.item()))
+  inside = mirrors.flat_map(place => [place] + all_places(outline, under: place))
+  text = text_of(outline, [Appearance { item: copied.item() }])
+  for parent in atlas.items {
+    expect is_refused(outline, parent, text) == inside.any(place => place.item() == parent)
+  }
 }
