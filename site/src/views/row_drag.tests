@@ -1,4 +1,4 @@
-import test_tabs { BrowserTab, css, open_tab, wait }
+import test_tabs { BrowserTab, css, open_blank_tab, open_tab, role, wait }
 import ../driving { field, shown }
 
 with test_tabs
@@ -58,4 +58,68 @@ test "a drop does nothing if another tab has deleted what's held" {
   wait(1s)
   tab.pointer_up()
   expect shown(tab) == shown(other) and tab.count(field([13])) == 1
+}
+
+// Opens the page on a touch screen, and puts a finger on Someday's bullet.
+fn touch_someday() -> BrowserTab {
+  tab = open_blank_tab()
+  tab.add_touch_screen()
+  tab.resize(800, 1200)
+  tab.visit("/")
+  tab.finger_down("Zoom into Someday", 8.0, 8.0)
+  tab
+}
+
+fn slide_over(tab: BrowserTab, row: [Int]) {
+  tab.finger_move(field(row), 40.0, tab.bounding_box(field(row)).height / 2.0)
+}
+
+test "a finger that rests on a bullet lifts it, and drops it where it lets go" {
+  tab = touch_someday()
+  wait(1s)
+  slide_over(tab, [1, 2])
+  expect tab.has_text(css(".drag-label"), "Move “Someday”")
+  tab.finger_up()
+  expect tab.count(field([1, 2, 13])) == 1 and tab.count(field([13])) == 0
+  expect tab.texts(css("h1")) == ["All notes"] and tab.count(css(".drag-label")) == 0
+}
+
+test "a finger that slides at once, or is interrupted, moves nothing" {
+  is_interrupted = each(false, true)
+  tab = touch_someday()
+  if is_interrupted { wait(1s) }
+  slide_over(tab, [1, 2])
+  expect tab.count(css(".drag-label")) == Int(is_interrupted)
+  if is_interrupted { tab.cancel_touch() } else { tab.finger_up() }
+  expect tab.is_disabled("Undo") and tab.count(css(".drag-label")) == 0
+}
+
+// A phone sends this event on a long press, though the test's browser doesn't.
+test "a finger that rests on a bullet doesn't open its menu" {
+  tab = touch_someday()
+  wait(1s)
+  tab.fire_event("Zoom into Someday", "contextmenu")
+  expect tab.count(role(:menu)) == 0
+  tab.cancel_touch()
+  tab.fire_event("Zoom into Someday", "contextmenu")
+  expect tab.count(role(:menu)) == 1
+}
+
+test "a drop just below an unfolded row goes before its first child" {
+  tab = open_tab("/")
+  hold(tab, "Someday", [1, 3], 27.0)
+  tab.pointer_up()
+  expect shown(tab)[2..5] == ["Launch checklist", "Someday", "Photograph the bread"]
+  expect tab.count(field([9, 3, 13])) == 1
+}
+
+test "dragging one of the selected rows takes them all" {
+  tab = open_tab("/")
+  tab.press_in(field([1, 3, 5]), "escape")
+  tab.press("shift+down")
+  tab.hover(css(".line:has(#text-1_0-3_0-6_0) .bullet"))
+  tab.pointer_down()
+  tab.point_at(field([1]), 40.0, 3.0)
+  tab.pointer_up()
+  expect shown(tab)[..2] == ["Proofread the menu", "Test a card payment"] and shown(tab).size == 17
 }
