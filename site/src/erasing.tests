@@ -78,6 +78,42 @@ test "leaving a bullet that still has words ends the erasing" {
   expect read_rows(tab) == "Project / Call / Meeting / Agenda / Minutes"
 }
 
+// A browser tells the field of this, though it keeps the caret. The test's browser doesn't, so the
+// two events are sent by hand.
+fn visit_other_window(tab: BrowserTab) {
+  tab.fire_event(in_meeting(), "blur")
+  tab.hide()
+  tab.show()
+  tab.fire_event(in_meeting(), "focus")
+}
+
+test "leaving for another window ends an erasing, unless the words have all gone" {
+  (erased, due) = each((4, "Call"), (8, "Call Sam"))
+  tab = open_meeting()
+  backspace(tab, erased)
+  visit_other_window(tab)
+  backspace(tab, 9 - erased)
+  expect read_rows(tab) == "Project / {due} / Meeting / Agenda / Minutes"
+}
+
+test "an erasing that Undo lands partway through goes on" {
+  tab = open_meeting()
+  backspace(tab, 4)
+  wait(3s)
+  press_all(tab, "x ctrl+z")
+  expect words_at_caret(tab) == "Call"
+  backspace(tab, 5)
+  expect read_rows(tab) == "Project / Call Sam / Meeting / Agenda / Minutes"
+}
+
+test "a refused paste leaves an emptied mirror blank, and its words can still come back" {
+  tab = open_erased()
+  tab.paste(in_meeting(), "- A \{#90}\n  - A \{mirror of #90}")
+  expect read_rows(tab) == "Project /  / Meeting / Agenda /  / Minutes"
+  tab.press("backspace")
+  expect read_rows(tab) == "Project / Call Sam / Meeting / Agenda / Minutes"
+}
+
 test "a mirror can be emptied in one place and deleted in another" {
   tab = open_erased()
   tab.press_in(in_project(), "backspace")
