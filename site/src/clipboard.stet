@@ -2,12 +2,13 @@
 import widgets/toasts
 import ./notebook
 import ./rules/copying
-import ./rules/editor { Run }
+import ./rules/editor { Editor, Run }
 import ./rules/pasting
 import ./views/words
 
 pub action copy_rows(run: Run, cuts: Bool) {
   skip if running
+  claim before Editor.cut(_, _) { write returned true }
 
   (before, name) = (notebook.now(), words.rows(notebook.outline, run))
   if not await write(copying.text_of(before.outline, run.appearances(before.outline))) { return }

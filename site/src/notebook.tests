@@ -47,3 +47,22 @@ test "when the browser won't save, the page says so and keeps the work on screen
   tab.type(field([1, 3, 5]), "Unsaved")
   expect tab.value(field([9, 3, 5])) == "Unsaved" and tab.has_text(css(".alert"), "isn’t saving")
 }
+
+test "if two tabs save without hearing each other, the later one's outline is kept whole" {
+  (first, second) = (open_tab("/"), open_tab("/", browser: "elsewhere"))
+  second.type(field([1, 8]), "Earlier")
+  first.store(:unsent, "outline", second.stored(:unsent, "outline"), is_heard: false)
+  first.press_in(field([1, 3]), "ctrl+shift+backspace")
+  later = shown(first)
+  first.reload()
+  expect shown(first) == later and later.size == 14 and not later.has("Earlier")
+}
+
+test "a fold inside a mirrored branch is shared, and outlasts a reload" {
+  tab = open_tab("/")
+  tab.press_in(field([1, 3, 6]), "tab")
+  expect tab.count(field([9, 3, 5, 6])) == 1
+  tab.press_in(field([1, 3, 5]), "ctrl+up")
+  tab.reload()
+  expect tab.count(field([9, 3, 5])) == 1 and tab.count(field([9, 3, 5, 6])) == 0
+}

@@ -2,7 +2,7 @@
 part editor_arranging, editor_erasing, editor_moving, editor_selecting, editor_typing
 
 import ./nesting { Appearance }
-import ./outline { Content, Mark, Outline, differs_only_under, keeps_words }
+import ./outline { Content, Mark, Outline, differs_only_in, differs_only_under, keeps_words }
 import ./places { Place }
 import ./rows { Fold }
 

@@ -3,7 +3,7 @@ part of editor
 
 import ./lines { Line }
 import ./meaning { has_mirrors_of, is_tidy, reads_as }
-import ./nesting { Id, keeps_branch }
+import ./nesting { Id, items_of, keeps_branch }
 import ./pasting
 
 // The space before child number `at`.
@@ -175,6 +175,8 @@ fn Editor.row_nearest(self, gap: Gap) -> Place? {
 
 // Notes become to-dos, open to-dos are done, and if all were done, they're opened again.
 pub fn Editor.tick(edit self, run: Run) {
+  claim differs_only_in(old @outline, @outline, items_of(run.appearances(old @outline)))
+
   if @has_mark(run, :open) {
     @replace_marks(run, :open, :done)
   } else if @has_mark(run, :done) {
@@ -185,6 +187,8 @@ pub fn Editor.tick(edit self, run: Run) {
 }
 
 pub fn Editor.toggle_checkboxes(edit self, run: Run) {
+  claim differs_only_in(old @outline, @outline, items_of(run.appearances(old @outline)))
+
   if @has_mark(run, :note) { return @replace_marks(run, :note, :open) }
   @replace_marks(run, :open, :note)
   @replace_marks(run, :done, :note)
@@ -195,6 +199,8 @@ fn Editor.has_mark(self, run: Run, mark: Mark) -> Bool {
 }
 
 fn Editor.replace_marks(edit self, run: Run, from: Mark, to: Mark) {
+  claim differs_only_in(old @outline, @outline, items_of(run.appearances(old @outline)))
+
   for row in run.appearances(@outline) {
     if @outline.mark(row.item) == from { @outline.set_mark(row.item, to) }
   }

@@ -8,6 +8,9 @@ pub data Erasing { words: Text, is_on_hold: Bool = false }
 
 // Takes what's left of a row's text, after an edit that only took characters away.
 pub fn Editor.erase_to(edit self, place: Place, text: Str, caret: Int) {
+  claim differs_only_in(old @outline, @outline, [place.item()])
+  claim @outline.contents.get(place.item())?.text == outline.one_line(text)
+
   item = place.item()
   @erasings[item] = Erasing { words: @words_before_erasing(item) }
   @outline.set_text(item, text)

@@ -13,6 +13,11 @@ pub const mirror_shorthand = "(("
 
 // Takes the text of a row that has been typed in. "[] " at the start of a note makes it a to-do.
 pub fn Editor.write(edit self, place: Place, text: Str, caret: Int) {
+  claim differs_only_in(old @outline, @outline, [place.item()])
+  claim if not text.starts_with("[") {
+    @outline.contents.get(place.item())?.text == outline.one_line(text)
+  }
+
   item = place.item()
   words = @words_before_erasing(item)
   @set_words(item, text)

@@ -61,6 +61,14 @@ pub spec fn keeps_words(before: Outline, after: Outline) -> Bool {
   }
 }
 
+// Whether only these items' words or checkboxes differ. Every row is still the item that it was,
+// so the change shows in all of their places.
+pub spec fn differs_only_in(before: Outline, after: Outline, items: [Id]) -> Bool {
+  identical(after.nesting, before.nesting) and every other: Id {
+    items.has(other) or after.contents.get(other) == before.contents.get(other)
+  }
+}
+
 pub fn Outline.text(self, item: Id) -> Str { @contents[item].text }
 
 pub fn Outline.mark(self, item: Id) -> Mark { @contents[item].mark }
