@@ -153,7 +153,6 @@ fn Atlas.routes(self, item: Id, limit: Int) -> List<List<Home>> {
   while routes.size < limit and climbs.pop() is some(climb) {
     invariant routes.size <= max(limit, 0)
     invariant routes.size + ways_by(@source, @homes, item, climbs) == @path_count(item)
-    invariant every route in routes { is_route(@source, item, route) }
     invariant every each in climbs { is_climb(@source, item, each) }
 
     // Each place has been found, or is being climbed toward, exactly once.

@@ -47,7 +47,6 @@ proof fn homes_are_above(nesting: Nesting, homes: Homes, item: Id) {
       and item != root
       and nesting.level(home.parent) < nesting.level(item)
   } by {
-    prove homes_of(homes, item).count_of(home) > 0
     children_are_shown(nesting, home.parent)
   }
 }
@@ -98,7 +97,6 @@ proof fn count_starts(nesting: Nesting, homes: Homes) {
       and ways_so_far(nesting, homes, finished([]), item) == Int(item == root)
       and is_due(nesting, homes, finished([]), item) == (item == root)
   } by {
-    homes_are_above(nesting, homes, item)
     if nesting.holds(root, item) { has_a_home(nesting, homes, item) }
   }
 }
@@ -123,7 +121,6 @@ proof fn is_counted_when_due(nesting: Nesting, homes: Homes, progress: Progress,
   claim ways_so_far(nesting, homes, progress, item) == ways(nesting, homes, item)
 
   ways_add_up(nesting, homes, item, homes_of(homes, item).size)
-  prove every home in homes_of(homes, item) { progress.has_passed(home) }
 }
 
 // Passing a child adds one home to it, with all the ways to its parent.
@@ -140,8 +137,6 @@ proof fn passes_child(nesting: Nesting, homes: Homes, now: Progress) {
   } by {
     passed = home_at(nesting, now.parent, now.position)
     is_counted_when_due(nesting, homes, now, now.parent)
-    children_are_shown(nesting, now.parent)
-    prove homes_of(homes, item).count_of(passed) == Int(item == child)
     homes_are_above(nesting, homes, item)
     passes_home(nesting, homes, now, next, homes_of(homes, item), passed)
   }
@@ -179,9 +174,6 @@ proof fn passes_parent(nesting: Nesting, homes: Homes, done: [Id], parent: Id) {
   claim every item: Id {
     homes_so_far(homes, next, item) == homes_so_far(homes, now, item)
       and ways_so_far(nesting, homes, next, item) == ways_so_far(nesting, homes, now, item)
-  } by {
-    homes_are_above(nesting, homes, item)
-    prove every home in homes_of(homes, item) { next.has_passed(home) == now.has_passed(home) }
   }
 }
 
@@ -204,7 +196,6 @@ proof fn none_is_left_out(nesting: Nesting, homes: Homes, done: [Id], item: Id) 
   homes_are_above(nesting, homes, item)
   prove every home in homes_of(homes, item) { finished(done).has_passed(home) } by {
     none_is_left_out(nesting, homes, done, home.parent)
-    prove done.count_of(home.parent) == 1
   }
 }
 
@@ -228,8 +219,4 @@ proof fn ways_are_shared_out(
 
   above = homes_of(homes, top_of(item, climb))
   ways_add_up(nesting, homes, top_of(item, climb), above.size)
-  prove every count in 0..=above.size {
-    ways_by(nesting, homes, item, longer[..count])
-      == above[..count].sum(home => ways(nesting, homes, home.parent))
-  }
 }

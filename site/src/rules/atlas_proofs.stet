@@ -132,11 +132,6 @@ proof fn climbs_on(nesting: Nesting, homes: Homes, item: Id, climb: [Home], long
     }
   }
 
-  above = homes_of(homes, top_of(item, climb))
-  prove every home in above { is_home(nesting, top_of(item, climb), home) } by {
-    prove above.count_of(home) > 0
-  }
-
   prove every place: Place {
     if place.leads_to(nesting, item) {
       endings(place, item, longer) == Int(ends_with(place, item, climb))
@@ -162,16 +157,11 @@ proof fn takes_one_home(
   claim endings(place, item, longer) == Int(ends_with(place, item, climb))
 
   above = homes_of(homes, top_of(item, climb))
-  prove every home in above { is_home(nesting, top_of(item, climb), home) } by {
-    prove above.count_of(home) > 0
-  }
+  prove every home in above { is_home(nesting, top_of(item, climb), home) }
 
   if ends_with(place, item, climb) {
     taken = home_on(nesting, place, place.steps.size - climb.size - 1)
-    prove every at, each in longer { ends_with(place, item, each) == (above[at] == taken) }
     counts_alike(longer, each => ends_with(place, item, each), above, taken)
-  } else {
-    prove every each in longer { not ends_with(place, item, each) }
   }
 }
 
@@ -200,8 +190,5 @@ proof fn routes_are_places(nesting: Nesting, item: Id, routes: [List<Home>], fou
     prove every depth in 1..=place.steps.size { place.item_at(depth) != root } by {
       _ = home_on(nesting, place, depth - 1)
     }
-
-    prove every at, route in routes { ends_with(place, item, route) == (found[at] == place) }
-    counts_alike(routes, route => ends_with(place, item, route), found, place)
   }
 }

@@ -221,34 +221,6 @@ proof fn repeat_is_a_mirror(
 
   line_is_shown(outline, tops, holder, start, copied, items, earlier)
   line_is_shown(outline, tops, holder, start, copied, items, later)
-  (one, other) = (parent_of(copied, earlier), parent_of(copied, later))
-  two_rows_mirror(
-    outline,
-    items[later],
-    items.get(one) else holder,
-    position_of(copied, earlier) + (if one == no_line { start } else { 0 }),
-    items.get(other) else holder,
-    position_of(copied, later) + (if other == no_line { start } else { 0 }),
-  )
-}
-
-proof fn two_rows_mirror(
-  outline: Outline,
-  item: Id,
-  parent: Id,
-  position: Int,
-  other_parent: Id,
-  other_position: Int,
-) {
-  require outline.nesting.shows_at(item, parent, position)
-    and outline.nesting.shows_at(item, other_parent, other_position)
-  require parent != other_parent or position != other_position
-  claim outline.nesting.mirrors(item)
-
-  (one, other) = ((parent, position), (other_parent, other_position))
-  prove one != other
-    and outline.nesting.shows_at(item, one.0, one.1)
-    and outline.nesting.shows_at(item, other.0, other.1)
 }
 
 proof fn tags_tie_mirrors(outline: Outline, tops: [Appearance], copied: [Line], items: [Id]) {
@@ -265,6 +237,7 @@ proof fn tags_tie_mirrors(outline: Outline, tops: [Appearance], copied: [Line], 
     prove position_of(copied, number) < listed_under(copied, items, parent_of(copied, number)).size
   }
 
+  // An item's label is written out on the first of its lines.
   prove every number, item in items {
     if copied[number].tag is not none { first_line(copied, item) == items.find(item) }
   } by {

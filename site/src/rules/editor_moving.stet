@@ -86,11 +86,7 @@ pub fn Editor.go_to_next_place(edit self, from: Place) {
 // Zooms out and unfolds just as far as it takes to show a row.
 fn Editor.uncover(edit self, place: Place) {
   @zoom = @zoom.shared_with(place.parent())
-  for depth in @zoom.depth() + 1..place.depth() {
-    invariant differs_only_under(old @outline, @outline, [])
-
-    @set_folded(place.ancestor(depth), false)
-  }
+  for depth in @zoom.depth() + 1..place.depth() { @set_folded(place.ancestor(depth), false) }
 }
 
 // Mends the zoom and the cursor after rows have gone or been hidden, as by another tab.

@@ -25,6 +25,7 @@ pub fn write_all(lines: [Line]) -> Text {
   var text = ""
   spec var written = List<List<u8>>()
   for at, line in lines {
+    // The text so far is the written lines, each with a line break after it.
     invariant text == joined(written) and are_written(written, lines[..at])
 
     one = write(line)

@@ -90,6 +90,5 @@ proof fn splits_back(texts: [List<u8>]) {
   if texts.size > 0 {
     splits_back(texts[1..])
     prove joined(texts) == texts[0] + "\n".bytes + joined(texts[1..])
-    prove joined(texts).find_or_end('\n') == texts[0].size
   }
 }

@@ -48,8 +48,6 @@ pub proof fn pastes_back(
       is_new = item_at(after, pasted, one) is some(item) and not before.contents.has(item)
       if were_one { are_one } else { not (are_one and is_new) }
     }
-  } by {
-    cases line_at(lines, one) == line_at(lines, other)
   }
 
   // While the copied branches are as they were, each mirror in them joins its other places again.
@@ -60,9 +58,6 @@ pub proof fn pastes_back(
         item_at(after, pasted, way) == item
       }
     }
-  } by {
-    prove reads_as(before, copied, lines) and has_labeled_items(before, copied, lines)
-    prove rejoins(lines, before, copied, after, pasted)
   }
 }
 

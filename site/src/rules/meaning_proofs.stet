@@ -71,9 +71,6 @@ pub proof fn unlabeled_line_has_one_row(lines: [Line], one: Way, other: Way) {
   }
 
   lines_are_in_order(lines, no_line)
-  if one is :under(parent, _) and line_at(lines, parent) is some(number) {
-    lines_are_in_order(lines, number)
-  }
 }
 
 proof fn lines_are_in_order(lines: [Line], parent: Int) {

@@ -56,7 +56,6 @@ pub fn paste(edit outline: Outline, parent: Id, at: Int, text: Str) -> Int {
     placing_changes_no_way(unplaced, grown, parent, tops)
   }
 
-  prove grown.items_under(parent)[at..at + tops.size] == items_of(tops)
   outline = grown
   tops.size
 }
@@ -82,9 +81,7 @@ fn read_draft(all_lines: [Line]) -> Draft {
   var draft = Draft {}
   items = draft.create_items(all_lines)
   children = children_by_indent(all_lines, items)
-  spec unnested = draft
   for parent, list in children {
-    invariant identical(draft.outline.contents, unnested.outline.contents)
     invariant every each: Id {
       draft.outline.children(each) == if _rest.has(each) { [] } else { rows_in(children, each) }
     }

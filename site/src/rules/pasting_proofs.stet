@@ -211,10 +211,8 @@ proof fn originals_agree(done: Paste, originals: [Id], way: Way) {
     (our_children, their_children) =
       (done.draft.outline.children(ours), done.before.children(theirs))
     past_the_end = Way.under(way, min(our_children.size, their_children.size))
-    way_is_followed(done, past_the_end)
     prove (item_at(done.before, originals, past_the_end) is none)
       == (done.drafted(past_the_end) is none)
-    prove our_children.size == their_children.size
     prove every position, child in our_children {
       done.draft.agrees(child.item, done.before, their_children[position].item)
     } by {
