@@ -8,6 +8,7 @@ import ./views/words
 
 pub action copy_rows(run: Run, cuts: Bool) {
   skip if running
+
   claim before Editor.cut(_, _) { write returned true }
 
   (before, name) = (notebook.now(), words.rows(notebook.outline, run))
