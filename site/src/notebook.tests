@@ -66,3 +66,15 @@ test "a fold inside a mirrored branch is shared, and outlasts a reload" {
   tab.reload()
   expect tab.count(field([9, 3, 5])) == 1 and tab.count(field([9, 3, 5, 6])) == 0
 }
+
+test "a tab that couldn't save doesn't later overwrite what another has saved" {
+  (stuck, other) = (open_tab("/"), open_tab("/"))
+  stuck.set_storage_full(true)
+  stuck.press_in(field([1, 2]), "x")
+  stuck.set_storage_full(false)
+  other.type(field([1, 8]), "A day’s work")
+  wait(1s)
+  stuck.press("ctrl+z")
+  other.reload()
+  expect shown(other).has("A day’s work")
+}
