@@ -48,14 +48,30 @@ test "when the browser won't save, the page says so and keeps the work on screen
   expect tab.value(field([9, 3, 5])) == "Unsaved" and tab.has_text(css(".alert"), "isn’t saving")
 }
 
-test "if two tabs save without hearing each other, the later one's outline is kept whole" {
-  (first, second) = (open_tab("/"), open_tab("/", browser: "elsewhere"))
-  second.type(field([1, 8]), "Earlier")
-  first.store(:unsent, "outline", second.stored(:unsent, "outline"), is_heard: false)
-  first.press_in(field([1, 3]), "ctrl+shift+backspace")
-  later = shown(first)
-  first.reload()
-  expect shown(first) == later and later.size == 14 and not later.has("Earlier")
+// The ways for a tab to miss another's save, and what it may do next.
+type Lapse = frozen | unable_to_save
+const saving_keys = ["x", "ctrl+up", "ctrl+shift+backspace", "ctrl+z"]
+
+test "however a tab has missed another's save, neither one's work is overwritten" {
+  set_time_limit(120s)
+  (lapse, key) = (Lapse.all[each(0..Lapse.all.size)], saving_keys[each(0..saving_keys.size)])
+  (tab, other) = (open_tab("/"), open_tab("/", browser: "elsewhere"))
+  tab.set_storage_full(lapse == :unable_to_save)
+  tab.type(field([1, 2]), "Ours")
+  tab.set_storage_full(false)
+  other.type(field([1, 8]), "Theirs")
+  tab.store(:unsent, "outline", other.stored(:unsent, "outline"), is_heard: lapse != :frozen)
+
+  tab.press_in(field([1, 3]), key)
+  expect tab.stored(:unsent, "outline") == other.stored(:unsent, "outline")
+  ours = shown(tab)
+
+  // What couldn't be saved stays on the screen, even if the other tab's next save is heard.
+  other.press("x")
+  tab.store(:unsent, "outline", other.stored(:unsent, "outline"))
+  expect shown(tab) == ours and tab.has_text(css(".alert"), "Another tab")
+  tab.reload()
+  expect shown(tab) == shown(other) and tab.count(css(".alert")) == 0
 }
 
 test "a fold inside a mirrored branch is shared, and outlasts a reload" {
