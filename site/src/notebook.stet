@@ -12,6 +12,7 @@ import ./rules/rows
 import ./rules/sample
 import ./rules/saved { Saved }
 
+const storage_key = "outline"
 const most_undo_steps = 200
 const warning_time = 4s
 
@@ -20,7 +21,7 @@ const typing_pause = 2s
 
 // The area `:unsent` is the one that outlasts a browser's crash.
 pub live slot = storage.slot(
-  "outline",
+  storage_key,
   Saved.of(sample.bakery()),
   from_text: saved.read,
   area: :unsent,
@@ -34,6 +35,12 @@ pub var cursor = Cursor.nowhere
 var erasings = Map<Id, Erasing>()
 pub var history = History<Editor>.new(max_steps: most_undo_steps)
 var last_typed: (Place, Moment)? = none
+
+// The saved text that this tab's outline grew from.
+var last_stored = stored_text()
+
+// Whether this tab has changes that it can't save, since they would overwrite another tab's.
+pub var is_behind = false
 
 pub live map = Atlas(@outline.nesting)
 pub live shown_rows = rows.under(@outline.nesting, @zoom)
@@ -136,7 +143,7 @@ fn zoom_if_cut_off() {
 fn adopt(next: Editor) {
   if not next.outline.same_as(@outline) {
     @outline = next.outline
-    @slot.set(Saved.of(next.outline))
+    save()
   }
 
   if next.zoom != @zoom { @zoom = next.zoom }
@@ -147,12 +154,25 @@ fn adopt(next: Editor) {
   }
 }
 
+// A tab doesn't hear the others while it's frozen, or after a save of its own has failed.
+fn save() {
+  @is_behind = stored_text() is some(text) and text != @last_stored and saved.read(text) is not none
+  if @is_behind { return }
+  @slot.set(Saved.of(@outline))
+  @last_stored = stored_text()
+}
+
+fn stored_text() -> Text? { Storage.get(:unsent, storage_key) }
+
 fn saved_outline() -> Outline {
   @slot.value.outline() else panic("the slot only takes what `saved.read` has checked")
 }
 
 // The history and the erased words go, or bringing them back would overwrite the other tab's work.
 fn take_outside_change() {
+  if @is_behind { return }
+  @last_stored = stored_text()
+
   var next = Editor { ..now(), outline: saved_outline(), erasings: Map() }
   next.settle()
   @outline = next.outline

@@ -94,3 +94,15 @@ test "a tab that couldn't save doesn't later overwrite what another has saved" {
   other.reload()
   expect shown(other).has("A day’s work")
 }
+
+test "a tab that couldn't save does so once it can, if no other has saved notes meanwhile" {
+  tab = open_tab("/")
+  tab.type(field([1, 2]), "Saved")
+  tab.set_storage_full(true)
+  tab.type(field([1, 8]), "Unsaved")
+  tab.set_storage_full(false)
+  tab.store(:unsent, "outline", each(tab.stored(:unsent, "outline"), none, "damaged"))
+  tab.press("x")
+  tab.reload()
+  expect shown(tab).has("Saved") and shown(tab).has("Unsavedx")
+}

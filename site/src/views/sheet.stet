@@ -39,7 +39,11 @@ pub view Sheet() {
 }
 
 view StorageTrouble() {
-  if notebook.slot.has_failed {
+  if notebook.is_behind {
+    <p class="alert danger" role="alert">
+      "Another tab has changed your notes, so this one isn’t saving. Copy what you need from here, and then reload."
+    </p>
+  } else if notebook.slot.has_failed {
     <p class="alert danger" role="alert">
       "This browser isn’t saving your changes. Copy your notes out as text before you leave."
     </p>
