@@ -106,3 +106,20 @@ test "a tab that couldn't save does so once it can, if no other has saved notes 
   tab.reload()
   expect shown(tab).has("Saved") and shown(tab).has("Unsavedx")
 }
+
+test "the browser asks before leaving just when there are changes that weren't saved" {
+  lapse: Lapse? = each(none, some(Lapse.unable_to_save), some(Lapse.frozen))
+  (tab, other) = (open_tab("/"), open_tab("/", browser: "elsewhere"))
+  other.press_in(field([1, 8]), "x")
+  if lapse == :frozen {
+    tab.store(:unsent, "outline", other.stored(:unsent, "outline"), is_heard: false)
+  }
+
+  tab.set_storage_full(lapse == :unable_to_save)
+  tab.press_in(field([1, 2]), "x")
+  tab.press("ctrl+.")
+  tab.back()
+  expect tab.browser_messages().is_empty()
+  tab.reload()
+  expect tab.browser_messages().has("Leave site?") == (lapse is not none)
+}
