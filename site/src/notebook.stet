@@ -1,5 +1,6 @@
 // The page's state. Every change to the outline goes through here.
 import page { Window }
+import router
 import storage
 import extra/undo { History }
 import widgets/toasts
@@ -163,6 +164,12 @@ fn save() {
 }
 
 fn stored_text() -> Text? { Storage.get(:unsent, storage_key) }
+
+task guard_unsaved_changes {
+  run while @slot.has_failed or @is_behind
+
+  await router.ask_before_leaving("Leave without saving your changes?")
+}
 
 fn saved_outline() -> Outline {
   @slot.value.outline() else panic("the slot only takes what `saved.read` has checked")
