@@ -1,4 +1,4 @@
-import test_tabs { css, open_tab }
+import test_tabs { css, open_tab, wait }
 import ../driving { field }
 
 with test_tabs
@@ -56,4 +56,18 @@ test "each line of the drawing runs from a parent to its child" {
     expect (curve.x + curve.width / 2.0 - (from.0 + to.0) / 2.0).abs() < 1.0
     expect (curve.y + curve.height / 2.0 - (from.1 + to.1) / 2.0).abs() < 1.0
   }
+}
+
+test "the list of a bullet's places closes when another tab deletes the bullet" {
+  (tab, other) = (open_tab("/"), open_tab("/"))
+  tab.click(css(".line:has(#text-1_0-3_0) .places"))
+  other.press_in(field([1, 3]), "ctrl+shift+backspace")
+  wait(1s)
+  expect tab.texts(css("dialog h2")) == ["“Launch checklist” is in 1 place"]
+  other.press_in(field([9, 3]), "ctrl+shift+backspace")
+  wait(1s)
+  expect tab.count(css("dialog")) == 0
+  other.press("ctrl+z")
+  wait(1s)
+  expect tab.count(css("dialog")) == 0
 }
