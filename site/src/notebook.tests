@@ -32,6 +32,30 @@ test "a tab comes out of a branch that another has deleted" {
   expect first.value("Title") == "Monday meeting"
 }
 
+// Everything that can be open, and have a bullet in mind.
+type Opened = field | selection | search | picker | palette | menu | places | text
+
+test "whatever is open, a tab follows another's deleting every bullet" {
+  set_time_limit(120s)
+  (tab, other) = (open_tab("/"), open_tab("/"))
+  tab.focus(field([1, 3]))
+  match Opened.all[each(0..Opened.all.size)] {
+    :field => tab.press("x")
+    :selection => tab.press("escape")
+    :search => for key in ["ctrl+f", "e"] { tab.press(key) }
+    :picker => tab.press("ctrl+d")
+    :palette => tab.press("ctrl+k")
+    :menu => tab.click(css(".line:focus-within .more"))
+    :places => tab.click(css(".line:focus-within .places"))
+    :text => tab.click("Copy out as text…")
+  }
+
+  other.press("ctrl+a")
+  other.press("delete")
+  wait(1s)
+  expect not tab.screen().contains("Launch")
+}
+
 test "damaged notes are reported, and set aside before anything is saved over them" {
   tab = open_tab("/")
   tab.store(:unsent, "outline", "damaged")
