@@ -34,7 +34,16 @@ pub view Whereabouts(item: Id) {
 }
 
 pub view WhereaboutsDialog(item: Id) {
+  // Another tab may delete the item.
+  live is_gone = not notebook.map.items.has(item)
+
+  task close_when_gone {
+    run while @is_gone
+
+    overlay.close()
+  }
+
   <dialog.Dialog aria-label="Where it appears" on.close={overlay.close()}>
-    <Whereabouts item={item}/>
+    if not @is_gone { <Whereabouts item={item}/> }
   </dialog.Dialog>
 }
