@@ -286,3 +286,17 @@ test "on a phone, the bar's button gives an emptied mirror's words back" {
   tab.tap("Delete from here")
   expect tab.count(field([1, 3])) == 0 and tab.value(field([9, 3])) == "Launch checklist"
 }
+
+test "erasing a mirror inside a mirrored branch says that it went from each of the branch's places" {
+  tab = open_tab("/")
+  tab.focus(field([1, 3, 7]))
+  press_all(tab, "ctrl+a backspace backspace")
+  expect shown(tab).count(words => words.starts_with("Ask Noor")) == 1
+  expect tab.has_text(css(".toast"), "Deleted this mirror from a branch that’s in 2 places.")
+}
+
+test "a deleted mirror is named by the words that it got back" {
+  tab = open_erased()
+  press_all(tab, "escape delete")
+  expect tab.has_text(css(".toast"), "Deleted “Call Sam”. It’s still in 1 place.")
+}
