@@ -295,6 +295,34 @@ test "erasing a mirror inside a mirrored branch says that it went from each of t
   expect tab.has_text(css(".toast"), "Deleted this mirror from a branch that’s in 2 places.")
 }
 
+// Meeting is mirrored at the top too, and the toasts from setting that up have gone.
+fn open_shared_meeting(has_mirror: Bool) -> BrowserTab {
+  tab = open_meeting()
+  if not has_mirror { tab.press_in(in_project(), "ctrl+shift+backspace") }
+  tab.press_in(field([18]), "ctrl+d")
+  tab.press("enter")
+  wait(10s)
+  tab.focus(in_meeting())
+  tab
+}
+
+test "however an emptied bullet is removed from a mirrored branch, the page says how far that went" {
+  set_time_limit(120s)
+  tab = open_shared_meeting(each(true, false))
+  press_all(tab, "ctrl+a backspace")
+  remove(tab, Removal.all[each(0..Removal.all.size)])
+  expect tab.count(css(".toast"), showing: "from a branch that’s in 2 places") == 1
+  expect not tab.has_text(css(".toast"), "Untitled")
+}
+
+test "a cut from a mirrored branch says so too, but a row that never had words goes quietly" {
+  tab = open_shared_meeting(true)
+  press_all(tab, "down end enter backspace")
+  expect tab.count(css(".toast")) == 0
+  press_all(tab, "escape ctrl+x")
+  expect tab.has_text(css(".toast"), "Cut “Minutes” from a branch that’s in 2 places.")
+}
+
 test "a deleted mirror is named by the words that it got back" {
   tab = open_erased()
   press_all(tab, "escape delete")
