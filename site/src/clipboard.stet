@@ -1,6 +1,7 @@
 // Copying and pasting whole rows, as indented text.
 import widgets/toasts
 import ./notebook
+import ./removing
 import ./rules/copying
 import ./rules/editor { Editor, Run }
 import ./rules/pasting
@@ -16,8 +17,7 @@ pub action copy_rows(run: Run, cuts: Bool) {
 
   // Rows are cut only once they're on the clipboard, and only if they're still the same rows.
   if cuts and notebook.outline.same_as(before.outline) and notebook.cursor == before.cursor {
-    notebook.change(it => it.cut(run))
-    toasts.show("Cut {name}.")
+    removing.cut(run)
   } else {
     toasts.show("Copied {name}.")
   }
@@ -42,5 +42,5 @@ fn write(text: Str) -> Bool {
 pub fn paste(event: TextEvent) {
   if event.in_text_field and not pasting.has_rows(event.text) { return }
   event.prevent_default()
-  notebook.change(it => it.paste(event.text))
+  removing.change_over_blank_row(it => it.paste(event.text))
 }

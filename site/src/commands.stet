@@ -5,8 +5,8 @@ import widgets/toasts
 import ./clipboard
 import ./notebook
 import ./overlay
+import ./removing
 import ./rules/editor { Run }
-import ./views/words
 
 // A command that `needs_rows` acts on the selection, or on the row with the caret.
 pub table Command | label: Str                     | keys: Str             | needs_rows: Bool {
@@ -89,27 +89,9 @@ fn perform_on(run: Run, command: Command) {
     :next_place => notebook.look(it => it.go_to_next_place(run.first(it.outline)))
     :zoom_in => notebook.look(it => it.zoom_in(run.first(it.outline)))
     :copy_rows | :cut_rows => clipboard.copy_rows(run, command == :cut_rows)
-    :delete => delete(run)
+    :delete => removing.delete(run)
     else => panic("this command doesn't act on rows")
   }
-}
-
-// With mirrors about, it's worth saying how far a deletion has reached.
-fn delete(run: Run) {
-  name = words.rows(notebook.outline, run)
-  item = run.first(notebook.outline).item()
-  notebook.change(it => it.delete(run))
-
-  parent_places = notebook.map.place_count(run.parent.item())
-  left = if run.size() == 1 { notebook.map.place_count(item) } else { 0 }
-  reach = if parent_places > 1 {
-    " from a branch that’s in {words.place_count(parent_places)}"
-  } else {
-    ""
-  }
-
-  rest = if left > 0 { " It’s still in {words.place_count(left)}." } else { "" }
-  toasts.show("Deleted {name}{reach}.{rest}")
 }
 
 action start_empty() {

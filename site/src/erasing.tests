@@ -295,9 +295,11 @@ test "erasing a mirror inside a mirrored branch says that it went from each of t
   expect tab.has_text(css(".toast"), "Deleted this mirror from a branch that’s in 2 places.")
 }
 
-// Meeting is mirrored at the top too, and the toasts from setting that up have gone.
+// Meeting is mirrored at the top too, and the toasts from setting that up have gone. "Call Sam" is
+// a note, since Backspace would take a plain to-do's checkbox before its row.
 fn open_shared_meeting(has_mirror: Bool) -> BrowserTab {
   tab = open_meeting()
+  tab.press("ctrl+shift+enter")
   if not has_mirror { tab.press_in(in_project(), "ctrl+shift+backspace") }
   tab.press_in(field([18]), "ctrl+d")
   tab.press("enter")

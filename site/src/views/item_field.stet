@@ -1,9 +1,9 @@
 // The field in which an item's words are typed, with the keys that depend on where its caret is.
 import page
 import widgets/shortcuts
-import widgets/toasts
 import ../notebook
 import ../overlay
+import ../removing
 import ../rules/editor { mirror_shorthand }
 import ../rules/places { Place }
 
@@ -68,9 +68,9 @@ fn press(place: Place, key: KeyEvent) -> Bool {
 
   match shortcuts.keys_of(key) else return false {
     "enter" | "shift+enter" => notebook.change(it => it.split(place, start, end))
-    "backspace" | "delete" if is_emptied_mirror(place) => erase_mirror(place)
-    "backspace" if is_at_start => notebook.change(it => it.erase_backward(place))
-    "delete" if is_at_end => notebook.change(it => it.erase_forward(place))
+    "backspace" | "delete" if is_emptied_mirror(place) => removing.erase_emptied_mirror(place)
+    "backspace" if is_at_start => removing.change_over_blank_row(it => it.erase_backward(place))
+    "delete" if is_at_end => removing.change_over_blank_row(it => it.erase_forward(place))
     "left" if is_at_start => notebook.look(it => it.go_up(place, Int.max_value()))
     "right" if is_at_end => notebook.look(it => it.go_down(place, 0))
     "up" if is_at_start or not wraps(place) => notebook.look(it => it.go_up(place, column))
@@ -90,15 +90,6 @@ fn is_emptied_mirror(place: Place) -> Bool {
   place != notebook.zoom
     and notebook.outline.text(item).is_empty()
     and notebook.map.is_mirrored(item)
-}
-
-fn erase_mirror(place: Place) {
-  notebook.change(it => it.erase_emptied_mirror(place))
-  if notebook.outline.text(place.item()).is_blank() {
-    toasts.show("Deleted this mirror. Its other places are blank.")
-  } else {
-    toasts.show("Deleted this mirror. Its other places keep their words.")
-  }
 }
 
 // In a row that wraps, the arrows go through its lines before they leave it. A bullet is one line

@@ -3,6 +3,7 @@ import widgets/dialog { Dialog }
 import ../commands
 import ../notebook
 import ../overlay
+import ../removing
 import ../rules/picking { Choice, Purpose }
 import ./labels { ItemLabel, Trail }
 import ./words
@@ -22,7 +23,7 @@ pub view PickDialog(purpose: Purpose) {
 
   fn pick(choice: Choice) {
     overlay.close()
-    notebook.change(it => picking.apply(edit it, purpose, choice.item))
+    removing.change_over_blank_row(it => picking.apply(edit it, purpose, choice.item))
   }
 
   <Dialog class="finder" aria-label={@title} on.close={overlay.close()}>

@@ -11,9 +11,13 @@ pub fn title(outline: Outline, item: Id) -> Text {
 
 const longest_quote = 40
 
+pub fn quoted(outline: Outline, item: Id) -> Text {
+  "“{shortened(title(outline, item), longest_quote)}”"
+}
+
 pub fn rows(outline: Outline, run: Run) -> Text {
   if run.size() > 1 { return "{run.size()} bullets" }
-  "“{shortened(title(outline, run.first(outline).item()), longest_quote)}”"
+  quoted(outline, run.first(outline).item())
 }
 
 pub fn shortened(text: Str, most_characters: Int) -> Text {

@@ -1,0 +1,49 @@
+// Takes rows away. With mirrors about, it's worth saying how far that has reached.
+import widgets/toasts
+import ./notebook
+import ./rules/editor { Editor, JoinsMirror, Run }
+import ./rules/nesting { InsideItself }
+import ./rules/places { Place }
+import ./views/words
+
+pub fn delete(run: Run) {
+  item = run.first(notebook.outline).item()
+  notebook.change(it => it.delete(run))
+  if run.size() > 1 { return toasts.show("Deleted {run.size()} bullets{reach_under(run.parent)}.") }
+
+  // It's named only now, since an emptied row has just got its words back.
+  (name, left) = (words.quoted(notebook.outline, item), notebook.map.place_count(item))
+  rest = if left > 0 { " It’s still in {words.place_count(left)}." } else { "" }
+  toasts.show("Deleted {name}{reach_under(run.parent)}.{rest}")
+}
+
+pub fn cut(run: Run) {
+  name = words.rows(notebook.outline, run)
+  notebook.change(it => it.cut(run))
+  toasts.show("Cut {name}{reach_under(run.parent)}.")
+}
+
+pub fn erase_emptied_mirror(place: Place) {
+  notebook.change(it => it.erase_emptied_mirror(place))
+  fate = if notebook.outline.text(place.item()).is_blank() { "are blank" } else { "keep their words" }
+  toasts.show("Deleted this mirror{reach_under(place.parent())}. Its other places {fate}.")
+}
+
+// Makes a join, a paste or a pick, any of which may take away a row that has been emptied.
+pub fn change_over_blank_row(make: fn(edit Editor) fails InsideItself | JoinsMirror) {
+  emptied = notebook.now().erasings.keys()
+    .filter(item => notebook.outline.text(item).is_empty())
+    .map(item => (item, notebook.map.place_count(item)))
+  notebook.change(make)
+
+  for (item, places_before) in emptied {
+    lost = places_before - notebook.map.place_count(item)
+    if lost > 1 { toasts.show("Deleted {words.quoted(notebook.outline, item)}{reach(lost)}.") }
+  }
+}
+
+fn reach_under(parent: Place) -> Text { reach(notebook.map.place_count(parent.item())) }
+
+fn reach(place_count: Int) -> Text {
+  if place_count > 1 { " from a branch that’s in {words.place_count(place_count)}" } else { "" }
+}
