@@ -36,6 +36,13 @@ test "a few words are pasted into the row itself" {
   expect shown(tab)[1] == "See page 4 " and shown(tab).size == 19
 }
 
+test "words that end like a tag are pasted whole" {
+  tab = open_tab("/")
+  tab.type(field([1, 2]), "See ")
+  tab.paste(field([1, 2]), `ticket {#12}`)
+  expect shown(tab)[1] == `See ticket {#12}` and shown(tab).size == 19
+}
+
 test "pasted text with a loop is refused, and the blank row that it was meant for stays" {
   tab = open_tab("/")
   tab.click("Add a bullet")
