@@ -68,6 +68,9 @@ pub fn outline_of(text: Str) -> Outline {
 
 // Whether a text is meant as rows, and not as words to go in one.
 pub fn has_rows(text: Str) -> Bool {
+  // One line that has no bullet is only words, whatever they look like.
+  claim if result { text.has('\n') or text.trim_start().starts_with("- ") }
+
   line = text.trim()
   is_one_bullet = text.trim_start().starts_with("- ") and text.has('\n')
   line.has('\n') or lines.read(line).tag is not none or is_one_bullet
