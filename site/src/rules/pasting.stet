@@ -71,9 +71,8 @@ pub fn has_rows(text: Str) -> Bool {
   // One line that has no bullet is only words, whatever they look like.
   claim if result { text.has('\n') or text.trim_start().starts_with("- ") }
 
-  line = text.trim()
-  is_one_bullet = text.trim_start().starts_with("- ") and text.has('\n')
-  line.has('\n') or lines.read(line).tag is not none or is_one_bullet
+  if text.trim().has('\n') { return true }
+  text.trim_start().starts_with("- ") and (text.has('\n') or lines.read(text).tag is not none)
 }
 
 fn read_draft(all_lines: [Line]) -> Draft {
