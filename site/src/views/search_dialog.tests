@@ -36,3 +36,14 @@ test "Escape goes back to where the typing was" {
   tab.press("escape")
   expect tab.is_focused(field([1, 2]))
 }
+
+test "any kind of space parts a search's words, such as the one that a Japanese keyboard types" {
+  space = each("\u{3000}", "\u{a0}")
+  tab = open_tab("/")
+  tab.press("ctrl+f")
+  tab.paste("Search for", space)
+  expect tab.count(role(:option)) == 0
+  tab.paste("Search for", "noor{space}ask")
+  expect tab.texts(css(".match")) == ["Ask Noor about delivery zones"]
+  expect tab.texts(css("mark")) == ["Ask", "Noor"]
+}
