@@ -11,7 +11,7 @@ pub data Choice { item: Id, would_loop: Bool }
 // Branches come before single bullets, and what would be refused comes last.
 pub fn choices(editor: Editor, atlas: Atlas, purpose: Purpose, query: Str) -> List<Choice> {
   var items = search.matches(editor.outline, atlas, query)
-  if purpose != :mirror_here and query.is_blank() { items.insert(0, root) }
+  if purpose != :mirror_here and search.is_blank(query) { items.insert(0, root) }
   items.retain(item => item == root or not editor.outline.text(item).is_blank())
 
   looping = looping_items(editor, atlas, purpose)

@@ -1,9 +1,12 @@
 // Finds items by their words, and every path to each.
 import text_search
+import unicode
 import ./atlas { Atlas }
 import ./nesting { Id, Nesting, never_inside_itself, root }
 import ./outline { Outline }
 import ./places { Place }
+
+pub fn is_blank(query: Str) -> Bool { unicode.words(query).is_empty() }
 
 // The items that have all of the query's words, in reading order. Case and accents are ignored.
 pub fn matches(outline: Outline, atlas: Atlas, query: Str) -> List<Id> {
@@ -14,7 +17,7 @@ pub fn matches(outline: Outline, atlas: Atlas, query: Str) -> List<Id> {
   claim result.all_distinct(item => item)
 
   proof never_inside_itself(atlas.source, root)
-  words = query.words().list().map(word => text_search.fold(word))
+  words = unicode.words(query).map(word => text_search.fold(word))
   atlas.items.keys().filter(item => {
     text = text_search.fold(outline.text(item))
     item != root and words.all(word => text.contains(word))
@@ -22,7 +25,7 @@ pub fn matches(outline: Outline, atlas: Atlas, query: Str) -> List<Id> {
 }
 
 spec fn has_words(text: Str, query: Str) -> Bool {
-  every word in query.words().list() { text_search.fold(text).contains(text_search.fold(word)) }
+  every word in unicode.words(query) { text_search.fold(text).contains(text_search.fold(word)) }
 }
 
 // Every place of the first item, then of the second, and so on, up to `limit` in all.
@@ -54,7 +57,7 @@ pub data Piece { text: Text, is_match: Bool }
 
 // Cuts a text into the pieces that the query matches, and those in between.
 pub fn pieces(text: Str, query: Str) -> List<Piece> {
-  spans = query.words().list().flat_map(word => text_search.find_all(text, word))
+  spans = unicode.words(query).flat_map(word => text_search.find_all(text, word))
   var cut = List<Piece>(), at = 0
   for span in spans.sorted_by(span => span.start) {
     if span.start > at {

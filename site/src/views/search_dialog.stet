@@ -12,7 +12,7 @@ const page_size = 100
 pub view SearchDialog() {
   var query = ""
   var limit = page_size
-  live items = if @query.is_blank() {
+  live items = if search.is_blank(@query) {
     []
   } else {
     search.matches(notebook.outline, notebook.map, @query)
@@ -50,7 +50,7 @@ pub view SearchDialog() {
     </Combobox>
     <footer>
       <span role="status">
-        if @query.is_blank() {
+        if search.is_blank(@query) {
           "Each match is listed with every path that leads to it."
         } else if @items.is_empty() {
           "No bullet has those words."
