@@ -1,4 +1,4 @@
-import test_tabs { css, role }
+import test_tabs { BrowserTab, css, role }
 import ./driving { field, open_with, type_here, words_at_caret }
 import ./rules/copying { whole_text }
 import ./rules/model { doubling }
@@ -51,4 +51,23 @@ test "mirrors that unfold into a trillion rows don't stop the page" {
   tab.type("Search for", "needle")
   tab.press("enter")
   expect words_at_caret(tab) == "Needle" and tab.value("Title") == "Last"
+}
+
+// "First" has a mirror at the end, after more rows than can be laid out.
+fn open_overflowing() -> BrowserTab {
+  tab = open_with("- First \{#90}\n{whole_text(doubling(14))}- Last\n- First \{mirror of #90}")
+  tab.click("More")
+  tab.click(role(:menuitem, "Unfold everything"))
+  tab
+}
+
+test "a search reaches a top bullet that's past the last row, and zooming out comes back" {
+  set_time_limit(120s)
+  tab = open_overflowing()
+  tab.press("ctrl+f")
+  tab.type("Search for", "last")
+  tab.press("enter")
+  expect words_at_caret(tab) == "Last"
+  tab.press("ctrl+,")
+  expect tab.texts(css("h1")) == ["All notes"]
 }
