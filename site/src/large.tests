@@ -71,3 +71,15 @@ test "a search reaches a top bullet that's past the last row, and zooming out co
   tab.press("ctrl+,")
   expect tab.texts(css("h1")) == ["All notes"]
 }
+
+test "wherever a command takes the caret past the last row, typing goes on there" {
+  set_time_limit(120s)
+  (keys, typed) =
+    each(("ctrl+j", "Firstx"), ("ctrl+g enter", "Firstx"), ("ctrl+d enter", "Firstx"), ("", "x"))
+  tab = open_overflowing()
+  tab.press_in(field([16]), "end")
+  if keys.is_empty() { tab.click("Add a bullet") }
+  for key in keys.words() { tab.press(key) }
+  tab.press("x")
+  expect tab.value("Title") == typed
+}
