@@ -125,19 +125,27 @@ pub fn redo_step() {
 
 fn show(next: Editor, moves_focus: Bool = true) {
   @last_typed = none
-  if next.zoom != @zoom { Window.scroll("html", 0, 0) }
+  zoom_before = copy @zoom
+  if next.zoom != zoom_before { Window.scroll("html", 0, 0) }
   adopt(next)
   if moves_focus {
-    zoom_if_cut_off()
+    zoom_if_cut_off(zoom_before)
     focus_cursor()
   }
 }
 
 // A row that's past the last one to be laid out can only be shown from closer up.
-fn zoom_if_cut_off() {
+fn zoom_if_cut_off(zoom_before: Place) {
   place = @cursor.place() else return
-  if @shown_rows.size < rows.most_rows or place == @zoom { return }
-  if not @shown_rows.any(row => row.place == place) { @zoom = place.parent() }
+  if is_cut_off(place) { @zoom = place.parent() }
+
+  // Failing that it's typed in as the title, unless someone has just zoomed out of it.
+  has_come_out = zoom_before == place or zoom_before.is_beneath(place)
+  if is_cut_off(place) and @cursor is :typing(_, _) and not has_come_out { @zoom = place }
+}
+
+fn is_cut_off(place: Place) -> Bool {
+  @shown_rows.size == rows.most_rows and place != @zoom and not @shown_rows.any(row => row.place == place)
 }
 
 // Writing the outline or the zoom lays all the rows out again, so neither is written needlessly.
