@@ -1,4 +1,4 @@
-import test_tabs { css, open_tab }
+import test_tabs { css, open_tab, role, wait }
 import ./driving { field, shown, type_here, words_at_caret }
 
 with test_tabs
@@ -114,4 +114,20 @@ test "a click with Shift selects from the caret to there" {
   tab.key_down("shift")
   tab.click(field([1, 8]))
   expect tab.count(css(".selected")) == 7
+}
+
+test "the keyboard can open the drawing of a bullet's places, where there's no side panel" {
+  tab = open_tab("/")
+  tab.resize(900, 800)
+  tab.press_in(field([1, 3]), "ctrl+k")
+  tab.type(css("dialog input"), "its places")
+  tab.press("enter")
+  expect tab.count(css("dialog figure")) == 1
+}
+
+test "the keyboard can find out how many to-dos are done" {
+  tab = open_tab("/#9_0")
+  tab.press_in("Title", "tab")
+  wait(1s)
+  expect tab.texts(role(:tooltip)) == ["1 of 5 done"]
 }
