@@ -68,5 +68,7 @@ test "rows that are pasted in the title go beneath it, and Tab can leave the tit
   tab.paste("Title", "Paint\nSweep")
   expect tab.value("Title") == "Someday" and shown(tab)[2..] == ["Paint", "Sweep"]
   tab.press_in("Title", "tab")
+  expect tab.is_focused(css("header .tally"))
+  tab.press("tab")
   expect tab.is_focused(css("#rows"))
 }

@@ -25,6 +25,7 @@ pub table Command | label: Str                     | keys: Str             | nee
   cut_rows        | "Cut"                          | "mod+x"               | true
   delete          | "Delete from here"             | "mod+shift+backspace" | true
   next_place      | "Go to its next place"         | "mod+j"               | true
+  show_places     | "Show its places…"             | ""                    | true
   zoom_in         | "Zoom in"                      | "mod+."               | true
   zoom_out        | "Zoom out"                     | "mod+,"               | false
   search          | "Search"                       | "mod+f"               | false
@@ -87,6 +88,7 @@ fn perform_on(run: Run, command: Command) {
     :fold => notebook.look(it => it.set_run_folded(run, true))
     :unfold => notebook.look(it => it.set_run_folded(run, false))
     :next_place => notebook.look(it => it.go_to_next_place(run.first(it.outline)))
+    :show_places => overlay.open(:whereabouts(run.first(notebook.outline).item()))
     :zoom_in => notebook.look(it => it.zoom_in(run.first(it.outline)))
     :copy_rows | :cut_rows => clipboard.copy_rows(run, command == :cut_rows)
     :delete => removing.delete(run)

@@ -85,7 +85,7 @@ view Heading() {
         />
       }
     </h1>
-    <TallyBadge count={tally.beneath(notebook.outline, @item)}/>
+    <TallyBadge count={tally.beneath(notebook.outline, @item)} tabindex="0"/>
   </header>
   if @place_count > 1 {
     <p class="shared {words.tint(@item)}">
