@@ -145,7 +145,9 @@ fn zoom_if_cut_off(zoom_before: Place) {
 }
 
 fn is_cut_off(place: Place) -> Bool {
-  @shown_rows.size == rows.most_rows and place != @zoom and not @shown_rows.any(row => row.place == place)
+  @shown_rows.size == rows.most_rows
+    and place != @zoom
+    and not @shown_rows.any(row => row.place == place)
 }
 
 // Writing the outline or the zoom lays all the rows out again, so neither is written needlessly.

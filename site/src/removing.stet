@@ -9,7 +9,9 @@ import ./views/words
 pub fn delete(run: Run) {
   item = run.first(notebook.outline).item()
   notebook.change(it => it.delete(run))
-  if run.size() > 1 { return toasts.show("Deleted {run.size()} bullets{reach_under(run.parent)}.") }
+  if run.size() > 1 {
+    return toasts.show("Deleted {run.size()} bullets{reach_under(run.parent)}.")
+  }
 
   // It's named only now, since an emptied row has just got its words back.
   (name, left) = (words.quoted(notebook.outline, item), notebook.map.place_count(item))
@@ -25,20 +27,28 @@ pub fn cut(run: Run) {
 
 pub fn erase_emptied_mirror(place: Place) {
   notebook.change(it => it.erase_emptied_mirror(place))
-  fate = if notebook.outline.text(place.item()).is_blank() { "are blank" } else { "keep their words" }
+  fate = if notebook.outline.text(place.item()).is_blank() {
+    "are blank"
+  } else {
+    "keep their words"
+  }
+
   toasts.show("Deleted this mirror{reach_under(place.parent())}. Its other places {fate}.")
 }
 
 // Makes a join, a paste or a pick, any of which may take away a row that has been emptied.
 pub fn change_over_blank_row(make: fn(edit Editor) fails InsideItself | JoinsMirror) {
-  emptied = notebook.now().erasings.keys()
+  emptied = notebook.now().erasings
+    .keys()
     .filter(item => notebook.outline.text(item).is_empty())
     .map(item => (item, notebook.map.place_count(item)))
   notebook.change(make)
 
   for (item, places_before) in emptied {
     lost = places_before - notebook.map.place_count(item)
-    if lost > 1 { toasts.show("Deleted {words.quoted(notebook.outline, item)}{reach(lost)}.") }
+    if lost > 1 {
+      toasts.show("Deleted {words.quoted(notebook.outline, item)}{reach(lost)}.")
+    }
   }
 }
 
