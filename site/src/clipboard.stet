@@ -10,7 +10,7 @@ import ./views/words
 pub action copy_rows(run: Run, cuts: Bool) {
   skip if running
 
-  claim before Editor.cut(_, _) { write returned true }
+  claim before Editor.cut(_, _) { Clipboard.write returned true }
 
   (before, name) = (notebook.now(), words.rows(notebook.outline, run))
   if not await write(copying.text_of(before.outline, run.appearances(before.outline))) { return }

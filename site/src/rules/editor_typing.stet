@@ -14,7 +14,10 @@ pub const mirror_shorthand = "(("
 // Takes the text of a row that has been typed in. "[] " at the start of a note makes it a to-do.
 pub fn Editor.write(edit self, place: Place, text: Str, caret: Int) {
   claim differs_only_in(old @outline, @outline, [place.item()])
-  claim if not text.starts_with("[") {
+
+  // The words are kept as they were typed, unless their start has become a checkbox.
+  claim if not text.starts_with("[")
+      or @outline.mark(place.item()) == (old @outline).mark(place.item()) {
     @outline.contents.get(place.item())?.text == outline.one_line(text)
   }
 
@@ -37,6 +40,16 @@ pub fn Editor.write(edit self, place: Place, text: Str, caret: Int) {
 // What Enter does, when the text from `start` up to `end` is selected.
 pub fn Editor.split(edit self, place: Place, start: Int, end: Int) {
   claim if (old @outline).nesting.mirrors(place.item()) { keeps_words(old @outline, @outline) }
+
+  // No words are lost but those that were selected. What the row gives up, the new one has.
+  claim every item, content in (old @outline).contents {
+    now = @outline.contents.get(item)?.text
+    now == content.text
+      or (item == place.item()
+        and now == outline.one_line(content.text[..start])
+        and @outline.contents.get((old @outline).next_id)?.text
+          == outline.one_line(content.text[end..]))
+  }
 
   if place == @zoom { return @start_row(place, 0, "") }
 
