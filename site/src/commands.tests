@@ -40,6 +40,13 @@ test "starting afresh asks first, and can be undone" {
   expect shown(tab).size == 9 and tab.is_disabled("Undo")
 }
 
+test "starting afresh says all that can put an end to Undo" {
+  tab = open_tab("/")
+  tab.click("More")
+  tab.click(role(:menuitem, "Start with an empty outline…"))
+  for limit in ["leave", "200", "another tab"] { expect tab.has_text(css("dialog"), limit) }
+}
+
 test "the help lists the keys, and no two commands share any" {
   keyed = Command.all.filter(command => not command.keys.is_empty())
   expect Set.of(keyed.map(command => Text(command.keys))).size == keyed.size

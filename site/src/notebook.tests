@@ -65,6 +65,14 @@ test "damaged notes are reported, and set aside before anything is saved over th
   expect tab.stored(:unsent, "outline.unread") == "damaged"
 }
 
+test "notes that are open when the saved ones are damaged aren't called the sample" {
+  tab = open_tab("/")
+  tab.type(field([1, 2]), "Mine")
+  tab.store(:unsent, "outline", "damaged")
+  expect shown(tab).has("Mine") and tab.has_text(css(".alert"), "couldn’t be read")
+  expect not tab.has_text(css(".alert"), "sample")
+}
+
 test "when the browser won't save, the page says so and keeps the work on screen" {
   tab = open_tab("/")
   tab.set_storage_full(true)
