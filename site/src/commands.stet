@@ -101,7 +101,7 @@ action start_empty() {
 
   is_sure = await dialog.confirm(
     "Start with an empty outline?",
-    detail: "Undo can bring your notes back, until you leave this page.",
+    detail: "Undo can bring your notes back, until you leave this page, make {notebook.most_undo_steps} more changes, or change anything in another tab.",
     accept: "Delete everything",
     is_destructive: true,
   )

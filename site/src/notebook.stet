@@ -14,7 +14,7 @@ import ./rules/sample
 import ./rules/saved { Saved }
 
 const storage_key = "outline"
-const most_undo_steps = 200
+pub const most_undo_steps = 200
 const warning_time = 4s
 
 // Typing in one row is a single step for Undo, until a pause of this long.

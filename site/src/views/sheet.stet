@@ -49,7 +49,7 @@ view StorageTrouble() {
     </p>
   } else if notebook.slot.is_unreadable {
     <p class="alert warning" role="alert">
-      "Your saved notes couldn’t be read, so this is the sample. If you edit it, they’ll be set aside in this browser’s storage as “outline.unread”."
+      "Your saved notes couldn’t be read. If you edit what’s shown here, they’ll be set aside in this browser’s storage as “outline.unread”."
     </p>
   }
 }
