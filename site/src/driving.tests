@@ -12,6 +12,26 @@ pub fn shown(tab: BrowserTab) -> List<Text> {
 
 pub fn type_here(tab: BrowserTab, text: Str) { tab.type(css("textarea:focus"), text) }
 
+pub fn press_all(tab: BrowserTab, keys: Str) {
+  for key in keys.words() { tab.press(key) }
+}
+
+// What the count beside the title says.
+pub fn top_count(tab: BrowserTab) -> Text { tab.texts(css("header .tally")).join(", ") }
+
+pub fn warnings(tab: BrowserTab) -> List<Text> { tab.texts(css(`.toast[data-kind="warning"]`)) }
+
+// These two return what's then on the clipboard.
+pub fn cut_row(tab: BrowserTab, items: [Int]) -> Text { clip_row(tab, items, "ctrl+x") }
+
+pub fn copy_row(tab: BrowserTab, items: [Int]) -> Text { clip_row(tab, items, "ctrl+c") }
+
+fn clip_row(tab: BrowserTab, items: [Int], key: Str) -> Text {
+  tab.press_in(field(items), "escape")
+  tab.press(key)
+  tab.copied() else panic("the test's browser lets the page copy")
+}
+
 pub fn words_at_caret(tab: BrowserTab) -> Text { tab.value(css("textarea:focus")) }
 
 // Opens the page, and puts this text in place of the sample. Its items' ids start at 16.

@@ -1,7 +1,7 @@
 // Erasing a mirror's words, and then removing its row.
 import random
 import test_tabs { BrowserTab, css, open_blank_tab, open_tab, role, wait }
-import ./driving { field, open_with, shown, words_at_caret }
+import ./driving { field, open_with, press_all, shown, words_at_caret }
 
 with test_tabs
 
@@ -21,10 +21,6 @@ fn open_meeting() -> BrowserTab {
     """)
   tab.press_in(in_meeting(), "end")
   tab
-}
-
-fn press_all(tab: BrowserTab, keys: Str) {
-  for key in keys.words() { tab.press(key) }
 }
 
 fn backspace(tab: BrowserTab, times: Int) {
