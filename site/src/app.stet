@@ -33,6 +33,8 @@ view Page() {
     on.keydown={if not row_drag.takes_key(event) { keyboard.press(event) }}
     on.keyup={row_drag.note_alt(event.alt)}
     on.pointermove={row_drag.note_alt(event.alt)}
+    on.copy={clipboard.note_copied_words(event)}
+    on.cut={clipboard.note_copied_words(event)}
     on.paste={if keyboard.is_in_outline() { clipboard.paste(event) }}
   >
     <TopBar/>

@@ -1,6 +1,6 @@
 // Cutting rows that have mirrors in them, and pasting them later.
 import test_tabs { BrowserTab, css, open_tab, wait }
-import ./driving { copy_row, cut_row, field, press_all, shown, top_count, warnings }
+import ./driving { cut_row, field, press_all, shown, top_count, warnings }
 
 with test_tabs
 

@@ -37,6 +37,9 @@ var erasings = Map<Id, Erasing>()
 pub var history = History<Editor>.new(max_steps: most_undo_steps)
 var last_typed: (Place, Moment)? = none
 
+// The text of the rows that this tab last cut, for as long as a paste of it counts as moving them.
+var last_cut: Text? = none
+
 // The saved text that this tab's outline grew from.
 var last_stored = stored_text()
 
@@ -113,14 +116,27 @@ pub fn leave(item: Id) {
   if @erasings.has(item) and not @outline.text(item).is_empty() { _ = @erasings.swap_remove(item) }
 }
 
+pub fn remember_cut(text: Str) { @last_cut = Text(text) }
+
+pub fn forget_cut() { @last_cut = none }
+
+// A clipboard may give the lines other endings.
+pub fn is_last_cut(text: Str) -> Bool { @last_cut is some(cut) and cut.lines() == text.lines() }
+
 pub fn undo_step() {
   var next = now()
-  if @history.undo(edit next) { show(next) }
+  if @history.undo(edit next) { go_back_to(next) }
 }
 
 pub fn redo_step() {
   var next = now()
-  if @history.redo(edit next) { show(next) }
+  if @history.redo(edit next) { go_back_to(next) }
+}
+
+// An id that Undo frees isn't used again, since a cut's tag would then name the wrong bullet.
+fn go_back_to(take version: Editor) {
+  version.outline.skip_ids_of(@outline)
+  show(version)
 }
 
 fn show(next: Editor, moves_focus: Bool = true) {
@@ -194,6 +210,7 @@ fn take_outside_change() {
   next.settle()
   @outline = next.outline
   @history.clear()
+  forget_cut()
   show(next, moves_focus: false)
 }
 

@@ -2,8 +2,8 @@
 part of editor
 
 import ./lines { Line }
-import ./meaning { has_mirrors_of, is_tidy, reads_as }
-import ./nesting { Id, items_of, keeps_branch }
+import ./meaning { has_mirrors_of, has_moved_rows, is_tidy, reads_as }
+import ./nesting { Id, items_of, keeps_branch, root }
 import ./pasting
 
 // The space before child number `at`.
@@ -227,15 +227,18 @@ spec fn loses_only_blank_row(before: Editor, after: Outline) -> Bool {
     }
 }
 
-spec fn has_arrived(copied: [Line], before: Editor, after: Outline) -> Bool {
+spec fn has_arrived(copied: [Line], was_cut: Bool, before: Editor, after: Outline) -> Bool {
   gap = before.insertion_gap()
   (parent, start) = (gap.parent.item(), before.arrival_position())
   now = after.items_under(parent)
   end = now.size - (before.outline.children(parent).size - gap.at)
   if before.outline.contents.has(parent) {
     0 <= start <= end <= now.size
-      and reads_as(after, now[start..end], copied)
-      and has_mirrors_of(after, now[start..end], copied)
+      and if not was_cut {
+        reads_as(after, now[start..end], copied) and has_mirrors_of(after, now[start..end], copied)
+      } else if every item in before.placed_items() { before.outline.contents.has(item) } {
+        has_moved_rows(copied, before.placed_items(), after, now[start..end])
+      }
   }
 }
 
@@ -245,8 +248,15 @@ spec fn Editor.arrival_position(self) -> Int {
   @insertion_gap().at - Int(is_in_blank_row)
 }
 
-// These three make way before they know whether they'll be refused, so they work on a copy.
-pub fn Editor.paste(edit self, text: Str) {
+fn Editor.placed_items(self) -> Set<Id> {
+  claim every item: Id { result.has(item) == @outline.nesting.shows(item) }
+
+  @outline.nesting.items_in([Appearance { item: root }])
+}
+
+// These three make way before they know whether they'll be refused, so they work on a copy. If the
+// text `was_cut` from this outline, each mirror in it that still has a place joins that branch.
+pub fn Editor.paste(edit self, text: Str, was_cut: Bool = false) {
   claim if fails { identical(self, old self) }
   claim if succeeds and not text.is_blank() { loses_only_blank_row(old self, @outline) }
   claim if text.is_blank() { identical(self, old self) }
@@ -254,13 +264,14 @@ pub fn Editor.paste(edit self, text: Str) {
   // Copied text arrives at the cursor with its mirrors. `pasting.paste` claims more about that.
   spec copied = lines.read_all(text)
   claim if succeeds and not text.is_blank() and is_tidy(copied) {
-    has_arrived(copied, old self, @outline)
+    has_arrived(copied, was_cut, old self, @outline)
   }
 
   if text.is_blank() { return }
+  standing = if was_cut { @placed_items() } else { Set<Id>() }
   var next = self
   gap = next.make_room()
-  count = pasting.paste(edit next.outline, gap.parent.item(), gap.at, text)
+  count = pasting.paste(edit next.outline, gap.parent.item(), gap.at, text, standing: standing)
   next.select(Run { parent: gap.parent, start: gap.at, end: gap.at + count })
   self = next
 }
@@ -303,6 +314,9 @@ pub fn Editor.insertion_gap(self) -> Gap {
 
 // A blank row that's being typed in gives up its place to what's coming.
 fn Editor.make_room(edit self) -> Gap {
+  claim result == Gap { ..(old self).insertion_gap(), at: (old self).arrival_position() }
+  claim keeps_words(old @outline, @outline)
+
   gap = @insertion_gap()
   :typing(place, _) = copy @cursor else return gap
   if place == @zoom or not @is_blank(place) { return gap }

@@ -160,6 +160,69 @@ spec fn rejoins(
   }
 }
 
+// What pasting claims of rows that were cut. Each of the `standing` branches is itself, at any
+// depth. The rows around those say what the lines do, with the same mirrors and no new ones.
+pub spec fn is_move_of(
+  lines: [Line],
+  standing: Set<Id>,
+  before: Outline,
+  after: Outline,
+  tops: [Id],
+) -> Bool {
+  if every item in standing { before.contents.has(item) } {
+    has_moved_rows(lines, standing, after, tops)
+      and has_moved_mirrors(lines, standing, before, after, tops)
+  }
+}
+
+pub spec fn has_moved_rows(lines: [Line], standing: Set<Id>, after: Outline, tops: [Id]) -> Bool {
+  every way: Way {
+    if is_outside(lines, standing, way) {
+      match (item_at(after, tops, way), line_at(lines, way)) {
+        (some(item), some(number)) => if label_at(lines, way) is some(label)
+            and standing.has(label) {
+          item == label
+        } else {
+          lines.get(number) is some(line) and after.contents.get(item) == line.content
+        }
+        (none, none) => true
+        else => false
+      }
+    }
+  }
+}
+
+spec fn has_moved_mirrors(
+  lines: [Line],
+  standing: Set<Id>,
+  before: Outline,
+  after: Outline,
+  tops: [Id],
+) -> Bool {
+  every one: Way {
+    every other: Way {
+      if is_outside(lines, standing, one) and is_outside(lines, standing, other) {
+        are_one = item_at(after, tops, one) == item_at(after, tops, other)
+        is_new = item_at(after, tops, one) is some(item) and not before.contents.has(item)
+        if line_at(lines, one) == line_at(lines, other) {
+          are_one
+        } else {
+          not (are_one and is_new)
+        }
+      }
+    }
+  }
+}
+
+// Whether a way goes inside none of the `standing` branches, though it may end at one.
+pub spec fn is_outside(lines: [Line], standing: Set<Id>, way: Way) -> Bool {
+  claim if standing.is_empty() { result }
+
+  :under(parent, _) = way else return true
+  is_outside(lines, standing, parent)
+    and not (label_at(lines, parent) is some(label) and standing.has(label))
+}
+
 // Lines as copying writes them. A label is written out once, above its repeats, and nothing is
 // indented under those.
 pub spec fn is_tidy(lines: [Line]) -> Bool {

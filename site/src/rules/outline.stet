@@ -85,6 +85,9 @@ pub fn Outline.create(edit self, content: Content) -> Id {
   item
 }
 
+// Keeps new items from getting any id that the other outline has given out.
+pub fn Outline.skip_ids_of(edit self, other: Outline) { @next_id = max(@next_id, other.next_id) }
+
 // Makes an item, and puts it under `parent`, before child number `at`.
 pub fn Outline.add(edit self, parent: Id, at: Int, content: Content) -> Id {
   item = @create(content)

@@ -3,7 +3,7 @@
 part drafting_proofs, pasting_proofs
 
 import ./lines { Line }
-import ./meaning { is_paste_of, is_tidy }
+import ./meaning { is_move_of, is_paste_of, is_tidy }
 import ./nesting { Appearance, Id, root }
 import ./outline { Outline }
 
@@ -15,11 +15,21 @@ type Draft {
 
   // The items that the text only names, and never writes out.
   named_only: Set<Id> = Set(),
+
+  // The labels that mean the outline's own branches, whatever the text says of them.
+  standing: Set<Id> = Set(),
 }
 
 // Adds the text's bullets under `parent`, before child number `at`, and returns how many children
-// that gains. It fails, and changes nothing, if a branch would be inside itself.
-pub fn paste(edit outline: Outline, parent: Id, at: Int, text: Str) -> Int {
+// that gains. A line that's tagged as one of the `standing` items becomes that branch, as it now
+// stands. It fails, and changes nothing, if a branch would be inside itself.
+pub fn paste(
+  edit outline: Outline,
+  parent: Id,
+  at: Int,
+  text: Str,
+  standing: Set<Id> = Set(),
+) -> Int {
   claim if fails { identical(outline, old outline) }
 
   // A paste overwrites nothing. Of the items that were there, only the parent changes, by gaining
@@ -37,21 +47,21 @@ pub fn paste(edit outline: Outline, parent: Id, at: Int, text: Str) -> Int {
 
   // If the text was copied from an outline, the rows that are gained stand for it.
   claim if succeeds and (old outline).contents.has(parent) and is_tidy(lines.read_all(text)) {
-    is_paste_of(
-      lines.read_all(text),
-      old outline,
-      outline,
-      outline.items_under(parent)[at..at + result],
-    )
+    (copied, gained) = (lines.read_all(text), outline.items_under(parent)[at..at + result])
+    is_move_of(copied, standing, old outline, outline, gained)
+      and if standing.is_empty() { is_paste_of(copied, old outline, outline, gained) }
   }
 
   all_lines = lines.read_all(text)
-  draft = read_draft(all_lines)
+  draft = Draft { ..read_draft(all_lines), standing }
   var grown = outline
   tops = bring_across(edit grown, draft)
   spec unplaced = grown
   grown.nesting.insert(parent, at, tops)
-  prove if is_tidy(all_lines) { is_paste_of(all_lines, outline, grown, items_of(tops)) } by {
+  prove if is_tidy(all_lines) {
+    is_move_of(all_lines, standing, outline, grown, items_of(tops))
+      and if standing.is_empty() { is_paste_of(all_lines, outline, grown, items_of(tops)) }
+  } by {
     brought_draft_is_paste(all_lines, draft, outline, unplaced, items_of(tops))
     placing_changes_no_way(unplaced, grown, parent, tops)
   }
@@ -243,6 +253,10 @@ fn Draft.rejoined(self, outline: Outline) -> Map<Id, Id> {
   found
 }
 
+fn Draft.is_standing(self, item: Id) -> Bool {
+  @labels.get(item) is some(label) and @standing.has(label)
+}
+
 fn Draft.children_as(self, parent: Id, counterparts: Map<Id, Id>) -> List<Appearance> {
   claim are_rows_for(self, counterparts, parent, items_of(result))
 
@@ -250,7 +264,8 @@ fn Draft.children_as(self, parent: Id, counterparts: Map<Id, Id>) -> List<Appear
 }
 
 // A tagged branch joins the one that it was copied from only if the two still agree throughout.
-// Otherwise one version would have to be thrown away, or the label is from another outline.
+// Otherwise one version would have to be thrown away, or the label is from another outline. A
+// standing branch agrees with its own label, whatever either has in it.
 fn Draft.reads_the_same(self, top: Id, outline: Outline, original: Id) -> Bool {
   claim result == @agrees(top, outline, original)
 
@@ -265,8 +280,9 @@ fn Draft.reads_the_same(self, top: Id, outline: Outline, original: Id) -> Bool {
     }
 
     if not compared.add((ours, theirs)) { continue }
-    if @outline.contents[ours] != outline.contents[theirs] { return false }
     if @labels.get(ours) is some(label) and label != theirs { return false }
+    if @is_standing(ours) and outline.contents.has(theirs) { continue }
+    if @outline.contents[ours] != outline.contents[theirs] { return false }
 
     (our_children, their_children) = (@outline.children(ours), outline.children(theirs))
     if @named_only.has(ours) and our_children.is_empty() { continue }

@@ -2,8 +2,8 @@
 part of pasting
 
 import ./meaning {
-  Way, has_labeled_items, item_at, label_at, leads_alike, line_at, lines_under, reads_as,
-  ways_lead_alike,
+  Way, has_labeled_items, has_moved_rows, is_outside, item_at, label_at, leads_alike, line_at,
+  lines_under, reads_as, ways_lead_alike,
 }
 import ./nesting { covers_children }
 
@@ -24,12 +24,12 @@ spec fn Draft.agrees(self, ours: Id, outline: Outline, theirs: Id) -> Bool {
 }
 
 spec fn Draft.is_caption(self, item: Id) -> Bool {
-  @named_only.has(item) and @outline.children(item).is_empty()
+  @is_standing(item) or (@named_only.has(item) and @outline.children(item).is_empty())
 }
 
 spec fn Draft.heads_agree(self, ours: Id, outline: Outline, theirs: Id) -> Bool {
   outline.contents.has(theirs)
-    and @outline.contents.get(ours) == outline.contents.get(theirs)
+    and (@is_standing(ours) or @outline.contents.get(ours) == outline.contents.get(theirs))
     and (@labels.get(ours) else theirs) == theirs
     and (@is_caption(ours) or @outline.children(ours).size == outline.children(theirs).size)
 }
@@ -140,7 +140,10 @@ spec fn Paste.is_sound(self) -> Bool {
   is_tidy(@lines)
     and is_draft_of(@draft, @lines, @items)
     and is_brought(@draft, @before, @after, @counterparts, @tops)
+    and every item in @draft.standing { @before.contents.has(item) }
 }
+
+spec fn Paste.is_outside(self, way: Way) -> Bool { is_outside(@lines, @draft.standing, way) }
 
 spec fn Paste.drafted(self, way: Way) -> Id? {
   item_at(@draft.outline, @draft.outline.items_under(root), way)
@@ -157,16 +160,8 @@ spec fn Paste.corresponds(self, way: Way) -> Bool {
   }
 }
 
-proof fn way_corresponds(done: Paste, way: Way) {
-  require done.draft.named_only.is_empty()
-    and is_brought(done.draft, done.before, done.after, done.counterparts, done.tops)
-  claim done.corresponds(way)
-
-  if way is :under(parent, _) { way_corresponds(done, parent) }
-}
-
 proof fn way_is_followed(done: Paste, way: Way) {
-  require done.is_sound()
+  require done.is_sound() and done.is_outside(way)
   claim done.corresponds(way)
   claim leads_alike(
     done.items,
@@ -176,13 +171,17 @@ proof fn way_is_followed(done: Paste, way: Way) {
     way,
   )
 
-  way_corresponds(done, way)
   ways_lead_alike(done.items, done.lines, done.draft.outline, done.draft.outline.items_under(root))
+  if way is :under(parent, _) {
+    way_is_followed(done, parent)
+    prove if done.drafted(parent) is some(ours) { not done.draft.is_caption(ours) }
+  }
 }
 
 // A labeled line has one counterpart. Any other is only reached from its one parent.
 proof fn meeting_ways_meet(done: Paste, one: Way, other: Way) {
   require done.is_sound() and line_at(done.lines, one) == line_at(done.lines, other)
+  require done.is_outside(one) and done.is_outside(other)
   claim done.pasted(one) == done.pasted(other)
 
   way_is_followed(done, one)
@@ -197,6 +196,7 @@ proof fn meeting_ways_meet(done: Paste, one: Way, other: Way) {
 
 proof fn originals_agree(done: Paste, originals: [Id], way: Way) {
   require done.is_sound()
+    and done.draft.standing.is_empty()
     and reads_as(done.before, originals, done.lines)
     and has_labeled_items(done.before, originals, done.lines)
   claim if done.drafted(way) is some(ours) {
@@ -221,8 +221,41 @@ proof fn originals_agree(done: Paste, originals: [Id], way: Way) {
   }
 }
 
-proof fn sound_paste_is_paste(done: Paste) {
+proof fn sound_paste_is_move(done: Paste) {
   require done.is_sound()
+  claim is_move_of(done.lines, done.draft.standing, done.before, done.after, done.tops)
+
+  prove every way: Way {
+    if done.is_outside(way) {
+      done.corresponds(way)
+        and leads_alike(
+          done.items,
+          done.lines,
+          done.draft.outline,
+          done.draft.outline.items_under(root),
+          way,
+        )
+    }
+  } by {
+    way_is_followed(done, way)
+  }
+
+  prove has_moved_rows(done.lines, done.draft.standing, done.after, done.tops)
+  prove every one: Way {
+    every other: Way {
+      if done.is_outside(one)
+          and done.is_outside(other)
+          and line_at(done.lines, one) == line_at(done.lines, other) {
+        done.pasted(one) == done.pasted(other)
+      }
+    }
+  } by {
+    meeting_ways_meet(done, one, other)
+  }
+}
+
+proof fn sound_paste_is_paste(done: Paste) {
+  require done.is_sound() and done.draft.standing.is_empty()
   claim is_paste_of(done.lines, done.before, done.after, done.tops)
 
   prove every way: Way {
@@ -274,19 +307,14 @@ proof fn brought_draft_is_paste(
     every counterparts: Map<Id, Id> {
       if is_draft_of(draft, all_lines, items)
           and is_brought(draft, before, after, counterparts, tops) {
-        is_paste_of(all_lines, before, after, tops)
+        is_move_of(all_lines, draft.standing, before, after, tops)
+          and if draft.standing.is_empty() { is_paste_of(all_lines, before, after, tops) }
       }
     }
   } by {
-    sound_paste_is_paste(Paste {
-      lines: all_lines,
-      draft,
-      items,
-      before,
-      after,
-      counterparts,
-      tops,
-    })
+    done = Paste { lines: all_lines, draft, items, before, after, counterparts, tops }
+    if done.is_sound() { sound_paste_is_move(done) }
+    if draft.standing.is_empty() { sound_paste_is_paste(done) }
   }
 }
 
