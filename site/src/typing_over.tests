@@ -32,3 +32,67 @@ test "Esc gives the words back, to a mirror or a plain bullet" {
   tab.press("escape")
   expect shown(tab) == before and tab.stored(:unsent, "outline") == saved
 }
+
+// Each kind of row that has words, with the address that shows it.
+table Target  | address: Str | id: Str        | is_replaced: Bool {
+  mirror      | "/"          | "9_0-11_0-7_0" | true
+  mirror_tree | "/"          | "9_0-3_0"      | false
+  plain       | "/"          | "9_0-10_0"     | true
+  plain_tree  | "/"          | "9_0-11_0"     | false
+  title       | "/#9_0-10_0" | "9_0-10_0"     | false
+}
+
+type Ending = escape | click_outside | reload | other_tab | pick | undone_pick
+
+test "however the picker closes, a row that's still there has its words" {
+  set_time_limit(120s)
+  (target, ending) = (Target.all[each(0..Target.all.size)], Ending.all[each(0..Ending.all.size)])
+  tab = open_tab(target.address)
+  row = css("#text-{target.id}")
+  (words, before) = (tab.value(row), shown(tab))
+  type_over(tab, row)
+  match ending {
+    :escape => tab.press("escape")
+    :click_outside => {
+      tab.point_at(css("dialog"), -20.0, -20.0)
+      tab.pointer_down()
+      tab.pointer_up()
+    }
+    :reload => tab.reload()
+    :other_tab => {
+      open_tab("/#13_0").press_in(field([13, 14]), "x")
+      wait(1s)
+      tab.press("escape")
+    }
+    :pick | :undone_pick => pick(tab, "Goal")
+  }
+
+  if ending == :undone_pick { tab.press("ctrl+z") }
+  expect tab.count(css("dialog")) == 0
+  if ending == :pick and target.is_replaced {
+    expect tab.count(row) == 0 and shown(tab).size == before.size and not shown(tab).has("")
+  } else {
+    expect tab.value(row) == words
+    if ending != :pick { expect shown(tab) == before }
+  }
+}
+
+test "what comes back is what was typed over, and not what was erased before that" {
+  (erased, due) = each((10, "Launch"), (16, ""))
+  tab = open_tab("/")
+  tab.press_in(field([9, 3]), "end")
+  for _ in 0..erased { tab.press("backspace") }
+  press_all(tab, if due.is_empty() { "( ( escape" } else { "ctrl+a ( ( escape" })
+  expect tab.value(field([1, 3])) == due
+  tab.press("x")
+  expect words_at_caret(tab) == "{due}x"
+}
+
+test "a pick doesn't replace a row that another tab has since reworded" {
+  tab = open_tab("/")
+  type_over(tab, field([9, 10]))
+  open_tab("/").type(field([9, 10]), "Theirs")
+  wait(1s)
+  pick(tab, "Goal")
+  expect shown(tab)[9] == "Theirs" and shown(tab)[10].starts_with("Goal")
+}
