@@ -59,7 +59,7 @@ pub fn perform(command: Command) {
     :zoom_out => notebook.look(it => it.zoom_out(it.zoom.depth() - 1))
     :fold_all => notebook.look(it => it.set_all_folded(true))
     :unfold_all => notebook.look(it => it.set_all_folded(false))
-    :mirror_here => overlay.open(:pick(:mirror_here))
+    :mirror_here => overlay.open(:pick(:mirror_here(none)))
     :as_text => overlay.open(:text)
     :palette => overlay.open(:palette)
     :help => overlay.open(:help)

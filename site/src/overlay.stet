@@ -6,6 +6,11 @@ pub type Overlay = search | pick(Purpose) | text | palette | help | whereabouts(
 
 pub var current: Overlay? = none
 
+// The item whose row the picker was opened for, by typing over its words.
+pub fn typed_over_item() -> Id? {
+  if @current is some(:pick(purpose)) { purpose.typed_over_item() } else { none }
+}
+
 pub fn open(overlay: Overlay) { @current = overlay }
 
 pub fn close() { @current = none }

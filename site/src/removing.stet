@@ -2,7 +2,7 @@
 import widgets/toasts
 import ./notebook
 import ./rules/editor { Editor, JoinsMirror, Run }
-import ./rules/nesting { InsideItself }
+import ./rules/nesting { Id, InsideItself }
 import ./rules/places { Place }
 import ./views/words
 
@@ -36,15 +36,18 @@ pub fn erase_emptied_mirror(place: Place) {
   toasts.show("Deleted this mirror{reach_under(place.parent())}. Its other places {fate}.")
 }
 
-// Makes a join, a paste or a pick, any of which may take away a row that has been emptied.
-pub fn change_over_blank_row(make: fn(edit Editor) fails InsideItself | JoinsMirror) {
-  emptied = notebook.now().erasings
-    .keys()
-    .filter(item => notebook.outline.text(item).is_empty())
-    .map(item => (item, notebook.map.place_count(item)))
+// Makes a join, a paste or a pick, any of which may take away a row that has been emptied. A
+// pick may take the row that was `typed_over`, too.
+pub fn change_over_blank_row(
+  make: fn(edit Editor) fails InsideItself | JoinsMirror,
+  typed_over: Id? = none,
+) {
+  var emptied = notebook.now().erasings.keys().filter(item => notebook.outline.text(item).is_empty())
+  if typed_over is some(item) and not notebook.outline.text(item).is_empty() { emptied.push(item) }
+  counts = emptied.map(item => (item, notebook.map.place_count(item)))
   notebook.change(make)
 
-  for (item, places_before) in emptied {
+  for (item, places_before) in counts {
     lost = places_before - notebook.map.place_count(item)
     if lost > 1 {
       toasts.show("Deleted {words.quoted(notebook.outline, item)}{reach(lost)}.")

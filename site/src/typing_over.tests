@@ -96,3 +96,29 @@ test "a pick doesn't replace a row that another tab has since reworded" {
   pick(tab, "Goal")
   expect shown(tab)[9] == "Theirs" and shown(tab)[10].starts_with("Goal")
 }
+
+test "a pick over a half-erased mirror gives its other places the words from before the erasing" {
+  tab = open_tab("/")
+  tab.press_in(field([1, 3, 7]), "end")
+  press_all(tab, "backspace backspace")
+  type_over(tab, field([1, 3, 7]))
+  pick(tab, "Goal")
+  expect tab.value(field([9, 11, 7])) == "Ask Noor about delivery zones"
+  expect tab.texts(css(".toast")).size == 1
+    and tab.has_text(css(".toast"), "from a branch that’s in 2 places")
+}
+
+test "the row that's typed over isn't offered" {
+  tab = open_tab("/")
+  type_over(tab, field([1, 2]))
+  tab.type("Find a bullet", each("Goal", "Someday"))
+  expect tab.count(role(:option)) == Int(tab.value("Find a bullet") == "Someday")
+}
+
+test "both brackets may come at once, as from a paste" {
+  tab = open_tab("/")
+  tab.click("Add a bullet")
+  tab.paste(field([16]), "((")
+  tab.press("escape")
+  expect tab.value(field([16])) == ""
+}

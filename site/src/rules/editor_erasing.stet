@@ -4,7 +4,11 @@ part of editor
 
 // `words` are what an item said when a run of edits that only take characters away began. A lone
 // "(" puts the run on hold, since it's typing unless it turns out to be half of `mirror_shorthand`.
-pub data Erasing { words: Text, is_on_hold: Bool = false }
+// Meanwhile `on_hold` has the words that it was typed over.
+pub data Erasing { words: Text, on_hold: Text? = none }
+
+// A row that `mirror_shorthand` has opened the picker for, and the words that it was typed over.
+pub data TypedOver { place: Place, words: Text }
 
 // Takes what's left of a row's text, after an edit that only took characters away.
 pub fn Editor.erase_to(edit self, place: Place, text: Str, caret: Int) {
@@ -12,20 +16,82 @@ pub fn Editor.erase_to(edit self, place: Place, text: Str, caret: Int) {
   claim @outline.contents.get(place.item())?.text == outline.one_line(text)
 
   item = place.item()
-  @erasings[item] = Erasing { words: @words_before_erasing(item) }
+
+  // A keyboard that composes sends the same text again as it finishes.
+  if text != @outline.text(item) {
+    @erasings[item] = Erasing { words: @words_before_erasing(item) }
+  }
+
   @outline.set_text(item, text)
   @cursor = :typing(place, caret)
 }
 
-// Empties a row in which `mirror_shorthand` has been typed, which doesn't count as typing.
-pub fn Editor.erase_for_picker(edit self, place: Place) {
-  if edit @erasings.get(place.item()) is some(erasing) { erasing.is_on_hold = false }
-  @erase_to(place, "", 0)
+// The words that `mirror_shorthand` goes over, if it's completed in this row now.
+pub fn Editor.typed_over(self, place: Place) -> TypedOver {
+  words = match @erasings.get(place.item()) {
+    some(Erasing { on_hold: some(held), .. }) => held
+    else => @outline.text(place.item())
+  }
+
+  TypedOver { place, words }
+}
+
+// `mirror_shorthand` doesn't count as typing. The row gets its words back as the picker opens, so
+// that no way of closing it, not even a reload, can leave them out.
+pub fn Editor.take_back_shorthand(edit self, row: TypedOver) {
+  claim differs_only_in(old @outline, @outline, [row.place.item()])
+  claim @outline.contents.get(row.place.item())?.text == outline.one_line(row.words)
+
+  if edit @erasings.get(row.place.item()) is some(erasing) { erasing.on_hold = none }
+  @outline.set_text(row.place.item(), row.words)
+  @type_at_end(row.place)
+}
+
+// A pick replaces the row that was typed over, as if its words had been erased, unless it has
+// children. Nor does it if the row has been left or reworded, as by Back or another tab.
+pub fn Editor.mirror_over(edit self, row: TypedOver, item: Id) {
+  spec before = old @outline
+  claim if fails { identical(self, old self) }
+  claim if succeeds {
+    loses_only_blank_row((old self).ready_for_pick(row), @outline)
+  }
+
+  // No bullet loses its words. The one that's replaced has them as before any erasing.
+  claim every other, content in before.contents {
+    now = @outline.contents.get(other)?.text
+    content.text.is_empty()
+      or now == content.text
+      or (other == row.place.item()
+        and before.children(other).is_empty()
+        and now == outline.one_line((old self).words_before_erasing(other)))
+  }
+
+  // A row that has children stays.
+  claim if succeeds and not before.children(row.place.item()).is_empty() {
+    loses_only_blank_row(old self, @outline)
+  }
+
+  var next = @ready_for_pick(row)
+  next.mirror_here(item)
+  self = next
+}
+
+fn Editor.ready_for_pick(self, row: TypedOver) -> Editor {
+  var ready = self
+  if @cursor is :typing(place, _)
+      and place == row.place
+      and place != @zoom
+      and @outline.text(place.item()) == row.words
+      and @child_count(place) == 0 {
+    ready.erase_to(place, "", 0)
+  }
+
+  ready
 }
 
 fn Editor.words_before_erasing(self, item: Id) -> Text {
   match @erasings.get(item) {
-    some(erasing) if not erasing.is_on_hold => erasing.words
+    some(erasing) if erasing.on_hold is none => erasing.words
     else => @outline.text(item)
   }
 }

@@ -54,3 +54,11 @@ test "a paste doesn't replace an emptied mirror that has children" {
   editor.paste("d")
   expect written(editor) == ` {#1} /   c / d /  {mirror of #1}`
 }
+
+test "a bracket that a composing keyboard sends twice is still typed over the words" {
+  var editor = editing("ab", "ab")
+  place = place_of(editor, "ab")
+  editor.write(place, "(", 1)
+  editor.erase_to(place, "(", 1)
+  expect editor.typed_over(place).words == "ab"
+}

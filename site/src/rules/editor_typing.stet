@@ -8,7 +8,7 @@ pub data JoinsMirror {}
 
 const checkbox_shorthands: List<(Text, Mark)> = [("[] ", :open), ("[ ] ", :open), ("[x] ", :done)]
 
-// Typing this in a blank row asks for a branch to mirror there.
+// Typing this in a blank row, or over all of its words, asks for a branch to mirror there.
 pub const mirror_shorthand = "(("
 
 // Takes the text of a row that has been typed in. "[] " at the start of a note makes it a to-do.
@@ -22,9 +22,9 @@ pub fn Editor.write(edit self, place: Place, text: Str, caret: Int) {
   }
 
   item = place.item()
-  words = @words_before_erasing(item)
+  held = Erasing { words: @words_before_erasing(item), on_hold: Text(@outline.text(item)) }
   @set_words(item, text)
-  if text == "(" { @erasings[item] = Erasing { words, is_on_hold: true } }
+  if text == "(" { @erasings[item] = held }
   @cursor = :typing(place, caret)
   if @outline.mark(item) != :note { return }
 

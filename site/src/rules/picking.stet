@@ -1,18 +1,23 @@
 // The commands that need a second item to be picked.
 import ./atlas { Atlas }
-import ./editor { Editor }
+import ./editor { Editor, TypedOver }
 import ./nesting { Id, root }
 import ./search
 
-pub type Purpose = mirror_to | move_to | mirror_here
+pub type Purpose = mirror_to | move_to | mirror_here(TypedOver?)
+
+pub fn Purpose.typed_over_item(self) -> Id? {
+  if self is :mirror_here(some(row)) { row.place.item() } else { none }
+}
 
 pub data Choice { item: Id, would_loop: Bool }
 
 // Branches come before single bullets, and what would be refused comes last.
 pub fn choices(editor: Editor, atlas: Atlas, purpose: Purpose, query: Str) -> List<Choice> {
   var items = search.matches(editor.outline, atlas, query)
-  if purpose != :mirror_here and search.is_blank(query) { items.insert(0, root) }
+  if purpose is not :mirror_here(_) and search.is_blank(query) { items.insert(0, root) }
   items.retain(item => item == root or not editor.outline.text(item).is_blank())
+  items.retain(item => item != purpose.typed_over_item())
 
   looping = looping_items(editor, atlas, purpose)
   items
@@ -21,7 +26,7 @@ pub fn choices(editor: Editor, atlas: Atlas, purpose: Purpose, query: Str) -> Li
 }
 
 fn looping_items(editor: Editor, atlas: Atlas, purpose: Purpose) -> Set<Id> {
-  if purpose == :mirror_here {
+  if purpose is :mirror_here(_) {
     return atlas.with_ancestors(editor.insertion_gap().parent.item())
   }
 
@@ -30,7 +35,8 @@ fn looping_items(editor: Editor, atlas: Atlas, purpose: Purpose) -> Set<Id> {
 }
 
 pub fn apply(edit editor: Editor, purpose: Purpose, item: Id) {
-  if purpose == :mirror_here { return editor.mirror_here(item) }
+  if purpose is :mirror_here(some(row)) { return editor.mirror_over(row, item) }
+  if purpose is :mirror_here(none) { return editor.mirror_here(item) }
   run = editor.run() else return
 
   // Any of the new parent's places would do, so this takes one that's near the zoom.

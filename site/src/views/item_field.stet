@@ -13,7 +13,7 @@ pub view ItemField(place: Place, ...textarea) {
     rows="1"
     value={notebook.outline.text(place.item())}
     on.focus={arrive(place)}
-    on.blur={notebook.leave(place.item())}
+    on.blur={leave(place)}
     on.input={write(place, value, event)}
     on.keydown={
       if press(place, event) {
@@ -30,12 +30,18 @@ fn arrive(place: Place) {
   notebook.track_caret(place, notebook.outline.text(place.item()).size)
 }
 
+// The picker that `mirror_shorthand` opens is the one dialog that doesn't end an erasing.
+fn leave(place: Place) {
+  if overlay.typed_over_item() != place.item() { notebook.leave(place.item()) }
+}
+
 fn write(place: Place, text: Str, input: TextEvent) {
   before: Text = notebook.outline.text(place.item())
   caret = input.selection?.1 else text.size
   if text == mirror_shorthand and before.size < text.size {
-    notebook.write(place, "", it => it.erase_for_picker(place))
-    overlay.open(:pick(:mirror_here))
+    row = notebook.now().typed_over(place)
+    notebook.write(place, row.words, it => it.take_back_shorthand(row))
+    overlay.open(:pick(:mirror_here(row)))
   } else if only_erases(input.input_type, before, text, caret) {
     notebook.write(place, text, it => it.erase_to(place, text, caret))
   } else {

@@ -18,12 +18,15 @@ pub view PickDialog(purpose: Purpose) {
   live title = match purpose {
     :mirror_to => "Mirror {@subject} under…"
     :move_to => "Move {@subject} under…"
-    :mirror_here => "Which branch should appear here?"
+    :mirror_here(_) => "Which branch should appear here?"
   }
 
   fn pick(choice: Choice) {
     overlay.close()
-    removing.change_over_blank_row(it => picking.apply(edit it, purpose, choice.item))
+    removing.change_over_blank_row(
+      it => picking.apply(edit it, purpose, choice.item),
+      typed_over: purpose.typed_over_item(),
+    )
   }
 
   <Dialog class="finder" aria-label={@title} on.close={overlay.close()}>
