@@ -28,6 +28,9 @@ const config = site.Config { base: "./", render: :in_browser }
 claim never uses Nesting.remove except [Nesting.move, Editor.cut, Editor.remove_row]
 claim never uses Editor.cut except [Editor.delete, clipboard.copy_rows]
 
+// Nor can it bring text in except by these, which warn of what was dropped.
+claim never uses Editor.paste except [clipboard.paste, clipboard.add_at_end]
+
 view Page() {
   <div
     on.keydown={if not row_drag.takes_key(event) { keyboard.press(event) }}

@@ -5,8 +5,13 @@ import ./notebook
 import ./removing
 import ./rules/copying
 import ./rules/editor { Editor, Run }
+import ./rules/losses { Losses }
 import ./rules/pasting
 import ./views/words
+
+// A warning about a paste is the only trace of what was dropped, so it's given time and room.
+const warning_time = 20s
+const longest_quote = 200
 
 pub action copy_rows(run: Run, cuts: Bool) {
   skip if running
@@ -58,5 +63,39 @@ pub fn paste(event: TextEvent) {
   if event.in_text_field and not pasting.has_rows(event.text) { return }
   event.prevent_default()
   was_cut = notebook.is_last_cut(event.text)
-  removing.change_over_blank_row(it => it.paste(event.text, was_cut: was_cut))
+  var losses = Losses {}
+  removing.change_over_blank_row(it => losses = it.paste(event.text, was_cut: was_cut))
+  warn_of(losses)
+}
+
+pub fn add_at_end(text: Str) {
+  var losses = Losses {}
+  notebook.change(it => losses = it.paste_at_end(text))
+  warn_of(losses)
+}
+
+fn warn_of(losses: Losses) {
+  warn_of_lines(
+    losses.unmirrored,
+    "line with a tag arrived as an ordinary bullet, not a mirror, and lost its tag",
+    "lines with tags arrived as ordinary bullets, not mirrors, and lost their tags",
+  )
+  warn_of_lines(
+    losses.overruled,
+    "line that names a mirror didn’t match it, and lost its own words or checkbox",
+    "lines that name mirrors didn’t match them, and lost their own words or checkboxes",
+  )
+}
+
+fn warn_of_lines(lines: [Text], of_one: Str, of_several: Str) {
+  first = lines.first() else return
+  (said, some(tag)) = first.cut_last('{') else panic("only tagged lines are reported")
+  quote = "“{words.shortened(said, longest_quote)}\{{tag}”"
+  warning = if lines.size == 1 {
+    "1 {of_one}: {quote}."
+  } else {
+    "{lines.size.with_commas()} {of_several}. The first was {quote}."
+  }
+
+  toasts.show(warning, kind: :warning, duration: warning_time)
 }

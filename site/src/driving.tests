@@ -19,7 +19,10 @@ pub fn press_all(tab: BrowserTab, keys: Str) {
 // What the count beside the title says.
 pub fn top_count(tab: BrowserTab) -> Text { tab.texts(css("header .tally")).join(", ") }
 
-pub fn warnings(tab: BrowserTab) -> List<Text> { tab.texts(css(`.toast[data-kind="warning"]`)) }
+// Oldest first, and without the button that dismisses each.
+pub fn warnings(tab: BrowserTab) -> List<Text> {
+  tab.texts(css(`.toast[data-kind="warning"]`)).reversed().map(text => text.replace(" ×", ""))
+}
 
 // These two return what's then on the clipboard.
 pub fn cut_row(tab: BrowserTab, items: [Int]) -> Text { clip_row(tab, items, "ctrl+x") }

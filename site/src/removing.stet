@@ -42,7 +42,8 @@ pub fn change_over_blank_row(
   make: fn(edit Editor) fails InsideItself | JoinsMirror,
   typed_over: Id? = none,
 ) {
-  var emptied = notebook.now().erasings.keys().filter(item => notebook.outline.text(item).is_empty())
+  var emptied =
+    notebook.now().erasings.keys().filter(item => notebook.outline.text(item).is_empty())
   if typed_over is some(item) and not notebook.outline.text(item).is_empty() { emptied.push(item) }
   counts = emptied.map(item => (item, notebook.map.place_count(item)))
   notebook.change(make)

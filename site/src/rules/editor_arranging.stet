@@ -2,6 +2,7 @@
 part of editor
 
 import ./lines { Line }
+import ./losses { Losses }
 import ./meaning { has_mirrors_of, has_moved_rows, is_tidy, reads_as }
 import ./nesting { Id, items_of, keeps_branch, root }
 import ./pasting
@@ -256,7 +257,7 @@ fn Editor.placed_items(self) -> Set<Id> {
 
 // These three make way before they know whether they'll be refused, so they work on a copy. If the
 // text `was_cut` from this outline, each mirror in it that still has a place joins that branch.
-pub fn Editor.paste(edit self, text: Str, was_cut: Bool = false) {
+pub fn Editor.paste(edit self, text: Str, was_cut: Bool = false) -> ignorable Losses {
   claim if fails { identical(self, old self) }
   claim if succeeds and not text.is_blank() { loses_only_blank_row(old self, @outline) }
   claim if text.is_blank() { identical(self, old self) }
@@ -267,24 +268,38 @@ pub fn Editor.paste(edit self, text: Str, was_cut: Bool = false) {
     has_arrived(copied, was_cut, old self, @outline)
   }
 
-  if text.is_blank() { return }
+  if text.is_blank() { return Losses {} }
   standing = if was_cut { @placed_items() } else { Set<Id>() }
   var next = self
   gap = next.make_room()
-  count = pasting.paste(edit next.outline, gap.parent.item(), gap.at, text, standing: standing)
-  next.select(Run { parent: gap.parent, start: gap.at, end: gap.at + count })
+  pasted = pasting.paste(edit next.outline, gap.parent.item(), gap.at, text, standing: standing)
+  spec siblings = @outline.children(gap.parent.item())
+  prove every gone in siblings[gap.at..@insertion_gap().at] {
+    next.outline.children(gone.item).is_empty()
+      and keeps_branch(@outline.nesting, next.outline.nesting, gone.item)
+  }
+
+  prove if @outline.contents.has(gap.parent.item()) {
+    now = next.outline.children(gap.parent.item())
+    now[..gap.at] == siblings[..gap.at]
+      and now[gap.at + pasted.count..] == siblings[@insertion_gap().at..]
+  }
+
+  next.select(Run { parent: gap.parent, start: gap.at, end: gap.at + pasted.count })
   self = next
+  pasted.losses
 }
 
-pub fn Editor.paste_at_end(edit self, text: Str) {
+pub fn Editor.paste_at_end(edit self, text: Str) -> Losses {
   claim if fails { identical(self, old self) }
   claim if succeeds {
     loses_only_blank_row(Editor { ..old self, zoom: Place {}, cursor: :nowhere }, @outline)
   }
 
   var next = Editor { ..self, zoom: Place {}, cursor: :nowhere }
-  next.paste(text)
+  losses = next.paste(text)
   self = next
+  losses
 }
 
 pub fn Editor.mirror_here(edit self, item: Id) {
@@ -316,6 +331,19 @@ pub fn Editor.insertion_gap(self) -> Gap {
 fn Editor.make_room(edit self) -> Gap {
   claim result == Gap { ..(old self).insertion_gap(), at: (old self).arrival_position() }
   claim keeps_words(old @outline, @outline)
+  spec parent = (old self).insertion_gap().parent.item()
+  spec siblings = (old @outline).children(parent)
+  spec start = (old self).arrival_position()
+  spec end = (old self).insertion_gap().at
+  claim 0 <= start <= end <= siblings.size
+    and @outline.children(parent) == siblings[..start] + siblings[end..]
+  claim every gone in siblings[start..end] {
+    gone.item != parent and (old @outline).is_bare(gone.item)
+  }
+
+  claim every other: Id {
+    other == parent or @outline.children(other) == (old @outline).children(other)
+  }
 
   gap = @insertion_gap()
   :typing(place, _) = copy @cursor else return gap

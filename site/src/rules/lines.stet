@@ -37,9 +37,9 @@ pub fn write_all(lines: [Line]) -> Text {
   text
 }
 
-pub fn read_all(text: Str) -> List<Line> {
-  text.lines().filter(line => not line.is_blank()).map(line => read(line))
-}
+pub fn read_all(text: Str) -> List<Line> { filled(text).map(line => read(line)) }
+
+pub fn filled(text: Str) -> List<Str> { text.lines().filter(line => not line.is_blank()) }
 
 fn write(line: Line) -> Text {
   words = with_tag(escape(line.content.text), line.tag)
@@ -67,6 +67,11 @@ pub fn read(text: Str) -> Line {
   (mark, rest) = cut_checkbox(without_bullet(text[margin..]))
   (words, tag) = cut_tag(rest)
   Line { indent, content: Content { text: unescape(words), mark }, tag }
+}
+
+// What a line has after its bullet and its checkbox.
+pub fn words_and_tag(text: Str) -> Str {
+  cut_checkbox(without_bullet(text[text.bytes.skip(0, blanks)..])).1.trim()
 }
 
 fn without_bullet(text: Str) -> Str {

@@ -3,12 +3,14 @@
 part drafting_proofs, pasting_proofs
 
 import ./lines { Line }
+import ./losses { Losses }
 import ./meaning { is_move_of, is_paste_of, is_tidy }
 import ./nesting { Appearance, Id, root }
 import ./outline { Outline }
 
 type Draft {
   outline: Outline = Outline(),
+  line_items: List<Id> = [],
 
   // The number in each tagged item's tag, which was its id when it was copied.
   labels: Map<Id, Id> = Map(),
@@ -20,16 +22,19 @@ type Draft {
   standing: Set<Id> = Set(),
 }
 
-// Adds the text's bullets under `parent`, before child number `at`, and returns how many children
-// that gains. A line that's tagged as one of the `standing` items becomes that branch, as it now
-// stands. It fails, and changes nothing, if a branch would be inside itself.
+// `count` is how many children the parent gained.
+pub data Pasted { count: Int, losses: Losses }
+
+// Adds the text's bullets under `parent`, before child number `at`. A line that's tagged as one of
+// the `standing` items becomes that branch, as it now stands. It fails, and changes nothing, if a
+// branch would be inside itself.
 pub fn paste(
   edit outline: Outline,
   parent: Id,
   at: Int,
   text: Str,
   standing: Set<Id> = Set(),
-) -> Int {
+) -> Pasted {
   claim if fails { identical(outline, old outline) }
 
   // A paste overwrites nothing. Of the items that were there, only the parent changes, by gaining
@@ -41,13 +46,13 @@ pub fn paste(
 
   claim if succeeds and (old outline).contents.has(parent) {
     rows = outline.children(parent)
-    0 <= at <= at + result <= rows.size
-      and rows[..at] + rows[at + result..] == (old outline).children(parent)
+    0 <= at <= at + result.count <= rows.size
+      and rows[..at] + rows[at + result.count..] == (old outline).children(parent)
   }
 
   // If the text was copied from an outline, the rows that are gained stand for it.
   claim if succeeds and (old outline).contents.has(parent) and is_tidy(lines.read_all(text)) {
-    (copied, gained) = (lines.read_all(text), outline.items_under(parent)[at..at + result])
+    (copied, gained) = (lines.read_all(text), outline.items_under(parent)[at..at + result.count])
     is_move_of(copied, standing, old outline, outline, gained)
       and if standing.is_empty() { is_paste_of(copied, old outline, outline, gained) }
   }
@@ -55,19 +60,31 @@ pub fn paste(
   all_lines = lines.read_all(text)
   draft = Draft { ..read_draft(all_lines), standing }
   var grown = outline
-  tops = bring_across(edit grown, draft)
+  (tops, counterparts) = bring_across(edit grown, draft)
   spec unplaced = grown
   grown.nesting.insert(parent, at, tops)
   prove if is_tidy(all_lines) {
     is_move_of(all_lines, standing, outline, grown, items_of(tops))
       and if standing.is_empty() { is_paste_of(all_lines, outline, grown, items_of(tops)) }
   } by {
-    brought_draft_is_paste(all_lines, draft, outline, unplaced, items_of(tops))
+    done = Paste {
+      lines: all_lines,
+      draft,
+      items: draft.line_items,
+      before: outline,
+      after: unplaced,
+      counterparts,
+      tops: items_of(tops),
+    }
+
+    if done.is_sound() { sound_paste_is_move(done) }
+    if standing.is_empty() { sound_paste_is_paste(done) }
     placing_changes_no_way(unplaced, grown, parent, tops)
   }
 
   outline = grown
-  tops.size
+  bullets = draft.arrivals(counterparts, outline.nesting.items_in(tops))
+  Pasted { count: tops.size, losses: Losses.of(text, bullets, standing, outline) }
 }
 
 pub fn outline_of(text: Str) -> Outline {
@@ -86,9 +103,7 @@ pub fn has_rows(text: Str) -> Bool {
 }
 
 fn read_draft(all_lines: [Line]) -> Draft {
-  claim if succeeds and is_tidy(all_lines) {
-    any items: List<Id> { is_draft_of(result, all_lines, items) }
-  }
+  claim if succeeds and is_tidy(all_lines) { is_draft_of(result, all_lines, result.line_items) }
 
   var draft = Draft {}
   items = draft.create_items(all_lines)
@@ -101,7 +116,7 @@ fn read_draft(all_lines: [Line]) -> Draft {
     draft.outline.nesting.insert(parent, 0, list)
   }
 
-  prove if is_tidy(all_lines) { is_draft_of(draft, all_lines, items) }
+  draft.line_items = items
   draft
 }
 
@@ -184,13 +199,11 @@ fn Draft.create_named_only(edit self, line: Line, label: Id) -> Id {
   item
 }
 
-// Gives each of the draft's items a counterpart in the outline, and returns the top ones.
-fn bring_across(edit outline: Outline, draft: Draft) -> List<Appearance> {
+// Gives each of the draft's items a counterpart in the outline, and returns the top rows and those.
+fn bring_across(edit outline: Outline, draft: Draft) -> (List<Appearance>, Map<Id, Id>) {
   claim only_adds(old outline, outline)
   claim if succeeds {
-    any chosen: Map<Id, Id> {
-      is_brought(draft, old outline, outline, chosen, items_of(result))
-    }
+    is_brought(draft, old outline, outline, result.1, items_of(result.0))
   }
 
   var counterparts = draft.rejoined(outline), created = List<Id>()
@@ -235,7 +248,15 @@ fn bring_across(edit outline: Outline, draft: Draft) -> List<Appearance> {
     outline.nesting.insert(counterparts[item], 0, draft.children_as(item, counterparts))
   }
 
-  draft.children_as(root, counterparts)
+  (draft.children_as(root, counterparts), counterparts)
+}
+
+// The bullet that each tagged line became. One in a standing branch may not be there any more.
+fn Draft.arrivals(self, counterparts: Map<Id, Id>, pasted: Set<Id>) -> List<Id?> {
+  @line_items.map(item => {
+    bullet = try counterparts.get(item)
+    if pasted.has(bullet) { bullet } else { none }
+  })
 }
 
 // The labeled items that join the outline's own.

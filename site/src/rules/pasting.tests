@@ -89,7 +89,7 @@ test "mirrors inside mirrors don't make the text or the work grow" {
   var outline = doubling(80)
   text = whole_text(outline)
   expect text.lines().size == 160 and whole_text(outline_of(text)) == text
-  expect paste(edit outline, root, 0, text) == 2 and outline.next_id == 81
+  expect paste(edit outline, root, 0, text).count == 2 and outline.next_id == 81
 }
 
 expect has_rows("a\nb") and has_rows("- [ ] a\n") and not has_rows("a\n") and not has_rows("- a")

@@ -295,29 +295,6 @@ proof fn sound_paste_is_paste(done: Paste) {
   }
 }
 
-proof fn brought_draft_is_paste(
-  all_lines: [Line],
-  draft: Draft,
-  before: Outline,
-  after: Outline,
-  tops: [Id],
-) {
-  require is_tidy(all_lines)
-  claim every items: List<Id> {
-    every counterparts: Map<Id, Id> {
-      if is_draft_of(draft, all_lines, items)
-          and is_brought(draft, before, after, counterparts, tops) {
-        is_move_of(all_lines, draft.standing, before, after, tops)
-          and if draft.standing.is_empty() { is_paste_of(all_lines, before, after, tops) }
-      }
-    }
-  } by {
-    done = Paste { lines: all_lines, draft, items, before, after, counterparts, tops }
-    if done.is_sound() { sound_paste_is_move(done) }
-    if draft.standing.is_empty() { sound_paste_is_paste(done) }
-  }
-}
-
 // The parent isn't inside the pasted branches, so putting them under it doesn't change them.
 proof fn placing_changes_no_way(before: Outline, after: Outline, parent: Id, tops: [Appearance]) {
   require not before.nesting.covers(tops, parent)

@@ -20,7 +20,7 @@ pub view TextDialog() {
     // The dialog goes first, since it gives the focus back to a row, which ends any selection.
     overlay.close()
     await next_draw()
-    notebook.change(it => it.paste_at_end(added))
+    clipboard.add_at_end(added)
   }
 
   <Dialog class="text-dialog" aria-label="Your notes as text" on.close={overlay.close()}>
