@@ -1,5 +1,5 @@
-import test_tabs { css, open_blank_tab, open_tab, role, wait }
-import ./driving { field, shown }
+import test_tabs { BrowserTab, css, open_blank_tab, open_tab, role, wait }
+import ./driving { field, shown, top_count }
 
 with test_tabs
 
@@ -154,4 +154,26 @@ test "the browser asks before leaving just when there are changes that weren't s
   expect tab.browser_messages().is_empty()
   tab.reload()
   expect tab.browser_messages().has("Leave site?") == (lapse is not none)
+}
+
+fn open_cleared() -> BrowserTab {
+  tab = open_tab("/")
+  tab.type(field([13]), "Later")
+  tab.store(:unsent, "outline", none)
+  tab
+}
+
+test "a tab keeps its notes when the storage is cleared, and its next change saves them all" {
+  tab = open_cleared()
+  tab.press_in(field([13]), "ctrl+.")
+  wait(10s)
+  expect tab.value("Title") == "Later" and tab.has_text(css(".alert"), "no longer saved")
+  expect tab.stored_keys(:unsent).is_empty()
+  tab.click("Done: Try a rye sourdough")
+  expect tab.count(css(".alert")) == 0
+  tab.press("ctrl+,")
+  tab.reload()
+  expect shown(tab).has("Later")
+    and top_count(tab) == "5 open"
+    and tab.browser_messages().is_empty()
 }
