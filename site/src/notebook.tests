@@ -177,3 +177,80 @@ test "a tab keeps its notes when the storage is cleared, and its next change sav
     and top_count(tab) == "5 open"
     and tab.browser_messages().is_empty()
 }
+
+type Happening = change_here | clearing | save_elsewhere
+
+test "in any order of changes, clearings and others' saves, no notes are lost unawares" {
+  set_time_limit(120s)
+  happenings = List.filled_by(3, _ => Happening.all[each(0..Happening.all.size)])
+  (tab, other) = (open_tab("/"), open_tab("/", browser: "elsewhere"))
+  var due = "Someday", alert = "", stored: Text? = none
+  for turn, happening in happenings {
+    match happening {
+      :change_here => {
+        due = "Ours {turn}"
+        tab.type(field([13]), due)
+        if alert != "Another tab" {
+          (alert, stored) = ("", tab.stored(:unsent, "outline"))
+          expect (stored else "").contains(due)
+        }
+      }
+      :clearing => {
+        if due != "Someday" { alert = "no longer saved" }
+        stored = none
+        tab.store(:unsent, "outline", stored)
+      }
+      :save_elsewhere => {
+        other.type(field([13]), "Theirs {turn}")
+        if alert.is_empty() { due = "Theirs {turn}" } else { alert = "Another tab" }
+        stored = other.stored(:unsent, "outline")
+        tab.store(:unsent, "outline", stored)
+      }
+    }
+
+    expect tab.value(field([13])) == due and tab.stored(:unsent, "outline") == stored
+    expect tab.texts(css(".alert")).map(text => text.contains(alert))
+      == if alert.is_empty() { [] } else { [true] }
+  }
+
+  tab.reload()
+  expect tab.browser_messages().has("Leave site?") == not alert.is_empty()
+}
+
+test "two tabs both keep their notes through a clearing, and the second to change is behind" {
+  (first, second) = (open_tab("/"), open_tab("/"))
+  first.type(field([13]), "Later")
+  wait(1s)
+  open_tab("/").store(:unsent, "outline", none)
+  wait(1s)
+  expect [first, second].all(tab => tab.has_text(css(".alert"), "no longer saved"))
+  second.type(field([13]), "Sooner")
+  wait(1s)
+  expect first.value(field([13])) == "Later" and first.has_text(css(".alert"), "Another tab")
+  expect second.count(css(".alert")) == 0
+}
+
+test "Undo outlasts a clearing, and saves as any change does" {
+  tab = open_tab("/")
+  tab.type(field([13]), "Later")
+  tab.press_in(field([1]), "ctrl+shift+backspace")
+  tab.store(:unsent, "outline", none)
+  tab.click("Undo")
+  tab.reload()
+  expect shown(tab).has("Later") and top_count(tab) == "6 open"
+}
+
+test "a clearing is noticed after damage, or by a tab that was frozen" {
+  tab = open_tab("/")
+  tab.type(field([13]), "Later")
+  if each(true, false) {
+    tab.store(:unsent, "outline", "damaged")
+    tab.store(:unsent, "outline", none)
+  } else {
+    tab.hide()
+    tab.store(:unsent, "outline", none, is_heard: false)
+    tab.show()
+  }
+
+  expect shown(tab).has("Later") and tab.has_text(css(".alert"), "no longer saved")
+}
