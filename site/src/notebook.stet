@@ -43,8 +43,11 @@ var last_cut: Text? = none
 // The saved text that this tab's outline grew from.
 var last_stored = stored_text()
 
-// Whether this tab has changes that it can't save, since they would overwrite another tab's.
-pub var is_behind = false
+// Why this tab's notes may be the only copy. Once the storage has been `cleared`, its next change
+// saves them. If it's `behind`, it can't save them, since that would overwrite another tab's.
+pub type Unsaved = cleared | behind
+
+pub var unsaved: Unsaved? = none
 
 pub live map = Atlas(@outline.nesting)
 pub live shown_rows = rows.under(@outline.nesting, @zoom)
@@ -183,8 +186,9 @@ fn adopt(next: Editor) {
 
 // A tab doesn't hear the others while it's frozen, or after a save of its own has failed.
 fn save() {
-  @is_behind = stored_text() is some(text) and text != @last_stored and saved.read(text) is not none
-  if @is_behind { return }
+  is_behind = stored_text() is some(text) and text != @last_stored and saved.read(text) is not none
+  @unsaved = if is_behind { :behind } else { none }
+  if is_behind { return }
   @slot.set(Saved.of(@outline))
   @last_stored = stored_text()
 }
@@ -192,7 +196,7 @@ fn save() {
 fn stored_text() -> Text? { Storage.get(:unsent, storage_key) }
 
 task guard_unsaved_changes {
-  run while @slot.has_failed or @is_behind
+  run while @slot.has_failed or @unsaved is not none
 
   await router.ask_before_leaving("Leave without saving your changes?")
 }
@@ -203,8 +207,13 @@ fn saved_outline() -> Outline {
 
 // The history and the erased words go, or bringing them back would overwrite the other tab's work.
 fn take_outside_change() {
-  if @is_behind { return }
-  @last_stored = stored_text()
+  stored = stored_text() else return keep_after_clearing()
+  if @unsaved is not none {
+    @unsaved = :behind
+    return
+  }
+
+  @last_stored = stored
 
   var next = Editor { ..now(), outline: saved_outline(), erasings: Map() }
   next.settle()
@@ -212,6 +221,21 @@ fn take_outside_change() {
   @history.clear()
   forget_cut()
   show(next, moves_focus: false)
+}
+
+// Whoever cleared the storage may have meant to, so nothing is written until the next change.
+fn keep_after_clearing() {
+  @last_stored = none
+  is_sample = Saved.of(@outline).items == Saved.of(sample.bakery()).items
+  @unsaved = if is_sample { none } else { :cleared }
+}
+
+// A tab that's in the background may be frozen, and not hear of a clearing.
+task look_for_clearing {
+  loop {
+    await Window.wait_for(["visibilitychange", "pageshow", "focus"])
+    if @last_stored is not none and stored_text() is none { keep_after_clearing() }
+  }
 }
 
 pub fn field_id(place: Place) -> HtmlName { "text-{place.key()}" }

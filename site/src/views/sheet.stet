@@ -39,13 +39,17 @@ pub view Sheet() {
 }
 
 view StorageTrouble() {
-  if notebook.is_behind {
+  if notebook.unsaved == :behind {
     <p class="alert danger" role="alert">
       "Another tab has changed your notes, so this one isn’t saving. Copy what you need from here, and then reload."
     </p>
   } else if notebook.slot.has_failed {
     <p class="alert danger" role="alert">
       "This browser isn’t saving your changes. Copy your notes out as text before you leave."
+    </p>
+  } else if notebook.unsaved == :cleared {
+    <p class="alert danger" role="alert">
+      "This browser’s storage was cleared, so these notes are no longer saved. Your next change here will save them all again."
     </p>
   } else if notebook.slot.is_unreadable {
     <p class="alert warning" role="alert">
