@@ -54,3 +54,6 @@ dialog.finder { width: min(38rem, 100vw - 1.5rem); max-width: none; margin-top: 
 }
 
 @media (pointer: coarse) { .toasts { --toasts-inset: auto 0.75rem 4rem auto } }
+
+/* A toast may quote a long address. */
+.toast { overflow-wrap: anywhere }

@@ -111,8 +111,9 @@ test "a cut's own `mirror of` lines don't count, though their branch has changed
   expect text.contains(`{mirror of #7}`) and warnings(tab).is_empty()
 }
 
-test "a long line's quote is shortened, but keeps its tag" {
+test "a long line's quote is shortened and wrapped, but keeps its tag" {
   tab = open_tab("/")
-  tab.paste(field([1]), "- {"long ".repeat(400)}\{#123}\n")
+  tab.paste(field([1]), "- {"long".repeat(400)} \{#123}\n")
+  expect not tab.overflows_horizontally(css(".toast"))
   expect warnings(tab)[0].size < 300 and warnings(tab)[0].ends_with(`…{#123}”.`)
 }
