@@ -8,6 +8,7 @@ import ./rules/atlas { Atlas }
 import ./rules/editor { Cursor, Editor, Erasing, JoinsMirror }
 import ./rules/nesting { Id, InsideItself }
 import ./rules/outline { Outline }
+import ./rules/parents
 import ./rules/places { Place }
 import ./rules/rows
 import ./rules/sample
@@ -50,6 +51,7 @@ pub type Unsaved = cleared | behind
 pub var unsaved: Unsaved? = none
 
 pub live map = Atlas(@outline.nesting)
+pub live first_parents = parents.first_two(@outline.nesting)
 pub live shown_rows = rows.under(@outline.nesting, @zoom)
 
 pub fn now() -> Editor {

@@ -63,6 +63,32 @@ input { flex: none; width: 1rem; height: 1rem; margin: 0.45rem 0.25rem 0 }
 [aria-level="1"]:not([data-fold="leaf"]) .words { font-weight: 600 }
 .done .words { color: var(--muted-foreground); text-decoration: line-through }
 
+.remarks {
+  display: flex;
+  gap: 0.75rem;
+  max-width: 45%;
+  margin-inline-start: 0.5rem;
+  color: var(--muted-foreground);
+  font-size: 0.8rem;
+  line-height: var(--line);
+  white-space: nowrap;
+}
+.also { overflow: hidden; text-overflow: ellipsis }
+
+/* A phone has no room for them beside the words. */
+@media (max-width: 40rem) {
+  .line:has(.remarks) { flex-wrap: wrap }
+  .remarks {
+    order: 1;
+    width: 100%;
+    max-width: none;
+    margin: -0.2rem 0 0.2rem;
+    padding-inline: calc(var(--indent) + 0.25rem) 0.5rem;
+    line-height: 1.1rem;
+  }
+  .line:has(input) .remarks { padding-inline-start: calc(var(--indent) + 1.75rem) }
+}
+
 .places {
   flex: none;
   margin-inline: 0.5rem 0;

@@ -4,6 +4,7 @@ import ../notebook
 import ../overlay
 import ../rules/outline { Content }
 import ../rules/nesting { Id }
+import ../rules/parents
 import ../rules/rows { Row }
 import ../rules/tally
 import ./item_field { ItemField }
@@ -20,6 +21,11 @@ pub view OutlineRow(row: Row) {
   live mark = notebook.outline.mark(@item)
   live is_mirror = notebook.map.is_mirrored(@item)
   live lineage = row.place.steps[notebook.zoom.depth()..].map(step => step.item)
+  live other_parent = if @is_mirror {
+    parents.other_than(row.place.parent().item(), notebook.first_parents[@item])
+  } else {
+    none
+  }
 
   // Whether the cursor is on this item in some other place.
   live is_echo =
@@ -64,6 +70,9 @@ pub view OutlineRow(row: Row) {
       />
     }
     <div class="words"><ItemField place={row.place} aria-label="Bullet" tabindex="-1"/></div>
+    if @other_parent is some(parent) {
+      <div class="remarks"><span class="also">{words.also_in(notebook.outline, parent)}</span></div>
+    }
     if @is_mirror {
       <PlacesButton item={@item}/>
     }

@@ -15,6 +15,11 @@ pub fn quoted(outline: Outline, item: Id) -> Text {
   "“{shortened(title(outline, item), longest_quote)}”"
 }
 
+pub fn also_in(outline: Outline, parent: Id) -> Text {
+  if parent == nesting.root { return "also at the top level" }
+  "also in {shortened(title(outline, parent), longest_quote)}"
+}
+
 pub fn rows(outline: Outline, run: Run) -> Text {
   if run.size() > 1 { return "{run.size()} bullets" }
   quoted(outline, run.first(outline).item())
