@@ -176,9 +176,9 @@ fn Atlas.routes(self, item: Id, limit: Int) -> List<List<Home>> {
   routes
 }
 
-// The item, and everything that it's beneath.
-pub fn Atlas.with_ancestors(self, item: Id) -> Set<Id> {
-  var found = Set<Id>(), waiting: List<Id> = [item]
+// These items, and everything that any of them is beneath.
+pub fn Atlas.with_ancestors(self, items: [Id]) -> Set<Id> {
+  var found = Set<Id>(), waiting = items.list()
   while waiting.pop() is some(next) {
     if found.add(next) and @homes.get(next) is some(homes) {
       waiting.append(homes.map(home => home.parent))

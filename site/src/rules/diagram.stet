@@ -23,7 +23,7 @@ data Link { parent: Id, child: Id }
 
 // Each level has a slot for each of its items, and for each item that a line passes through to.
 pub fn leading_to(nesting: Nesting, atlas: Atlas, item: Id) -> Diagram? {
-  links = links_among(nesting, atlas.with_ancestors(item))
+  links = links_among(nesting, atlas.with_ancestors([item]))
   if links.size > most_links { return none }
 
   levels = levels_of(links)

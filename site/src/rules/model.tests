@@ -35,6 +35,11 @@ pub fn all_places(outline: Outline, under: Place = Place {}) -> List<Place> {
   found
 }
 
+pub fn is_finished(outline: Outline, place: Place) -> Bool {
+  outline.mark(place.item()) == :done
+    and all_places(outline, under: place).all(inner => outline.mark(inner.item()) != :open)
+}
+
 // Each item appears twice under the one before, so the last has 2 to the power of `levels` places.
 pub fn doubling(levels: Int) -> Outline {
   var outline = Outline(), parent = root

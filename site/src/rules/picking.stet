@@ -27,7 +27,7 @@ pub fn choices(editor: Editor, atlas: Atlas, purpose: Purpose, query: Str) -> Li
 
 fn looping_items(editor: Editor, atlas: Atlas, purpose: Purpose) -> Set<Id> {
   if purpose is :mirror_here(_) {
-    return atlas.with_ancestors(editor.insertion_gap().parent.item())
+    return atlas.with_ancestors([editor.insertion_gap().parent.item()])
   }
 
   run = editor.run() else return Set()
