@@ -10,7 +10,7 @@ pub fn press(key: KeyEvent) {
   if key.in_text_field and keys is "mod+c" | "mod+x" { return }
 
   is_on_rows = is_in_outline() and not key.in_text_field
-  has_rows = is_in_outline() and (key.in_text_field or notebook.cursor is :selecting(_, _))
+  has_rows = is_in_outline() and (key.in_text_field or notebook.cursor is :selecting(_, _, _))
   if press_command(keys, has_rows) or (is_on_rows and press_on_rows(keys)) { key.prevent_default() }
 }
 
@@ -38,7 +38,7 @@ fn press_on_rows(keys: Str) -> Bool {
     "down" => notebook.look(it => it.select_next(:down))
     "enter" => notebook.look(it => it.start_typing())
     "mod+a" => notebook.look(it => it.select_all())
-    _ if notebook.cursor is not :selecting(_, _) => return false
+    _ if notebook.cursor is not :selecting(_, _, _) => return false
     "up" => notebook.look(it => it.select_next(:up))
     "shift+up" => notebook.look(it => it.stretch(:up))
     "shift+down" => notebook.look(it => it.stretch(:down))

@@ -3,11 +3,16 @@ part editor_arranging, editor_erasing, editor_moving, editor_selecting, editor_t
 
 import ./nesting { Appearance }
 import ./outline { Content, Mark, Outline, differs_only_in, differs_only_under, keeps_words }
-import ./places { Place }
+import ./places { Place, Step, steps_under }
 import ./rows { Fold }
 
 // A caret is a byte offset in its row's text. A selection began at `anchor`, and grows at `head`.
-pub type Cursor = nowhere | typing(place: Place, caret: Int) | selecting(anchor: Place, head: Place)
+// It has `skipped` the rows between them that were hidden. Those can't be worked out afresh, since
+// a selected row that's then ticked looks just like one.
+pub type Cursor =
+  | nowhere
+  | typing(place: Place, caret: Int)
+  | selecting(anchor: Place, head: Place, skipped: Set<Step>)
 
 pub table Direction | offset: Int {
   up                | -1

@@ -4,7 +4,7 @@ part of editor
 import ./lines { Line }
 import ./losses { Losses }
 import ./meaning { has_mirrors_of, has_moved_rows, is_tidy, reads_as }
-import ./nesting { Id, items_of, keeps_branch, root }
+import ./nesting { Id, items_of, keeps_branch, root, skipped_in, taken_from }
 import ./pasting
 
 // The space before child number `at`.
@@ -31,24 +31,26 @@ pub fn Editor.move(edit self, run: Run, to: Gap) {
   // The rows leave their parent, and land at the gap. Nothing else changes, apart from folds.
   spec source = run.parent.item()
   spec target = to.parent.item()
-  spec siblings = (old @outline).items_under(source)
-  spec moved = siblings[run.start..run.end]
-  spec left = siblings[..run.start] + siblings[run.end..]
+  spec moved = items_of(run.appearances(old @outline))
+  spec left = items_of(run.leaves(old @outline))
   spec others = if source == target { left } else { (old @outline).items_under(target) }
-  spec gap = if source == target and to.at > run.start {
-    max(to.at - moved.size, run.start)
-  } else {
-    to.at
-  }
-
-  claim if succeeds {
+  spec gap = if source == target and to.at > run.end { to.at - moved.size } else { to.at }
+  claim if source == target and run.start <= to.at <= run.end {
+    @outline.items_under(target) == (old @outline).items_under(target)
+  } else if succeeds {
     @outline.items_under(target) == others[..gap] + moved + others[gap..]
   }
 
   claim if succeeds and source != target { @outline.items_under(source) == left }
   claim differs_only_under(old @outline, @outline, [source, target])
 
-  at = @outline.nesting.move(run.parent.item(), run.start, run.end, to.parent.item(), to.at)
+  // A gap among the rows or beside them is where they already are, so they pass no hidden one.
+  (from, into) = (run.parent.item(), to.parent.item())
+  if from == into and run.start <= to.at <= run.end {
+    return @follow(Run { ..run, parent: to.parent })
+  }
+
+  at = @outline.nesting.move(from, run.start, run.end, into, to.at, skipped: run.skipped)
   @follow(Run { parent: to.parent, start: at, end: at + run.size() })
 }
 
@@ -58,7 +60,7 @@ pub fn Editor.mirror(edit self, run: Run, to: Gap) {
 
   // The very same items appear at the gap too. Nothing else changes, apart from folds.
   spec target = to.parent.item()
-  spec mirrored = (old @outline).items_under(run.parent.item())[run.start..run.end]
+  spec mirrored = items_of(run.appearances(old @outline))
   spec others = (old @outline).items_under(target)
   claim if succeeds {
     @outline.items_under(target) == others[..to.at] + mirrored + others[to.at..]
@@ -113,8 +115,7 @@ pub fn Editor.delete(edit self, run: Run) {
   // Whatever was remembered, it overwrites no words, and changes no checkbox.
   claim keeps_words(old @outline, @outline)
 
-  spec siblings = (old @outline).children(run.parent.item())
-  claim @outline.children(run.parent.item()) == siblings[..run.start] + siblings[run.end..]
+  claim @outline.children(run.parent.item()) == run.leaves(old @outline)
   claim every other: Id {
     other == run.parent.item() or @outline.children(other) == (old @outline).children(other)
   }
@@ -143,8 +144,7 @@ pub fn Editor.delete(edit self, run: Run) {
 // Rows that are cut are on their way somewhere else, so they give no words back.
 pub fn Editor.cut(edit self, run: Run) {
   claim identical(@outline.contents, (old @outline).contents)
-  spec siblings = (old @outline).children(run.parent.item())
-  claim @outline.children(run.parent.item()) == siblings[..run.start] + siblings[run.end..]
+  claim @outline.children(run.parent.item()) == run.leaves(old @outline)
   claim every other: Id {
     other == run.parent.item() or @outline.children(other) == (old @outline).children(other)
   }
@@ -153,9 +153,9 @@ pub fn Editor.cut(edit self, run: Run) {
     keeps_branch((old @outline).nesting, @outline.nesting, gone.item)
   }
 
-  @outline.nesting.remove(run.parent.item(), run.start, run.end)
+  @outline.nesting.remove(run.parent.item(), run.start, run.end, skipped: run.skipped)
   match @row_nearest(Gap { parent: run.parent, at: run.start }) {
-    some(place) if @cursor is :selecting(_, _) => @select_row(place)
+    some(place) if @cursor is :selecting(_, _, _) => @select_row(place)
     some(place) => @type_at_end(place)
     none => @cursor = :nowhere
   }

@@ -102,3 +102,48 @@ test "a cut mirror that's pasted over its own emptied last place keeps what was 
   editor.paste(text, was_cut: true)
   expect written(editor) == "[x] a"
 }
+
+// "a" and "b" are selected, and the rows between them aren't.
+fn skipping() -> Editor {
+  var editor = editing("top / [ ] a / [x] h /   i / [ ] j / [ ] b / z", "a")
+  editor.select(Run { parent: Place {}, start: 1, end: 5, skipped: Set.of([1, 2]) })
+  editor
+}
+
+test "rows that a selection skips stay as they are, whatever is done with it" {
+  (deed, expected) = each(
+    ("delete", "top / [x] h /   i / [ ] j / z"),
+    ("tick", "top / [x] a / [x] h /   i / [ ] j / [x] b / z"),
+    ("checkbox", "top / a / [x] h /   i / [ ] j / b / z"),
+    ("indent", "top /   [ ] a /   [ ] b / [x] h /   i / [ ] j / z"),
+    ("up", "[ ] a / [ ] b / top / [x] h /   i / [ ] j / z"),
+    ("down", "top / [x] h /   i / [ ] j / z / [ ] a / [ ] b"),
+    (
+      "mirror",
+      `top / [ ] a {#2} / [x] h /   i / [ ] j / [ ] b {#6} / z`
+        + ` /   [ ] a {mirror of #2} /   [ ] b {mirror of #6}`,
+    ),
+  )
+  var editor = skipping()
+  run = current(editor)
+  match deed {
+    "delete" => editor.delete(run)
+    "tick" => editor.tick(run)
+    "checkbox" => editor.toggle_checkboxes(run)
+    "indent" => editor.indent(run)
+    "up" => editor.shift(run, :up)
+    "down" => editor.shift(run, :down)
+    else => editor.mirror(run, editor.end_of(place_of(editor, "z")))
+  }
+
+  expect written(editor) == expected
+  expect deed == "delete"
+    or current(editor).appearances(editor.outline).map(row => row.item) == [2, 6]
+}
+
+test "a selection that's folded, or dropped where it is, leaves the skipped rows alone" {
+  var editor = skipping()
+  editor.set_run_folded(current(editor), true)
+  editor.move(current(editor), Gap { parent: Place {}, at: each(1..=5) })
+  expect editor.outline.same_as(skipping().outline) and editor.cursor == skipping().cursor
+}

@@ -32,14 +32,16 @@ pub fn Editor.set_folded(edit self, place: Place, is_folded: Bool) {
 
   if @child_count(place) == 0 { return }
   @outline.nesting.set_folded(place.parent().item(), @position(place), is_folded)
-  if is_folded and @cursor.is_beneath(place) { @cursor = :selecting(place, place) }
+  if is_folded and @cursor.is_beneath(place) { @cursor = :selecting(place, place, Set()) }
 
   // A row inside a mirrored branch folds in each of its places, and the cursor may be in another.
   if is_folded { @settle() }
 }
 
 pub fn Editor.set_run_folded(edit self, run: Run, is_folded: Bool) {
-  for position in run.start..run.end { @set_folded(@child(run.parent, position), is_folded) }
+  for position in run.start..run.end {
+    if run.has(position) { @set_folded(@child(run.parent, position), is_folded) }
+  }
 }
 
 // Folds or unfolds every branch beneath the title.
@@ -95,7 +97,7 @@ pub fn Editor.settle(edit self) {
   is_sound = match @cursor {
     :nowhere => true
     :typing(place, _) => place == @zoom or @is_shown(place)
-    :selecting(anchor, head) => @is_shown(anchor) and @is_shown(head)
+    :selecting(anchor, head, _) => @is_shown(anchor) and @is_shown(head)
   }
 
   if not is_sound { @cursor = :nowhere }

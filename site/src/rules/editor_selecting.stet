@@ -1,13 +1,24 @@
 // Choosing whole rows to act on.
 part of editor
 
-// Siblings that are next to each other, from position `start` up to `end`, with their branches.
-pub data Run { parent: Place, start: Int, end: Int }
+// The siblings from position `start` up to `end`, with their branches. It leaves out the hidden
+// ones between its first row and its last, whose offsets from `start` are `skipped`.
+pub data Run { parent: Place, start: Int, end: Int, skipped: Set<Int> = Set() }
 
-pub fn Run.size(self) -> Int { @end - @start }
+pub fn Run.size(self) -> Int { @end - @start - @skipped.size }
+
+fn Run.has(self, position: Int) -> Bool {
+  @start <= position < @end and not @skipped.has(position - @start)
+}
 
 pub fn Run.appearances(self, outline: Outline) -> List<Appearance> {
-  outline.children(@parent.item())[@start..@end]
+  taken_from(outline.children(@parent.item())[@start..@end], @skipped)
+}
+
+// Its parent's children, without its own rows.
+spec fn Run.leaves(self, outline: Outline) -> [Appearance] {
+  siblings = outline.children(@parent.item())
+  siblings[..@start] + skipped_in(siblings[@start..@end], @skipped) + siblings[@end..]
 }
 
 pub fn Run.first(self, outline: Outline) -> Place { @parent.child(outline.nesting, @start) }
@@ -16,14 +27,14 @@ pub fn Run.first(self, outline: Outline) -> Place { @parent.child(outline.nestin
 pub fn Run.covers(self, outline: Outline, place: Place) -> Bool {
   place.is_beneath(@parent)
     and place.ancestor(@parent.depth() + 1).position(outline.nesting) is some(position)
-    and @start <= position < @end
+    and @has(position)
 }
 
 // The row that has the caret, or the end at which a selection grows.
 pub fn Cursor.place(self) -> Place? {
   match self {
     :nowhere => none
-    :typing(place, _) | :selecting(_, place) => place
+    :typing(place, _) | :selecting(_, place, _) => place
   }
 }
 
@@ -35,7 +46,7 @@ fn Cursor.is_beneath(self, branch: Place) -> Bool {
   match self {
     :nowhere => false
     :typing(place, _) => place.is_beneath(branch)
-    :selecting(anchor, head) => anchor.is_beneath(branch) or head.is_beneath(branch)
+    :selecting(anchor, head, _) => anchor.is_beneath(branch) or head.is_beneath(branch)
   }
 }
 
@@ -43,9 +54,26 @@ fn Cursor.is_beneath(self, branch: Place) -> Bool {
 pub fn Editor.run(self) -> Run? {
   match @cursor {
     :typing(place, _) if place != @zoom => @run_between(place, place)
-    :selecting(anchor, head) => @run_between(anchor, head)
+    :selecting(anchor, head, skipped) => @without(@run_between(anchor, head), skipped)
     else => none
   }
+}
+
+// Another tab may have moved a skipped row, so this goes by where they are now.
+fn Editor.without(self, run: Run, steps: Set<Step>) -> Run {
+  if steps.is_empty() { return run }
+  var skipped = Set<Int>()
+  for offset, step in steps_under(@outline.nesting, run.parent.item())[run.start..run.end] {
+    if steps.has(step) { skipped.add(offset) }
+  }
+
+  Run { ..run, skipped }
+}
+
+fn Editor.skipped_steps(self, run: Run) -> Set<Step> {
+  if run.skipped.is_empty() { return Set() }
+  steps = steps_under(@outline.nesting, run.parent.item())
+  Set.of(run.skipped.map(offset => steps[run.start + offset]))
 }
 
 // The rows that a press on this one is about: the whole selection if it's one of those.
@@ -66,11 +94,12 @@ pub fn Editor.run_between(self, one: Place, other: Place) -> Run {
 }
 
 pub fn Editor.select(edit self, run: Run) {
-  @cursor = :selecting(@child(run.parent, run.start), @child(run.parent, run.end - 1))
+  @cursor =
+    :selecting(@child(run.parent, run.start), @child(run.parent, run.end - 1), @skipped_steps(run))
 }
 
 pub fn Editor.select_row(edit self, place: Place) {
-  if place != @zoom { @cursor = :selecting(place, place) }
+  if place != @zoom { @cursor = :selecting(place, place, Set()) }
 }
 
 pub fn Editor.select_all(edit self) {
@@ -82,16 +111,16 @@ pub fn Editor.select_all(edit self) {
 // Selects from wherever the cursor is to this row.
 pub fn Editor.select_to(edit self, head: Place) {
   anchor = match @cursor {
-    :typing(place, _) | :selecting(place, _) if place != @zoom => place
+    :typing(place, _) | :selecting(place, _, _) if place != @zoom => place
     else => head
   }
 
-  @cursor = :selecting(copy anchor, head)
+  @cursor = :selecting(copy anchor, head, Set())
 }
 
 // Moves the selection's head one sibling up or down. Past the last of them, it takes the parent.
 pub fn Editor.stretch(edit self, direction: Direction) {
-  :selecting(anchor, head) = @cursor else return
+  :selecting(anchor, head, _) = @cursor else return
   parent = @run_between(anchor, head).parent
   next = @position(head.ancestor(parent.depth() + 1)) + direction.offset
   if 0 <= next < @child_count(parent) {

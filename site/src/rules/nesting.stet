@@ -76,6 +76,24 @@ pub spec fn keeps_branch(before: Nesting, after: Nesting, top: Id) -> Bool {
 // A list of rows, without their folds.
 pub spec fn items_of(rows: [Appearance]) -> [Id] { rows.map(row => row.item) }
 
+// A selection may pass over some of the rows that it spans. `skipped` has their offsets in `rows`.
+pub fn taken_from(rows: [Appearance], skipped: Set<Int>) -> List<Appearance> {
+  rows_where(rows, offset => not skipped.has(offset))
+}
+
+pub fn skipped_in(rows: [Appearance], skipped: Set<Int>) -> List<Appearance> {
+  rows_where(rows, offset => skipped.has(offset))
+}
+
+fn rows_where(rows: [Appearance], is_wanted: fn(Int) -> Bool) -> List<Appearance> {
+  var wanted = List<Appearance>()
+  for offset, row in rows {
+    if is_wanted(offset) { wanted.push(row) }
+  }
+
+  wanted
+}
+
 // The items of these branches, once each, in the order in which a reader first meets them.
 pub fn Nesting.items_in(self, tops: [Appearance]) -> Set<Id> {
   claim every item: Id { result.has(item) == @covers(tops, item) }
@@ -137,12 +155,13 @@ pub fn Nesting.insert(edit self, parent: Id, at: Int, added: [Appearance]) {
   @lifts = proof_only(@lifts + [Lift { except: inside, amount: height_above(@lifts, added) }],)
 }
 
-// Removes the appearances from `start` up to `end` under `parent`. What's inside them is left
-// alone, since they may appear elsewhere too.
-pub fn Nesting.remove(edit self, parent: Id, start: Int, end: Int) {
+// Removes the appearances from `start` up to `end` under `parent`, but for those that are
+// `skipped`. What's inside them is left alone, since they may appear elsewhere too.
+pub fn Nesting.remove(edit self, parent: Id, start: Int, end: Int, skipped: Set<Int> = Set()) {
   require 0 <= start <= end <= @children(parent).size
   spec before = (old self).children(parent)
-  claim @children(parent) == before[..start] + before[end..]
+  claim @children(parent)
+    == before[..start] + skipped_in(before[start..end], skipped) + before[end..]
   claim every other: Id {
     other == parent or @children(other) == (old self).children(other)
   }
@@ -151,19 +170,28 @@ pub fn Nesting.remove(edit self, parent: Id, start: Int, end: Int) {
   claim every gone in before[start..end] { keeps_branch(old self, self, gone.item) }
 
   siblings = @children(parent)
-  @lists[parent] = siblings[..start] + siblings[end..]
+  @lists[parent] = siblings[..start] + skipped_in(siblings[start..end], skipped) + siblings[end..]
   prove every gone in before { keeps_branch(old self, self, gone.item) } by {
     lower_branch_is_kept(old self, self, parent, gone.item)
   }
 }
 
-// Moves the appearances from `start` up to `end` under `from`, to just before what is now child
-// number `at` of `to`. Returns the position at which the first of them ends up.
-pub fn Nesting.move(edit self, from: Id, start: Int, end: Int, to: Id, at: Int) -> Int {
+// Moves the appearances from `start` up to `end` under `from`, but for those that are `skipped`, to
+// just before what is now child number `at` of `to`. Returns the position at which the first of
+// them ends up.
+pub fn Nesting.move(
+  edit self,
+  from: Id,
+  start: Int,
+  end: Int,
+  to: Id,
+  at: Int,
+  skipped: Set<Int> = Set(),
+) -> Int {
   require 0 <= start <= end <= @children(from).size and 0 <= at <= @children(to).size
   spec source = (old self).children(from)
-  spec moved = source[start..end]
-  spec left = source[..start] + source[end..]
+  spec moved = taken_from(source[start..end], skipped)
+  spec left = source[..start] + skipped_in(source[start..end], skipped) + source[end..]
   spec others = if from == to { left } else { (old self).children(to) }
   claim fails == (old self).covers(moved, to)
   claim if fails { identical(self, old self) }
@@ -172,7 +200,14 @@ pub fn Nesting.move(edit self, from: Id, start: Int, end: Int, to: Id, at: Int) 
   }
 
   // They land at that gap: what's before them is what was before it, less the rows themselves.
-  spec moved_from_before = if from == to { min(max(at, start), end) - start } else { 0 }
+  spec moved_from_before = if from != to or at <= start {
+    0
+  } else if at < end {
+    at - start
+  } else {
+    moved.size
+  }
+
   claim if succeeds { result == at - moved_from_before }
   claim if succeeds and from != to { @children(from) == left }
   claim every other: Id {
@@ -181,14 +216,15 @@ pub fn Nesting.move(edit self, from: Id, start: Int, end: Int, to: Id, at: Int) 
 
   // A gap among the moved rows is where they already are.
   gap = if from == to and start < at < end { start } else { at }
-  count = end - start
-  @insert(to, gap, @children(from)[start..end].list())
+  rows = taken_from(@children(from)[start..end], skipped)
+  count = rows.size
+  @insert(to, gap, rows)
   if from == to and gap <= start {
-    @remove(from, start + count, end + count)
+    @remove(from, start + count, end + count, skipped: skipped)
     return gap
   }
 
-  @remove(from, start, end)
+  @remove(from, start, end, skipped: skipped)
   if from == to { gap - count } else { gap }
 }
 

@@ -31,7 +31,7 @@ pub view Sheet() {
       }
     </button>
     <p class="sr-only" role="status">
-      if notebook.cursor is :selecting(_, _) and commands.rows is some(run) {
+      if notebook.cursor is :selecting(_, _, _) and commands.rows is some(run) {
         "Selected {words.rows(notebook.outline, run)}"
       }
     </p>
