@@ -1,5 +1,5 @@
 // An outline, and where its writer is in it. The parts have what each key does.
-part editor_arranging, editor_erasing, editor_moving, editor_selecting, editor_typing
+part editor_arranging, editor_erasing, editor_hiding, editor_moving, editor_selecting, editor_typing
 
 import ./nesting { Appearance }
 import ./outline { Content, Mark, Outline, differs_only_in, differs_only_under, keeps_words }
@@ -14,10 +14,7 @@ pub type Cursor =
   | typing(place: Place, caret: Int)
   | selecting(anchor: Place, head: Place, skipped: Set<Step>)
 
-pub table Direction | offset: Int {
-  up                | -1
-  down              | 1
-}
+pub type Direction = up | down
 
 // Only the rows beneath `zoom` are shown. Its own text is the title, which can be typed in too.
 pub data Editor {
@@ -25,6 +22,7 @@ pub data Editor {
   zoom: Place = Place {},
   cursor: Cursor = :nowhere,
   erasings: Map<Id, Erasing> = Map(),
+  hides_done: Bool = false,
 }
 
 fn Editor.child(self, parent: Place, position: Int) -> Place {
@@ -46,33 +44,33 @@ fn Editor.fold(self, place: Place) -> Fold {
 // The row that's shown above this one, which may be the title.
 fn Editor.row_above(self, place: Place) -> Place? {
   if place == @zoom { return none }
-  position = @position(place)
-  if position == 0 {
+  veil = @veil()
+  sibling = @next_showing(veil, place.parent(), @position(place), :up) else {
     return if place.depth() > 1 { place.parent() } else { none }
   }
 
-  @last_row_of(@child(place.parent(), position - 1))
-}
-
-fn Editor.last_row_of(self, branch: Place) -> Place {
-  var last = branch
-  while @fold(last) == :unfolded { last = @child(last, @child_count(last) - 1) }
+  var last = @child(place.parent(), sibling)
+  while @rows_beneath(veil, last).last() is some(position) { last = @child(last, position) }
   last
 }
 
 fn Editor.row_below(self, place: Place) -> Place? {
-  if @fold(place) == :unfolded { @child(place, 0) } else { @row_after_branch(place) }
-}
+  veil = @veil()
+  if @rows_beneath(veil, place).first() is some(position) { return @child(place, position) }
 
-fn Editor.row_after_branch(self, branch: Place) -> Place? {
-  var place = branch
-  while place != @zoom {
-    next = @position(place) + 1
-    place = place.parent()
-    if next < @child_count(place) { return @child(place, next) }
+  var branch = place
+  while branch != @zoom {
+    next = @next_showing(veil, branch.parent(), @position(branch), :down)
+    branch = branch.parent()
+    if next is some(position) { return @child(branch, position) }
   }
 
   none
+}
+
+// The positions of the children that are neither folded away nor hidden.
+fn Editor.rows_beneath(self, veil: Veil, parent: Place) -> List<Int> {
+  if @fold(parent) == :unfolded { veil.showing_under(@outline.nesting, parent) } else { [] }
 }
 
 pub fn Editor.type_at_end(edit self, place: Place) {

@@ -86,7 +86,8 @@ fn Editor.follow(edit self, run: Run) {
 }
 
 pub fn Editor.indent(edit self, run: Run) {
-  if run.start > 0 { @move(run, @end_of(@child(run.parent, run.start - 1))) }
+  sibling = @next_showing(@veil(), run.parent, run.start, :up) else return
+  @move(run, @end_of(@child(run.parent, sibling)))
 }
 
 pub fn Editor.outdent(edit self, run: Run) {
@@ -94,10 +95,11 @@ pub fn Editor.outdent(edit self, run: Run) {
   @move(run, Gap { parent: run.parent.parent(), at: @position(run.parent) + 1 })
 }
 
-// Moves rows past their next sibling.
+// Moves rows just past their next sibling that shows.
 pub fn Editor.shift(edit self, run: Run, direction: Direction) {
-  at = if direction == :up { run.start - 1 } else { run.end + 1 }
-  if 0 <= at <= @child_count(run.parent) { @move(run, Gap { parent: run.parent, at }) }
+  edge = if direction == :up { run.start } else { run.end - 1 }
+  sibling = @next_showing(@veil(), run.parent, edge, direction) else return
+  @move(run, Gap { parent: run.parent, at: if direction == :up { sibling } else { sibling + 1 } })
 }
 
 pub fn Editor.delete(edit self, run: Run) {
@@ -168,9 +170,11 @@ pub fn Editor.delete_everything(edit self) {
   @add_last_row()
 }
 
+// The cursor's rows have gone, so it spares none.
 fn Editor.row_nearest(self, gap: Gap) -> Place? {
-  count = @child_count(gap.parent)
-  if count > 0 { return @child(gap.parent, min(gap.at, count - 1)) }
+  showing = Veil { finished: @finished() }.showing_under(@outline.nesting, gap.parent)
+  nearest: Int? = showing.first_where(position => position >= gap.at) else showing.last()
+  if nearest is some(position) { return @child(gap.parent, position) }
   if gap.parent == @zoom { none } else { gap.parent }
 }
 

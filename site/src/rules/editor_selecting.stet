@@ -103,9 +103,10 @@ pub fn Editor.select_row(edit self, place: Place) {
 }
 
 pub fn Editor.select_all(edit self) {
-  if @child_count(@zoom) > 0 {
-    @select(Run { parent: @zoom, start: 0, end: @child_count(@zoom) })
-  }
+  veil = @veil()
+  showing = @rows_beneath(veil, @zoom)
+  (some(first), some(last)) = (showing.first(), showing.last()) else return
+  @select_showing(veil, @child(@zoom, first), @child(@zoom, last))
 }
 
 // Selects from wherever the cursor is to this row.
@@ -115,15 +116,15 @@ pub fn Editor.select_to(edit self, head: Place) {
     else => head
   }
 
-  @cursor = :selecting(copy anchor, head, Set())
+  @select_showing(@veil(), copy anchor, head)
 }
 
 // Moves the selection's head one sibling up or down. Past the last of them, it takes the parent.
 pub fn Editor.stretch(edit self, direction: Direction) {
   :selecting(anchor, head, _) = @cursor else return
   parent = @run_between(anchor, head).parent
-  next = @position(head.ancestor(parent.depth() + 1)) + direction.offset
-  if 0 <= next < @child_count(parent) {
+  from = @position(head.ancestor(parent.depth() + 1))
+  if @next_showing(@veil(), parent, from, direction) is some(next) {
     @select_to(@child(parent, next))
   } else if parent != @zoom {
     @select_to(parent)

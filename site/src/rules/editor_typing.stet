@@ -92,7 +92,8 @@ pub fn Editor.erase_backward(edit self, place: Place) {
     @join(above, place)
   } else if place != @zoom and @is_blank(place) {
     @remove_row(place)
-    @cursor = if @row_below(@zoom) is some(first) { :typing(first, 0) } else { :nowhere }
+    @cursor = :nowhere
+    if @row_below(@zoom) is some(first) { @cursor = :typing(first, 0) }
   }
 }
 
@@ -166,7 +167,7 @@ spec fn takes_children(before: Outline, after: Outline, upper: Place, lower: Pla
   row = lower.position(before.nesting) else return true
   (kept, merged, parent) = (upper.item(), lower.item(), lower.parent().item())
   (adopted, left) = (before.children(merged), before.children(parent).without(row))
-  (if upper == lower.parent() and row == 0 { after.children(kept) == adopted + left })
+  (if upper == lower.parent() { after.children(kept) == left[..row] + adopted + left[row..] })
     and (if kept != parent and kept != merged {
       after.children(kept) == before.children(kept) + adopted and after.children(parent) == left
     })
@@ -190,7 +191,7 @@ fn Editor.merge(edit self, upper: Place, lower: Place) {
   if @is_mirror(upper) or @is_mirror(lower) { fail JoinsMirror {} }
 
   (kept, merged, adopted) = (upper.item(), lower.item(), @child_count(lower))
-  at = if upper == lower.parent() { 1 } else { @child_count(upper) }
+  at = if upper == lower.parent() { @position(lower) + 1 } else { @child_count(upper) }
   _ = @outline.nesting.move(merged, 0, adopted, kept, at)
   proof places.position_is_kept((old @outline).nesting, @outline.nesting, lower)
   @type_at_end(upper)
