@@ -1,6 +1,6 @@
 // Edits outlines at random, and checks what has to be true after every step.
 import ./copying
-import ./model { Growth, all_places, grown }
+import ./model { Growth, all_places, grown, is_finished }
 
 type Act =
   | split
@@ -20,6 +20,9 @@ type Act =
   | go_to
   | select_to
   | stretch(Direction)
+  | select_all
+  | tick
+  | checkbox
 
 fn act(edit editor: Editor, action: Act, place: Place, other: Place) {
   run = editor.run() else editor.run_between(place, place)
@@ -43,6 +46,9 @@ fn act(edit editor: Editor, action: Act, place: Place, other: Place) {
     :go_to => editor.go_to(other)
     :select_to => editor.select_to(place)
     :stretch(direction) => editor.stretch(direction)
+    :select_all => editor.select_all()
+    :tick => editor.tick(run)
+    :checkbox => editor.toggle_checkboxes(run)
   }
 }
 
@@ -74,6 +80,100 @@ test "the cursor stays on a row that shows, and only a deletion loses words" (
     expect settled.cursor == next.cursor and settled.zoom == next.zoom
     if action is not :delete | :copy_and_paste {
       expect bytes_written(next.outline) == bytes_written(editor.outline)
+    }
+
+    editor = next
+  }
+}
+
+// The places of the rows that a command would act on.
+fn chosen(editor: Editor) -> List<Place> {
+  run = editor.run() else return []
+  all_places(editor.outline).filter(place => {
+    place.parent() == run.parent and run.covers(editor.outline, place)
+  })
+}
+
+// The rows that should show, by the README's words.
+fn due_in_sight(editor: Editor) -> List<Place> {
+  var held = chosen(editor)
+  if editor.cursor is :selecting(anchor, head, _) { held.extend([anchor, head]) }
+  unfolded = rows.under(editor.outline.nesting, editor.zoom).map(row => row.place)
+  hidden = unfolded.filter(place => {
+    is_finished(editor.outline, place)
+      and not held.any(row => row == place or row.is_beneath(place))
+  })
+
+  unfolded.filter(place => not hidden.any(top => place == top or place.is_beneath(top)))
+}
+
+fn open_among(outline: Outline, laid_out: [rows.Row]) -> List<Place> {
+  laid_out.map(row => row.place).filter(place => outline.mark(place.item()) == :open)
+}
+
+// Returns the rows that show, once it has checked them and the arrows' way through them.
+fn checked_sight(editor: Editor) -> List<Place> {
+  laid_out = rows.under(editor.outline.nesting, editor.zoom, veil: editor.veil())
+  shown = laid_out.map(row => row.place)
+  expect shown == due_in_sight(editor)
+  expect open_among(editor.outline, laid_out)
+    == open_among(editor.outline, rows.under(editor.outline.nesting, editor.zoom))
+  if editor.cursor.place() is some(place) and place != editor.zoom {
+    at = shown.find(place) else panic("the cursor's row is hidden")
+    expect editor.row_below(place) == shown.get(at + 1)
+    expect at == 0 or editor.row_above(place) == shown[at - 1]
+  }
+
+  shown
+}
+
+// The items that are out of sight in every place, and inside none of these branches.
+fn out_of_reach(outline: Outline, shown: [Place], branches: [Place]) -> Set<Id> {
+  everywhere = all_places(outline)
+  reached = everywhere.filter(place => {
+    shown.has(place) or branches.any(top => place == top or place.is_beneath(top))
+  })
+
+  Set.of(everywhere.map(place => place.item()))
+    .difference(Set.of(reached.map(place => place.item())))
+}
+
+fn rows_of(items: Set<Id>, outline: Outline, parent: Id) -> List<Id> {
+  outline.children(parent).map(row => row.item).filter(item => items.has(item))
+}
+
+test "while what's done is hidden, the right rows show, and no edit reaches another" (
+  start: List<Growth>,
+  steps: List<(Act, u8, u8)>,
+) {
+  var editor = Editor { outline: grown(start), hides_done: true }
+  for (action, first, second) in steps[..min(steps.size, 30)] {
+    if editor.row_below(editor.zoom) is none { editor.add_last_row() }
+    (choices, everywhere) = (checked_sight(editor), all_places(editor.outline))
+    (place, other) = (choices[Int(first) % choices.size], everywhere[Int(second) % everywhere.size])
+    if action is :split | :backspace | :forward_delete or editor.run() is none {
+      editor.type_at_end(place)
+    }
+
+    shown = checked_sight(editor)
+    var next = editor
+    act(edit next, action, place, other) catch _ { continue }
+    next.fill_selection()
+    _ = checked_sight(next)
+    if action is :select_to | :stretch(_) | :select_all {
+      expect chosen(next).all(row => shown.has(row))
+    }
+
+    branches = match action {
+      :forward_delete => [editor.row_below(place) else place].list()
+      :copy_and_paste => [other].list()
+      else => chosen(editor)
+    }
+
+    untouched = out_of_reach(editor.outline, shown + [editor.zoom], branches)
+    for item, content in editor.outline.contents {
+      expect rows_of(untouched, next.outline, item) == rows_of(untouched, editor.outline, item)
+      expect next.outline.contents[item] == content or not untouched.has(item)
     }
 
     editor = next
