@@ -29,6 +29,7 @@ pub table Command | label: Str                     | keys: Str             | nee
   zoom_in         | "Zoom in"                      | "mod+."               | true
   zoom_out        | "Zoom out"                     | "mod+,"               | false
   search          | "Search"                       | "mod+f"               | false
+  hide_done       | "Hide done"                    | "mod+o"               | false
   as_text         | "Copy out as text…"            | ""                    | false
   fold_all        | "Fold everything"              | ""                    | false
   unfold_all      | "Unfold everything"            | ""                    | false
@@ -59,6 +60,7 @@ pub fn perform(command: Command) {
     :zoom_out => notebook.look(it => it.zoom_out(it.zoom.depth() - 1))
     :fold_all => notebook.look(it => it.set_all_folded(true))
     :unfold_all => notebook.look(it => it.set_all_folded(false))
+    :hide_done => notebook.toggle_hiding()
     :mirror_here => overlay.open(:pick(:mirror_here(none)))
     :as_text => overlay.open(:text)
     :palette => overlay.open(:palette)

@@ -6,6 +6,7 @@ import extra/undo { History }
 import widgets/toasts
 import ./rules/atlas { Atlas }
 import ./rules/editor { Cursor, Editor, Erasing, JoinsMirror }
+import ./rules/hiding { Veil }
 import ./rules/nesting { Id, InsideItself }
 import ./rules/outline { Outline }
 import ./rules/parents
@@ -15,6 +16,7 @@ import ./rules/sample
 import ./rules/saved { Saved }
 
 const storage_key = "outline"
+const switch_key = "hide_done"
 pub const most_undo_steps = 200
 const warning_time = 4s
 
@@ -38,6 +40,9 @@ var erasings = Map<Id, Erasing>()
 pub var history = History<Editor>.new(max_steps: most_undo_steps)
 var last_typed: (Place, Moment)? = none
 
+// It's read just once, and not through a slot, since each open tab keeps its own.
+pub var hides_done = Storage.get(:local, switch_key) == "on"
+
 // The text of the rows that this tab last cut, for as long as a paste of it counts as moving them.
 var last_cut: Text? = none
 
@@ -52,10 +57,15 @@ pub var unsaved: Unsaved? = none
 
 pub live map = Atlas(@outline.nesting)
 pub live first_parents = parents.first_two(@outline.nesting)
-pub live shown_rows = rows.under(@outline.nesting, @zoom)
+pub live finished = if @hides_done { hiding.finished_items(@outline, @map) } else { Set<Id>() }
+
+// This seldom changes as the cursor moves, and the rows are only laid out again when it does.
+live spared = if @finished.is_empty() { Set<Place>() } else { now().spared_among(@finished) }
+pub live veil = Veil { finished: @finished, spared: @spared }
+pub live shown_rows = rows.under(@outline.nesting, @zoom, veil: @veil)
 
 pub fn now() -> Editor {
-  Editor { outline: @outline, zoom: @zoom, cursor: @cursor, erasings: @erasings }
+  Editor { outline: @outline, zoom: @zoom, cursor: @cursor, erasings: @erasings, hides_done: @hides_done }
 }
 
 // Makes a change that Undo can take back. If it's refused, this says why, changes nothing and
@@ -94,6 +104,15 @@ pub fn look(make: fn(edit Editor), moves_focus: Bool = true) {
   var next = now()
   make(edit next)
   show(next, moves_focus: moves_focus)
+}
+
+pub fn toggle_hiding(moves_focus: Bool = true) {
+  @hides_done = not @hides_done
+  if not Storage.set(:local, switch_key, if @hides_done { "on" } else { "off" }) {
+    warn("This browser wouldn’t save that choice, so it lasts only until you leave the page.")
+  }
+
+  show(now(), moves_focus: moves_focus)
 }
 
 // Follows an edit that the browser has made, which left this text in a row's field.
@@ -138,13 +157,16 @@ pub fn redo_step() {
   if @history.redo(edit next) { go_back_to(next) }
 }
 
-// An id that Undo frees isn't used again, since a cut's tag would then name the wrong bullet.
+// An id that Undo frees isn't used again, since a cut's tag would then name the wrong bullet. The
+// switch stays as it is.
 fn go_back_to(take version: Editor) {
   version.outline.skip_ids_of(@outline)
+  version.hides_done = @hides_done
   show(version)
 }
 
-fn show(next: Editor, moves_focus: Bool = true) {
+fn show(take next: Editor, moves_focus: Bool = true) {
+  next.fill_selection()
   @last_typed = none
   zoom_before = copy @zoom
   if next.zoom != zoom_before { Window.scroll("html", 0, 0) }

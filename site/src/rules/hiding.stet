@@ -23,6 +23,15 @@ pub fn Veil.hides(self, parent: Place, step: Step) -> Bool {
   @finished.has(step.item) and not @spared.has(parent.then(step))
 }
 
+// Whether a row is hidden, by itself or with a row between it and the title.
+pub fn Veil.covers(self, title: Place, row: Place) -> Bool {
+  for depth in title.depth()..row.depth() {
+    if @hides(row.ancestor(depth), row.steps[depth]) { return true }
+  }
+
+  false
+}
+
 // The positions of the children that aren't hidden.
 pub fn Veil.showing_under(self, nesting: Nesting, parent: Place) -> List<Int> {
   var showing = List<Int>()

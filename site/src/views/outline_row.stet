@@ -70,8 +70,13 @@ pub view OutlineRow(row: Row) {
       />
     }
     <div class="words"><ItemField place={row.place} aria-label="Bullet" tabindex="-1"/></div>
-    if @other_parent is some(parent) {
-      <div class="remarks"><span class="also">{words.also_in(notebook.outline, parent)}</span></div>
+    if @other_parent is not none or row.hidden > 0 {
+      <div class="remarks">
+        if @other_parent is some(parent) {
+          <span class="also">{words.also_in(notebook.outline, parent)}</span>
+        }
+        if row.hidden > 0 { <span class="hidden-count">{words.hidden_count(row.hidden)}</span> }
+      </div>
     }
     if @is_mirror {
       <PlacesButton item={@item}/>

@@ -36,7 +36,10 @@ live held_items =
 pub live would_loop =
   @held_items is some(items) and @gap is some(gap) and items.has(gap.parent.item())
 
-fn exists(row: Place) -> Bool { row.surviving(notebook.outline.nesting) == row }
+// A row that has been hidden meanwhile is as good as gone.
+fn exists(row: Place) -> Bool {
+  row.surviving(notebook.outline.nesting) == row and not notebook.veil.covers(notebook.zoom, row)
+}
 
 pub fn note_alt(is_down: Bool) { @is_mirroring = is_down }
 

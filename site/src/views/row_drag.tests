@@ -123,3 +123,13 @@ test "dragging one of the selected rows takes them all" {
   tab.pointer_up()
   expect shown(tab)[..2] == ["Proofread the menu", "Test a card payment"] and shown(tab).size == 17
 }
+
+test "a drop does nothing if what's held has been hidden, by another tab's tick" {
+  (tab, other) = (open_tab("/"), open_tab("/"))
+  tab.click("Hide done")
+  hold(tab, "Write the “About us” page", [1, 2], 15.0)
+  other.press_in(field([1, 8]), "ctrl+enter")
+  wait(1s)
+  tab.pointer_up()
+  expect tab.is_disabled("Undo") and other.count(field([1, 8])) == 1
+}

@@ -1,6 +1,6 @@
 // The branch that's zoomed into: the way to it, its title, and then its rows.
 import icons { Icon }
-import ../commands
+import ../commands { Command }
 import ../notebook
 import ../rules/rows { most_rows }
 import ../rules/tally
@@ -24,7 +24,7 @@ pub view Sheet() {
     }
     <button class="plain add" on.click={notebook.change(it => it.add_last_row())}>
       <Icon name={icons.plus}/>
-      if notebook.shown_rows.is_empty() {
+      if notebook.outline.children(notebook.zoom.item()).is_empty() {
         "Nothing here yet. Add the first bullet"
       } else {
         "Add a bullet"
@@ -77,6 +77,7 @@ view Heading() {
 
   <title>"{@name} · Mirrored Branches"</title>
   <header>
+    <HidingSwitch/>
     <h1 class.done={notebook.outline.mark(@item) == :done}>
       if notebook.zoom.is_top() {
         {@name}
@@ -96,4 +97,24 @@ view Heading() {
       "This branch is in {words.place_count(@place_count)}. What you change here changes in each."
     </p>
   }
+}
+
+// It comes before the title, so that Tab goes on from there to the count and the rows. Pressing it
+// leaves the caret where it is.
+view HidingSwitch() {
+  live nesting = notebook.outline.nesting
+  live hidden = @nesting.children(notebook.zoom.item()).size - notebook.veil.showing_under(@nesting, notebook.zoom).size
+
+  <div class="hiding">
+    <button
+      class="small"
+      class.primary={notebook.hides_done}
+      aria-pressed={notebook.hides_done}
+      on.mousedown.prevent={}
+      on.click={notebook.toggle_hiding(moves_focus: false)}
+    >
+      <Icon name={if notebook.hides_done { icons.eye_off } else { icons.eye }}/>{Command.hide_done.label}
+    </button>
+    if @hidden > 0 { <span class="hidden-count">{words.hidden_count(@hidden)}</span> }
+  </div>
 }

@@ -44,5 +44,7 @@ pub fn place_count(count: Int) -> Text {
   }
 }
 
+pub fn hidden_count(count: Int) -> Text { "{count.with_commas()} hidden" }
+
 // The class that gives all of a mirror's appearances the same color.
 pub fn tint(item: Id) -> HtmlName { "tint-{item % 5}" }
