@@ -1,4 +1,4 @@
-import test_tabs { BrowserTab, css, open_tab, wait }
+import test_tabs { BrowserTab, css, open_tab, role, wait }
 import ./driving { field, open_with, press_all, shown, top_count, words_at_caret }
 
 with test_tabs
@@ -10,7 +10,7 @@ fn hidden_counts(tab: BrowserTab) -> List<Text> { tab.texts(css(".hidden-count")
 fn as_text(tab: BrowserTab) -> Text {
   tab.click("Copy out as text…")
   text = tab.value("Indented text")
-  tab.click("Close")
+  tab.press("escape")
   text
 }
 
@@ -74,4 +74,144 @@ test "a finished title shows, and says how many of its rows are hidden" {
   press_all(tab, "ctrl+o ctrl+.")
   expect words_at_caret(tab) == "a" and shown(tab).is_empty()
   expect tab.texts(css("header .hidden-count")) == ["2 hidden"] and tab.is_visible("Add a bullet")
+}
+
+const jobs = """
+  - Jobs
+    - [ ] Buy flour
+    - [x] Pay Sam
+    - [ ] Call Sam
+    - [x] Order boxes
+      - Ask for the blue ones
+    - [x] Fix the oven
+      - [ ] Send the invoice
+  """
+
+const open_jobs: List<Text> = ["Jobs", "Buy flour", "Call Sam", "Fix the oven", "Send the invoice"]
+
+fn open_jobs_hidden() -> BrowserTab {
+  tab = open_with(jobs)
+  tab.press("ctrl+o")
+  tab
+}
+
+// The field of one of the jobs, which are numbered by their lines.
+fn job(line: Int) -> Text { field([16, 16 + line]) }
+
+fn said_by_jobs(tab: BrowserTab) -> List<Text> {
+  tab.texts(css(`[aria-level="1"] :is(.hidden-count, .tally)`))
+}
+
+// Turns the switch off to see.
+fn all_jobs(tab: BrowserTab) -> Text {
+  tab.press("ctrl+o")
+  count = tab.count(css(`[aria-level="2"]`))
+  lines = as_text(tab).lines().filter(line => line.starts_with("  - "))
+  expect lines.size == count and hidden_counts(tab).is_empty()
+  lines.map(line => Text(line[8..])).join(", ")
+}
+
+test "a ticked row shows until the last open to-do beneath it is ticked and left" {
+  tab = open_jobs_hidden()
+  expect shown(tab) == open_jobs and said_by_jobs(tab) == ["2 hidden", "3 open"]
+  tab.press_in(field([16, 22, 23]), "ctrl+enter")
+  expect shown(tab) == open_jobs
+  tab.click(field([16]))
+  expect shown(tab) == open_jobs[..3] and said_by_jobs(tab) == ["3 hidden", "2 open"]
+}
+
+test "a selection is copied, deleted, cut or shifted without the hidden row that it spans" {
+  (key, expected) = each(
+    ("delete", "Pay Sam, Order boxes, Fix the oven"),
+    ("ctrl+x", "Pay Sam, Order boxes, Fix the oven"),
+    ("alt+shift+down", "Pay Sam, Order boxes, Fix the oven, Buy flour, Call Sam"),
+  )
+  tab = open_jobs_hidden()
+  tab.press_in(job(1), "escape")
+  press_all(tab, "shift+down ctrl+c")
+  expect tab.copied() == "- [ ] Buy flour\n- [ ] Call Sam\n" and tab.count(css(".selected")) == 2
+  expect tab.has_text(css(".toast"), "Copied 2 bullets.")
+  tab.press(key)
+  expect all_jobs(tab) == expected
+}
+
+test "Undo brings a selection back without the hidden row, and the switch going off takes it in" {
+  tab = open_jobs_hidden()
+  tab.press_in(job(1), "escape")
+  press_all(tab, "shift+down delete ctrl+z")
+  expect shown(tab) == open_jobs and tab.count(css(".selected")) == 2
+  press_all(tab, each("ctrl+o", "delete ctrl+o ctrl+z"))
+  expect tab.count(css(".selected")) == 3 and not is_on(tab)
+}
+
+test "Tab, Alt Shift ↑ and Delete go by the rows that show" {
+  (line, keys, expected) = each(
+    (3, "tab", "Buy flour, Pay Sam, Order boxes, Fix the oven"),
+    (3, "alt+shift+up", "Call Sam, Buy flour, Pay Sam, Order boxes, Fix the oven"),
+    (1, "end delete", "Buy flourCall Sam, Pay Sam, Order boxes, Fix the oven"),
+  )
+  tab = open_jobs_hidden()
+  tab.focus(job(line))
+  press_all(tab, keys)
+  expect not shown(tab).has("Pay Sam") and all_jobs(tab) == expected
+  expect tab.count(field([16, 17, 19])) == Int(keys == "tab") and tab.is_checked("Done: Pay Sam")
+}
+
+test "a search lists finished bullets last, and shows the one that it goes to" {
+  tab = open_with(jobs)
+  for order in ["Pay Sam, Call Sam", "Call Sam, Pay Sam"] {
+    tab.press("ctrl+f")
+    tab.type("Search for", "sam")
+    expect tab.texts(css(".match")).join(", ") == order
+    tab.press("escape")
+    if not is_on(tab) { tab.press("ctrl+o") }
+  }
+
+  tab.press("ctrl+f")
+  tab.type("Search for", "blue")
+  tab.click(role(:option))
+  expect tab.is_focused(field([16, 20, 21])) and said_by_jobs(tab) == ["1 hidden", "3 open"]
+  expect shown(tab)[3..5] == ["Order boxes", "Ask for the blue ones"] and is_on(tab)
+  tab.click(job(1))
+  expect shown(tab) == open_jobs and said_by_jobs(tab) == ["2 hidden", "3 open"]
+}
+
+test "a hidden bullet can be picked, and a branch is cut and pasted with its hidden rows" {
+  tab = open_jobs_hidden()
+  tab.press_in(job(1), "ctrl+d")
+  tab.type("Find a bullet", "boxes")
+  tab.press("enter")
+  tab.click(field([16]))
+  expect shown(tab)[3..6] == ["Order boxes", "Ask for the blue ones", "Buy flour"]
+  expect said_by_jobs(tab) == ["1 hidden", "3 open"]
+  tab.click("Fold Order boxes")
+  tab.click(field([16]))
+  expect shown(tab)[3..5] == ["Order boxes", "Fix the oven"]
+  press_all(tab, "escape ctrl+x")
+  tab.paste(css("#rows"), tab.copied() else "")
+  tab.press("ctrl+o")
+  expect shown(tab)[1..4] == ["Buy flour", "Pay Sam", "Call Sam"]
+    and tab.is_checked("Done: Pay Sam")
+  expect tab.texts(css(".places")) == ["2 places", "2 places"]
+}
+
+test "finished rows that are pasted, or jumped to, show until they're left" {
+  tab = open_jobs_hidden()
+  tab.paste(job(1), "[x] a \{#90}\n[x] b\n[x] a \{mirror of #90}")
+  expect shown(tab)[2..5] == ["a", "b", "a"]
+  tab.press("enter")
+  expect shown(tab)[2..4] == ["a", "Call Sam"]
+  tab.press("ctrl+j")
+  expect tab.is_focused(field([16, 24])) and shown(tab)[2..4] == ["a", "Call Sam"]
+}
+
+test "a selected row that another tab ticks stays selected, and the hidden one stays out" {
+  (tab, other) = (open_jobs_hidden(), open_tab("/"))
+  tab.press_in(job(1), "escape")
+  press_all(tab, "shift+down shift+down")
+  other.press_in(job(3), "ctrl+enter")
+  wait(1s)
+  expect shown(tab) == open_jobs
+  tab.press("delete")
+  expect all_jobs(tab) == "Pay Sam, Order boxes"
 }

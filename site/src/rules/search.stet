@@ -28,6 +28,11 @@ spec fn has_words(text: Str, query: Str) -> Bool {
   every word in unicode.words(query) { text_search.fold(text).contains(text_search.fold(word)) }
 }
 
+// The same items, with the `finished` ones after the rest.
+pub fn finished_last(items: [Id], finished: Set<Id>) -> List<Id> {
+  items.filter(item => not finished.has(item)) + items.filter(item => finished.has(item))
+}
+
 // Every place of the first item, then of the second, and so on, up to `limit` in all.
 pub fn paths(atlas: Atlas, items: [Id], limit: Int) -> List<Place> {
   claim lists_paths(result, atlas.source, items, limit)

@@ -15,7 +15,7 @@ pub view SearchDialog() {
   live items = if search.is_blank(@query) {
     []
   } else {
-    search.matches(notebook.outline, notebook.map, @query)
+    search.finished_last(search.matches(notebook.outline, notebook.map, @query), notebook.finished)
   }
 
   live paths = search.paths(notebook.map, @items, @limit)
