@@ -1,4 +1,4 @@
-import test_tabs { BrowserTab, css, open_tab, role, wait }
+import test_tabs { BrowserTab, css, open_blank_tab, open_tab, role, wait }
 import ./driving { field, open_with, press_all, shown, top_count, words_at_caret }
 
 with test_tabs
@@ -214,4 +214,32 @@ test "a selected row that another tab ticks stays selected, and the hidden one s
   expect shown(tab) == open_jobs
   tab.press("delete")
   expect all_jobs(tab) == "Pay Sam, Order boxes"
+}
+
+test "a finished row that's left by a click stays until the button is up, so the caret lands true" {
+  tab = open_tab("/")
+  tab.press("ctrl+o")
+  tab.press_in(field([1, 3, 5]), "ctrl+enter")
+  tab.point_at(field([1, 3, 6]), 40.0, 15.0)
+  before = tab.bounding_box(field([1, 3, 6]))
+  tab.pointer_down()
+  wait(200ms)
+  expect tab.bounding_box(field([1, 3, 6])) == before
+  tab.point_at(field([1, 3, 6]), 41.0, 15.0)
+  tab.pointer_up()
+  expect not shown(tab).has("Proofread the menu") and tab.is_focused(field([1, 3, 6]))
+  tab.press("x")
+  expect words_at_caret(tab).ends_with("card payment")
+}
+
+test "on a phone the switch fits, and a tap leaves a finished row" {
+  tab = open_blank_tab()
+  tab.add_touch_screen()
+  tab.resize(360, 740)
+  tab.visit("/")
+  tab.tap(field([1, 3, 4]))
+  tab.tap("Hide done")
+  expect tab.is_focused(field([1, 3, 4])) and not tab.overflows_horizontally(css("html"))
+  tab.tap(field([1, 3, 5]))
+  expect not shown(tab).has("Photograph the bread")
 }

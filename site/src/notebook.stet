@@ -61,7 +61,8 @@ pub live finished = if @hides_done { hiding.finished_items(@outline, @map) } els
 
 // This seldom changes as the cursor moves, and the rows are only laid out again when it does.
 live spared = if @finished.is_empty() { Set<Place>() } else { now().spared_among(@finished) }
-pub live veil = Veil { finished: @finished, spared: @spared }
+var lingering = Set<Place>()
+pub live veil = Veil { finished: @finished, spared: @spared.union(@lingering) }
 pub live shown_rows = rows.under(@outline.nesting, @zoom, veil: @veil)
 
 pub fn now() -> Editor {
@@ -113,6 +114,17 @@ pub fn toggle_hiding(moves_focus: Bool = true) {
   }
 
   show(now(), moves_focus: moves_focus)
+}
+
+// A finished row that's left by a click goes only as the click ends. Otherwise the words would
+// slide from under the pointer while it's placing the caret.
+pub action hold_rows_still() {
+  skip if running
+
+  if @spared.is_empty() { return }
+  @lingering = @spared
+  await Window.wait_for(["mouseup", "contextmenu", "dragend", "keydown", "blur"])
+  @lingering = Set()
 }
 
 // Follows an edit that the browser has made, which left this text in a row's field.

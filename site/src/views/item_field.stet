@@ -12,6 +12,7 @@ pub view ItemField(place: Place, ...textarea) {
     id={notebook.field_id(place)}
     rows="1"
     value={notebook.outline.text(place.item())}
+    on.mousedown={notebook.hold_rows_still()}
     on.focus={arrive(place)}
     on.blur={leave(place)}
     on.input={write(place, value, event)}
