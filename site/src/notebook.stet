@@ -66,7 +66,13 @@ pub live veil = Veil { finished: @finished, spared: @spared.union(@lingering) }
 pub live shown_rows = rows.under(@outline.nesting, @zoom, veil: @veil)
 
 pub fn now() -> Editor {
-  Editor { outline: @outline, zoom: @zoom, cursor: @cursor, erasings: @erasings, hides_done: @hides_done }
+  Editor {
+    outline: @outline,
+    zoom: @zoom,
+    cursor: @cursor,
+    erasings: @erasings,
+    hides_done: @hides_done,
+  }
 }
 
 // Makes a change that Undo can take back. If it's refused, this says why, changes nothing and

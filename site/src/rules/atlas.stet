@@ -178,12 +178,38 @@ fn Atlas.routes(self, item: Id, limit: Int) -> List<List<Home>> {
 
 // These items, and everything that any of them is beneath.
 pub fn Atlas.with_ancestors(self, items: [Id]) -> Set<Id> {
+  claim every each: Id {
+    if @source.shows(each) { result.has(each) == leads_to_any(@source, each, items) }
+  }
+
   var found = Set<Id>(), waiting = items.list()
   while waiting.pop() is some(next) {
-    if found.add(next) and @homes.get(next) is some(homes) {
-      waiting.append(homes.map(home => home.parent))
+    invariant every each: Id {
+      if found.has(each) or waiting.has(each) { leads_to_any(@source, each, items) }
+    }
+
+    invariant every item in items { found.has(item) or waiting.has(item) }
+    invariant every each: Id {
+      if found.has(each) {
+        every home in homes_of(@homes, each) { found.has(home.parent) or waiting.has(home.parent) }
+      }
+    }
+
+    prove every home in homes_of(@homes, next) { is_home(@source, next, home) }
+    if found.add(next) {
+      waiting.append(homes_of(@homes, next).map(home => home.parent))
     }
   }
 
+  prove every each: Id {
+    if @source.shows(each) and leads_to_any(@source, each, items) { found.has(each) }
+  } by {
+    if @source.shows(each) { closed_set_has_ancestor(@source, @homes, found, items, each) }
+  }
+
   found
+}
+
+spec fn leads_to_any(nesting: Nesting, outer: Id, items: [Id]) -> Bool {
+  any item in items { item == outer or nesting.holds(outer, item) }
 }

@@ -64,6 +64,34 @@ proof fn mirror_has_two_homes(nesting: Nesting, homes: Homes, item: Id) {
   }
 }
 
+// A set that has the parents of each of its items has all that they're beneath.
+proof fn closed_set_has_ancestor(
+  nesting: Nesting,
+  homes: Homes,
+  set: Set<Id>,
+  items: [Id],
+  outer: Id,
+) {
+  require are_homes(nesting, homes) and nesting.shows(outer)
+  require every item in items { set.has(item) }
+  require every item: Id {
+    if set.has(item) {
+      every home in homes_of(homes, item) { set.has(home.parent) }
+    }
+  }
+
+  claim if leads_to_any(nesting, outer, items) { set.has(outer) }
+  decreases nesting.height_of(outer)
+
+  children_are_shown(nesting, outer)
+  if nesting.children(outer).find_where(child => leads_to_any(nesting, child.item, items))
+      is some(position) {
+    child = nesting.children(outer)[position].item
+    closed_set_has_ancestor(nesting, homes, set, items, child)
+    prove homes_of(homes, child).count_of(home_at(nesting, outer, position)) == 1
+  }
+}
+
 // A climb is the last part of a way down to an item, and a route is all of one.
 spec fn top_of(item: Id, climb: [Home]) -> Id { climb.first()?.parent else item }
 

@@ -17,17 +17,20 @@ pub fn text_of(outline: Outline, tops: [Appearance]) -> Text {
   lines.write_all(lines_of(outline, tops))
 }
 
-// Whether these are siblings that are next to each other in the outline, as a selection is.
+// Whether these are siblings in the outline, in order, as a selection is. It may skip some.
 pub spec fn are_rows_of(outline: Outline, tops: [Appearance]) -> Bool {
   any parent: Id {
-    any start in 0..=outline.children(parent).size { are_rows_at(outline, tops, parent, start) }
+    any positions: List<Int> { are_rows_at(outline, tops, parent, positions) }
   }
 }
 
-spec fn are_rows_at(outline: Outline, tops: [Appearance], parent: Id, start: Int) -> Bool {
+spec fn are_rows_at(outline: Outline, tops: [Appearance], parent: Id, positions: [Int]) -> Bool {
   outline.nesting.shows(parent)
-    and 0 <= start <= outline.children(parent).size
-    and tops.is_prefix_of(outline.children(parent)[start..])
+    and positions.size == tops.size
+    and every at, position in positions {
+      outline.children(parent).get(position) == tops[at]
+        and every earlier in 0..at { positions[earlier] < position }
+    }
 }
 
 // An item is tagged even if its other appearances are outside these branches, so that it can join
@@ -89,6 +92,11 @@ fn stacked(rows: [Appearance], indent: Int) -> List<(Id, Int)> {
 pub fn whole_text(outline: Outline) -> Text {
   claim is_copy_of(lines.read_all(result), outline, outline.items_under(root))
 
-  prove are_rows_at(outline, outline.children(root), root, 0)
+  prove are_rows_at(
+    outline,
+    outline.children(root),
+    root,
+    range_list(0, outline.children(root).size),
+  )
   text_of(outline, outline.children(root))
 }

@@ -134,8 +134,10 @@ spec fn is_walked(outline: Outline, tops: [Appearance], copied: [Line], items: [
 proof fn walk_ends(outline: Outline, tops: [Appearance], copied: [Line], items: [Id]) {
   require is_walked(outline, tops, copied, items)
   claim every holder: Id {
-    every start in 0..=outline.children(holder).size {
-      if are_rows_at(outline, tops, holder, start) { is_copy_of(copied, outline, items_of(tops)) }
+    every positions: List<Int> {
+      if are_rows_at(outline, tops, holder, positions) {
+        is_copy_of(copied, outline, items_of(tops))
+      }
     }
   } by {
     prove every later in 0..items.size {
@@ -143,7 +145,7 @@ proof fn walk_ends(outline: Outline, tops: [Appearance], copied: [Line], items: 
         if items[earlier] == items[later] { outline.nesting.mirrors(items[later]) }
       }
     } by {
-      repeat_is_a_mirror(outline, tops, holder, start, copied, items, earlier, later)
+      repeat_is_a_mirror(outline, tops, holder, positions, copied, items, earlier, later)
     }
 
     tags_tie_mirrors(outline, tops, copied, items)
@@ -173,13 +175,13 @@ proof fn line_is_shown(
   outline: Outline,
   tops: [Appearance],
   holder: Id,
-  start: Int,
+  positions: [Int],
   copied: [Line],
   items: [Id],
   number: Int,
 ) {
   require is_walked(outline, tops, copied, items)
-    and are_rows_at(outline, tops, holder, start)
+    and are_rows_at(outline, tops, holder, positions)
     and 0 <= number < items.size
 
   spec parent = parent_of(copied, number)
@@ -187,7 +189,7 @@ proof fn line_is_shown(
   claim outline.nesting.shows(items[number])
     and outline.nesting.level(items[number]) > outline.nesting.level(holder)
   claim if parent == no_line {
-    outline.nesting.shows_at(items[number], holder, start + position)
+    positions.get(position) is some(at) and outline.nesting.shows_at(items[number], holder, at)
   } else {
     outline.nesting.shows_at(items[number], items[parent], position)
       and items[parent] != holder
@@ -198,7 +200,7 @@ proof fn line_is_shown(
 
   prove listed_under(copied, items, parent).get(position) == items[number]
   if parent != no_line {
-    line_is_shown(outline, tops, holder, start, copied, items, parent)
+    line_is_shown(outline, tops, holder, positions, copied, items, parent)
   }
 
   children_are_shown(outline.nesting, items.get(parent) else holder)
@@ -209,18 +211,18 @@ proof fn repeat_is_a_mirror(
   outline: Outline,
   tops: [Appearance],
   holder: Id,
-  start: Int,
+  positions: [Int],
   copied: [Line],
   items: [Id],
   earlier: Int,
   later: Int,
 ) {
-  require is_walked(outline, tops, copied, items) and are_rows_at(outline, tops, holder, start)
+  require is_walked(outline, tops, copied, items) and are_rows_at(outline, tops, holder, positions)
   require 0 <= earlier < later < items.size and items[earlier] == items[later]
   claim outline.nesting.mirrors(items[later])
 
-  line_is_shown(outline, tops, holder, start, copied, items, earlier)
-  line_is_shown(outline, tops, holder, start, copied, items, later)
+  line_is_shown(outline, tops, holder, positions, copied, items, earlier)
+  line_is_shown(outline, tops, holder, positions, copied, items, later)
 }
 
 proof fn tags_tie_mirrors(outline: Outline, tops: [Appearance], copied: [Line], items: [Id]) {

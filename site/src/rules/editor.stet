@@ -3,7 +3,7 @@ part editor_arranging, editor_erasing, editor_hiding, editor_moving, editor_sele
 
 import ./nesting { Appearance }
 import ./outline { Content, Mark, Outline, differs_only_in, differs_only_under, keeps_words }
-import ./places { Place, Step, steps_under }
+import ./places { Place, Step, step_to, steps_under }
 import ./rows { Fold }
 
 // A caret is a byte offset in its row's text. A selection began at `anchor`, and grows at `head`.

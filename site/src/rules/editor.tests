@@ -1,6 +1,6 @@
 // Edits outlines at random, and checks what has to be true after every step.
 import ./copying
-import ./model { Growth, all_places, grown, is_finished }
+import ./model { Growth, all_places, grown, is_finished_at }
 
 type Act =
   | split
@@ -100,7 +100,7 @@ fn due_in_sight(editor: Editor) -> List<Place> {
   if editor.cursor is :selecting(anchor, head, _) { held.extend([anchor, head]) }
   unfolded = rows.under(editor.outline.nesting, editor.zoom).map(row => row.place)
   hidden = unfolded.filter(place => {
-    is_finished(editor.outline, place)
+    is_finished_at(editor.outline, place)
       and not held.any(row => row == place or row.is_beneath(place))
   })
 

@@ -4,7 +4,7 @@ part of editor
 import ./lines { Line }
 import ./losses { Losses }
 import ./meaning { has_mirrors_of, has_moved_rows, is_tidy, reads_as }
-import ./nesting { Id, items_of, keeps_branch, root, skipped_in, taken_from }
+import ./nesting { Id, items_of, keeps_branch, never_inside_itself, root, skipped_in, taken_from }
 import ./pasting
 
 // The space before child number `at`.
@@ -45,6 +45,7 @@ pub fn Editor.move(edit self, run: Run, to: Gap) {
   claim differs_only_under(old @outline, @outline, [source, target])
 
   // A gap among the rows or beside them is where they already are, so they pass no hidden one.
+  proof never_inside_itself(@outline.nesting, source)
   (from, into) = (run.parent.item(), to.parent.item())
   if from == into and run.start <= to.at <= run.end {
     return @follow(Run { ..run, parent: to.parent })

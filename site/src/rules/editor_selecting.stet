@@ -61,9 +61,23 @@ pub fn Editor.run(self) -> Run? {
 
 // Another tab may have moved a skipped row, so this goes by where they are now.
 fn Editor.without(self, run: Run, steps: Set<Step>) -> Run {
+  claim result == Run { ..run, skipped: result.skipped }
+  claim if run.skipped.is_empty() {
+    every position in 0..@child_count(run.parent) {
+      result.has(position)
+        == (run.has(position)
+          and not steps.has(step_to(@outline.nesting, run.parent.item(), position)))
+    }
+  }
+
   if steps.is_empty() { return run }
   var skipped = Set<Int>()
-  for offset, step in steps_under(@outline.nesting, run.parent.item())[run.start..run.end] {
+  spanned = steps_under(@outline.nesting, run.parent.item())[run.start..run.end]
+  for offset, step in spanned {
+    invariant every at: Int {
+      skipped.has(at) == (0 <= at < offset and steps.has(spanned[at]))
+    }
+
     if steps.has(step) { skipped.add(offset) }
   }
 

@@ -1,17 +1,41 @@
 // Which rows "Hide done" keeps out of sight.
 import ./atlas { Atlas }
-import ./nesting { Id, Nesting }
+import ./nesting { Id, Nesting, branch_is_shown }
 import ./outline { Mark, Outline }
-import ./places { Place, Step, steps_under }
+import ./places { Place, Step, step_to, steps_under }
 
-// The ticked to-dos that have no open one beneath them.
+// Whether an item is a ticked to-do in the outline, with no open one beneath it.
+pub spec fn is_finished(outline: Outline, item: Id) -> Bool {
+  outline.nesting.shows(item) and outline.contents.get(item)?.mark == :done and every inner: Id {
+    not (outline.nesting.holds(item, inner) and outline.contents.get(inner)?.mark == :open)
+  }
+}
+
 pub fn finished_items(outline: Outline, atlas: Atlas) -> Set<Id> {
+  claim if identical(atlas.source, outline.nesting) {
+    every item: Id { result.has(item) == is_finished(outline, item) }
+  }
+
+  prove every item: Id {
+    every inner: Id {
+      if outline.nesting.shows(item) and outline.nesting.holds(item, inner) {
+        outline.nesting.shows(inner)
+      }
+    }
+  } by {
+    if outline.nesting.shows(item) { branch_is_shown(outline.nesting, item) }
+  }
+
   unfinished = atlas.with_ancestors(marked(outline, atlas, :open))
   Set.of(marked(outline, atlas, :done).filter(item => not unfinished.has(item)))
 }
 
 fn marked(outline: Outline, atlas: Atlas, mark: Mark) -> List<Id> {
-  atlas.items.keys().filter(item => outline.mark(item) == mark)
+  claim every item: Id {
+    result.has(item) == (atlas.source.shows(item) and outline.contents.get(item)?.mark == mark)
+  }
+
+  atlas.items.keys().filter(item => outline.contents.get(item)?.mark == mark)
 }
 
 // A veil hides the `finished` items, except in the places that are `spared` because the cursor is
@@ -32,10 +56,29 @@ pub fn Veil.covers(self, title: Place, row: Place) -> Bool {
   false
 }
 
+// Whether there's a child at this position, and it isn't hidden.
+pub spec fn Veil.shows(self, nesting: Nesting, parent: Place, position: Int) -> Bool {
+  0 <= position < nesting.children(parent.item()).size
+    and not @hides(parent, step_to(nesting, parent.item(), position))
+}
+
 // The positions of the children that aren't hidden.
 pub fn Veil.showing_under(self, nesting: Nesting, parent: Place) -> List<Int> {
+  claim every position: Int { result.has(position) == @shows(nesting, parent, position) }
+  claim every later in 0..result.size {
+    every earlier in 0..later { result[earlier] < result[later] }
+  }
+
   var showing = List<Int>()
   for position, step in steps_under(nesting, parent.item()) {
+    invariant every each: Int {
+      showing.has(each) == (each < position and @shows(nesting, parent, each))
+    }
+
+    invariant every later in 0..showing.size {
+      every earlier in 0..later { showing[earlier] < showing[later] }
+    }
+
     if not @hides(parent, step) { showing.push(position) }
   }
 

@@ -1,11 +1,11 @@
-import ./model { Growth, all_places, doubling, grown, is_finished }
+import ./model { Growth, all_places, doubling, grown, is_finished_at }
 import ./pasting { outline_of }
 
 test "a bullet is finished if it's ticked, and no open to-do is beneath it" (steps: List<Growth>) {
   outline = grown(steps)
   finished = finished_items(outline, Atlas(outline.nesting))
   for place in all_places(outline) {
-    expect finished.has(place.item()) == is_finished(outline, place)
+    expect finished.has(place.item()) == is_finished_at(outline, place)
   }
 }
 

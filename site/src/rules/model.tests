@@ -35,7 +35,7 @@ pub fn all_places(outline: Outline, under: Place = Place {}) -> List<Place> {
   found
 }
 
-pub fn is_finished(outline: Outline, place: Place) -> Bool {
+pub fn is_finished_at(outline: Outline, place: Place) -> Bool {
   outline.mark(place.item()) == :done
     and all_places(outline, under: place).all(inner => outline.mark(inner.item()) != :open)
 }

@@ -78,17 +78,37 @@ pub spec fn items_of(rows: [Appearance]) -> [Id] { rows.map(row => row.item) }
 
 // A selection may pass over some of the rows that it spans. `skipped` has their offsets in `rows`.
 pub fn taken_from(rows: [Appearance], skipped: Set<Int>) -> List<Appearance> {
-  rows_where(rows, offset => not skipped.has(offset))
+  sifted(rows, skipped, false)
 }
 
 pub fn skipped_in(rows: [Appearance], skipped: Set<Int>) -> List<Appearance> {
-  rows_where(rows, offset => skipped.has(offset))
+  claim result.size + taken_from(rows, skipped).size == rows.size
+
+  sifted(rows, skipped, true)
 }
 
-fn rows_where(rows: [Appearance], is_wanted: fn(Int) -> Bool) -> List<Appearance> {
+fn sifted(rows: [Appearance], skipped: Set<Int>, are_skipped: Bool) -> List<Appearance> {
+  claim result
+    == range_list(0, rows.size).filter(at => skipped.has(at) == are_skipped).map(at => rows[at])
+  claim range_list(0, rows.size).count(at => skipped.has(at))
+    == if are_skipped { result.size } else { rows.size - result.size }
+  claim every row in result { rows.has(row) }
+  claim if skipped.is_empty() {
+    result == if are_skipped { [] } else { rows }
+  }
+
   var wanted = List<Appearance>()
   for offset, row in rows {
-    if is_wanted(offset) { wanted.push(row) }
+    invariant wanted
+      == range_list(0, offset).filter(at => skipped.has(at) == are_skipped).map(at => rows[at])
+    invariant range_list(0, offset).count(at => skipped.has(at))
+      == if are_skipped { wanted.size } else { offset - wanted.size }
+    invariant every each in wanted { rows.has(each) }
+    invariant if skipped.is_empty() {
+      wanted == if are_skipped { [] } else { rows[..offset] }
+    }
+
+    if skipped.has(offset) == are_skipped { wanted.push(row) }
   }
 
   wanted
@@ -220,10 +240,12 @@ pub fn Nesting.move(
   count = rows.size
   @insert(to, gap, rows)
   if from == to and gap <= start {
+    prove @children(from)[start + count..end + count] == source[start..end]
     @remove(from, start + count, end + count, skipped: skipped)
     return gap
   }
 
+  prove @children(from)[start..end] == source[start..end]
   @remove(from, start, end, skipped: skipped)
   if from == to { gap - count } else { gap }
 }

@@ -51,6 +51,24 @@ pub proof fn children_are_shown(nesting: Nesting, parent: Id) {
   holder_is_higher(nesting, root)
 }
 
+pub proof fn branch_is_shown(nesting: Nesting, outer: Id) {
+  require nesting.shows(outer)
+  claim every inner: Id {
+    if nesting.holds(outer, inner) { nesting.shows(inner) }
+  }
+
+  decreases height(nesting.lifts, outer)
+
+  children_are_shown(nesting, outer)
+  prove every child in nesting.children(outer) {
+    every inner: Id {
+      if nesting.holds(child.item, inner) { nesting.shows(inner) }
+    }
+  } by {
+    branch_is_shown(nesting, child.item)
+  }
+}
+
 pub proof fn has_a_row(nesting: Nesting, outer: Id, item: Id) {
   require nesting.shows(outer) and nesting.holds(outer, item)
   claim any parent: Id {

@@ -1,6 +1,6 @@
 import ./atlas { Atlas }
 import ./hiding { finished_items }
-import ./model { Growth, all_places, doubling, grown, is_finished }
+import ./model { Growth, all_places, doubling, grown, is_finished_at }
 import ./outline { Content, Outline }
 import ./pasting { outline_of }
 
@@ -30,7 +30,7 @@ test "a finished row is left out with all that's beneath it, and counted by its 
   everywhere = all_places(outline)
   if everywhere.is_empty() { return }
   spared = choices.map(choice => everywhere[Int(choice) % everywhere.size])
-  hidden = everywhere.filter(place => is_finished(outline, place) and not spared.has(place))
+  hidden = everywhere.filter(place => is_finished_at(outline, place) and not spared.has(place))
   rows = under(outline.nesting, Place {}, veil: veil_over(outline, spared))
   expect rows.map(row => row.place)
     == everywhere.filter(place => not hidden.any(top => place == top or place.is_beneath(top)))

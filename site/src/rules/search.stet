@@ -30,6 +30,13 @@ spec fn has_words(text: Str, query: Str) -> Bool {
 
 // The same items, with the `finished` ones after the rest.
 pub fn finished_last(items: [Id], finished: Set<Id>) -> List<Id> {
+  claim is_permutation(result, items)
+  claim every later in 0..result.size {
+    every earlier in 0..later {
+      finished.has(result[later]) or not finished.has(result[earlier])
+    }
+  }
+
   items.filter(item => not finished.has(item)) + items.filter(item => finished.has(item))
 }
 

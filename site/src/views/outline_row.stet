@@ -75,7 +75,9 @@ pub view OutlineRow(row: Row) {
         if @other_parent is some(parent) {
           <span class="also">{words.also_in(notebook.outline, parent)}</span>
         }
-        if row.hidden > 0 { <span class="hidden-count">{words.hidden_count(row.hidden)}</span> }
+        if row.hidden > 0 {
+          <span class="hidden-count">{words.hidden_count(row.hidden)}</span>
+        }
       </div>
     }
     if @is_mirror {

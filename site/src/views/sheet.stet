@@ -103,7 +103,8 @@ view Heading() {
 // leaves the caret where it is.
 view HidingSwitch() {
   live nesting = notebook.outline.nesting
-  live hidden = @nesting.children(notebook.zoom.item()).size - notebook.veil.showing_under(@nesting, notebook.zoom).size
+  live hidden = @nesting.children(notebook.zoom.item()).size
+    - notebook.veil.showing_under(@nesting, notebook.zoom).size
 
   <div class="hiding">
     <button
@@ -113,8 +114,11 @@ view HidingSwitch() {
       on.mousedown.prevent={}
       on.click={notebook.toggle_hiding(moves_focus: false)}
     >
-      <Icon name={if notebook.hides_done { icons.eye_off } else { icons.eye }}/>{Command.hide_done.label}
+      <Icon name={if notebook.hides_done { icons.eye_off } else { icons.eye }}/>
+      {Command.hide_done.label}
     </button>
-    if @hidden > 0 { <span class="hidden-count">{words.hidden_count(@hidden)}</span> }
+    if @hidden > 0 {
+      <span class="hidden-count">{words.hidden_count(@hidden)}</span>
+    }
   </div>
 }
