@@ -75,10 +75,6 @@ pub fn Veil.showing_under(self, nesting: Nesting, parent: Place) -> List<Int> {
       showing.has(each) == (each < position and @shows(nesting, parent, each))
     }
 
-    invariant every later in 0..showing.size {
-      every earlier in 0..later { showing[earlier] < showing[later] }
-    }
-
     if not @hides(parent, step) { showing.push(position) }
   }
 

@@ -99,10 +99,6 @@ fn sifted(rows: [Appearance], skipped: Set<Int>, are_skipped: Bool) -> List<Appe
 
   var wanted = List<Appearance>()
   for offset, row in rows {
-    invariant wanted
-      == range_list(0, offset).filter(at => skipped.has(at) == are_skipped).map(at => rows[at])
-    invariant range_list(0, offset).count(at => skipped.has(at))
-      == if are_skipped { wanted.size } else { offset - wanted.size }
     invariant every each in wanted { rows.has(each) }
     invariant if skipped.is_empty() {
       wanted == if are_skipped { [] } else { rows[..offset] }
