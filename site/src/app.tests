@@ -33,9 +33,15 @@ const keys = [
 test "pressing the outliner's keys at random never breaks the page, or leaves anything unsaved" {
   set_time_limit(180s)
   tab = open_tab("/")
-  var dice = random.new(each(0, 1, 9))
+  (seed, hides_done) = each((0, false), (1, false), (9, false), (2, true), (3, true))
+  if hides_done { tab.press("ctrl+o") }
+  var dice = random.new(seed)
   for _ in 0..250 { tab.press(keys[dice.below(keys.size)]) }
   if tab.count(css("dialog")) > 0 { tab.press_in(css("dialog input"), "escape") }
+
+  // Tab and Enter can reach the switch too. While it's on, a finished row shows if it has the
+  // caret, which a reload lets go of, so the rows are compared with none hidden.
+  if tab.attribute("Hide done", "aria-pressed") == "true" { tab.press("ctrl+o") }
   before = shown(tab)
   tab.reload()
   expect shown(tab) == before

@@ -1,5 +1,5 @@
 import test_tabs { BrowserTab, css, role }
-import ./driving { field, open_with, type_here, words_at_caret }
+import ./driving { field, open_with, shown, type_here, words_at_caret }
 import ./rules/copying { whole_text }
 import ./rules/model { doubling }
 
@@ -82,4 +82,18 @@ test "wherever a command takes the caret past the last row, typing goes on there
   for key in keys.words() { tab.press(key) }
   tab.press("x")
   expect tab.value("Title") == typed
+}
+
+test "hidden rows use up none of those that are laid out, and the caret outlasts their return" {
+  set_time_limit(120s)
+  tab = open_with("{whole_text(doubling(14)).replace("[ ]", "[x]")}- Last")
+  tab.click("More")
+  tab.click(role(:menuitem, "Unfold everything"))
+  expect tab.has_text(css(".alert"), "Only the first 20,000 rows")
+  tab.press_in(css("#rows"), "escape")
+  tab.press("ctrl+o")
+  expect shown(tab) == ["Last"] and tab.count(css(".alert")) == 0
+  expect tab.texts(css(".hidden-count")) == ["2 hidden"]
+  for key in ["enter", "ctrl+o", "x"] { tab.press(key) }
+  expect tab.value("Title") == "Lastx"
 }
