@@ -75,15 +75,15 @@ input { flex: none; width: 1rem; height: 1rem; margin: 0.45rem 0.25rem 0 }
 }
 .also { overflow: hidden; text-overflow: ellipsis }
 
-/* A phone has no room for them beside the words. */
+/* A phone has no room for them beside the words. A deep row's menu button may wrap too. */
 @media (max-width: 40rem) {
   .line:has(.remarks) { flex-wrap: wrap }
   .remarks {
     order: 1;
-    width: 100%;
+    width: calc(100% - 1.9rem);
     max-width: none;
     margin: -0.2rem 0 0.2rem;
-    padding-inline: calc(var(--indent) + 0.25rem) 0.5rem;
+    padding-inline: calc(var(--indent) + 0.25rem) 0;
     line-height: 1.1rem;
   }
   .line:has(input) .remarks { padding-inline-start: calc(var(--indent) + 1.75rem) }
