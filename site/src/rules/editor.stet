@@ -1,5 +1,11 @@
 // An outline, and where its writer is in it. The parts have what each key does.
-part editor_arranging, editor_erasing, editor_hiding, editor_moving, editor_selecting, editor_typing
+part editor_arranging
+part editor_erasing
+part editor_hiding
+part editor_moving
+part editor_selecting
+part editor_typing
+part editor_ungrouping
 
 import ./nesting { Appearance }
 import ./outline { Content, Mark, Outline, differs_only_in, differs_only_under, keeps_words }

@@ -127,20 +127,7 @@ pub fn Editor.delete(edit self, run: Run) {
     keeps_branch((old @outline).nesting, @outline.nesting, gone.item)
   }
 
-  going = run.appearances(@outline)
-  for at, row in going {
-    invariant every item, content in (old @outline).contents {
-      if going[..at].any(done => done.item == item) {
-        @outline.contents.get(item) == restored(content, (old @erasings).get(item))
-          and not (content.text.is_empty() and @erasings.has(item))
-      } else {
-        @outline.contents.get(item) == content and @erasings.get(item) == (old @erasings).get(item)
-      }
-    }
-
-    @give_words_back(row.item)
-  }
-
+  @give_all_words_back(run.appearances(@outline))
   @cut(run)
 }
 
@@ -157,7 +144,12 @@ pub fn Editor.cut(edit self, run: Run) {
   }
 
   @outline.nesting.remove(run.parent.item(), run.start, run.end, skipped: run.skipped)
-  match @row_nearest(Gap { parent: run.parent, at: run.start }) {
+  @land_near(Gap { parent: run.parent, at: run.start })
+}
+
+// Takes the cursor to the row that's nearest to where its own were.
+fn Editor.land_near(edit self, gap: Gap) {
+  match @row_nearest(gap) {
     some(place) if @cursor is :selecting(_, _, _) => @select_row(place)
     some(place) => @type_at_end(place)
     none => @cursor = :nowhere

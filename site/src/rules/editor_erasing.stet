@@ -115,3 +115,18 @@ fn Editor.give_words_back(edit self, item: Id) {
   erasing = copy @erasings.get(item) else return
   if @outline.text(item).is_empty() { @set_words(item, erasing.words) }
 }
+
+fn Editor.give_all_words_back(edit self, going: [Appearance]) {
+  for at, row in going {
+    invariant every item, content in (old @outline).contents {
+      if going[..at].any(done => done.item == item) {
+        @outline.contents.get(item) == restored(content, (old @erasings).get(item))
+          and not (content.text.is_empty() and @erasings.has(item))
+      } else {
+        @outline.contents.get(item) == content and @erasings.get(item) == (old @erasings).get(item)
+      }
+    }
+
+    @give_words_back(row.item)
+  }
+}

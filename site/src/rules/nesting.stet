@@ -192,6 +192,21 @@ pub fn Nesting.remove(edit self, parent: Id, start: Int, end: Int, skipped: Set<
   }
 }
 
+// Puts its children in place of each appearance from `start` up to `end` under `parent`, but for
+// those that are `skipped` or have none. They stay its children too, since it may appear elsewhere.
+pub fn Nesting.ungroup(edit self, parent: Id, start: Int, end: Int, skipped: Set<Int>) {
+  require 0 <= start <= end <= @children(parent).size
+
+  siblings = @children(parent)
+  var lifted = List<Appearance>()
+  for offset, row in siblings[start..end] {
+    inner = @children(row.item)
+    if skipped.has(offset) or inner.is_empty() { lifted.push(row) } else { lifted.extend(inner) }
+  }
+
+  @lists[parent] = siblings[..start] + lifted + siblings[end..]
+}
+
 // Moves the appearances from `start` up to `end` under `from`, but for those that are `skipped`, to
 // just before what is now child number `at` of `to`. Returns the position at which the first of
 // them ends up.

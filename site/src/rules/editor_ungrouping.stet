@@ -1,0 +1,45 @@
+// Removing a heading, and keeping what's under it.
+part of editor
+
+// The rows that an ungrouping takes away, which are those that have children.
+pub fn Run.headings(self, outline: Outline) -> List<Appearance> {
+  @appearances(outline).filter(row => not outline.children(row.item).is_empty())
+}
+
+pub fn Editor.ungroup(edit self, run: Run) {
+  headings = run.headings(@outline)
+  if headings.is_empty() { return }
+
+  selection = @selection_after_ungrouping(run)
+  @give_all_words_back(headings)
+  @outline.nesting.ungroup(run.parent.item(), run.start, run.end, run.skipped)
+  match selection {
+    some(lifted) => @select(lifted)
+    none => @land_near(Gap { parent: run.parent, at: run.start })
+  }
+}
+
+// The children that aren't hidden, and the run's rows that stay, at the positions they will have.
+// It can't go by their steps, which change when a child comes up beside a twin.
+fn Editor.selection_after_ungrouping(self, run: Run) -> Run? {
+  veil = @veil()
+  steps = steps_under(@outline.nesting, run.parent.item())
+  var is_selected = List<Bool>()
+  for position in run.start..run.end {
+    row = run.parent.then(steps[position])
+    if run.has(position) and @child_count(row) > 0 {
+      children = steps_under(@outline.nesting, row.item())
+      is_selected.append(children.map(child => not veil.hides(row, child)))
+    } else {
+      is_selected.push(run.has(position))
+    }
+  }
+
+  (first, last) = (try is_selected.find(true), try is_selected.find_last_where(each => each))
+  var skipped = Set<Int>()
+  for offset in 0..last - first {
+    if not is_selected[first + offset] { skipped.add(offset) }
+  }
+
+  Run { parent: run.parent, start: run.start + first, end: run.start + last + 1, skipped }
+}
