@@ -13,6 +13,7 @@ type Act =
   | mirror
   | copy_and_paste
   | delete
+  | ungroup
   | fold
   | fold_all
   | zoom_in
@@ -39,6 +40,7 @@ fn act(edit editor: Editor, action: Act, place: Place, other: Place) {
     :copy_and_paste =>
       editor.paste(copying.text_of(editor.outline, [Appearance { item: other.item() }]))
     :delete => editor.delete(run)
+    :ungroup => editor.ungroup(run)
     :fold => editor.set_folded(place, editor.fold(place) == :unfolded)
     :fold_all => editor.set_all_folded(true)
     :zoom_in => editor.zoom_in(place)
@@ -56,7 +58,7 @@ fn bytes_written(outline: Outline) -> Int {
   Set.of(all_places(outline).map(place => place.item())).keys().sum(item => outline.text(item).size)
 }
 
-test "the cursor stays on a row that shows, and only a deletion loses words" (
+test "the cursor stays on a row that shows, and only a deletion or an ungrouping loses words" (
   start: List<Growth>,
   steps: List<(Act, u8, u8)>,
 ) {
@@ -78,7 +80,7 @@ test "the cursor stays on a row that shows, and only a deletion loses words" (
     var settled = copy next
     settled.settle()
     expect settled.cursor == next.cursor and settled.zoom == next.zoom
-    if action is not :delete | :copy_and_paste {
+    if action is not :delete | :ungroup | :copy_and_paste {
       expect bytes_written(next.outline) == bytes_written(editor.outline)
     }
 
@@ -100,7 +102,8 @@ fn due_in_sight(editor: Editor) -> List<Place> {
   if editor.cursor is :selecting(anchor, head, _) { held.extend([anchor, head]) }
   unfolded = rows.under(editor.outline.nesting, editor.zoom).map(row => row.place)
   hidden = unfolded.filter(place => {
-    is_finished_at(editor.outline, place)
+    editor.hides_done
+      and is_finished_at(editor.outline, place)
       and not held.any(row => row == place or row.is_beneath(place))
   })
 
@@ -177,5 +180,64 @@ test "while what's done is hidden, the right rows show, and no edit reaches anot
     }
 
     editor = next
+  }
+}
+
+// Each row beneath the parent as its depth, appearance and content, in reading order. The `dropped`
+// rows are left out, and what's beneath them is a level higher.
+fn listing(outline: Outline, parent: Place, dropped: [Place]) -> List<(Int, Appearance, Content)> {
+  all_places(outline, under: parent).filter(place => not dropped.has(place)).map(place => {
+    position = place.position(outline.nesting) else panic("every place that's listed exists")
+    (
+      place.depth() - dropped.count(row => place.is_beneath(row)),
+      outline.children(place.parent().item())[position],
+      outline.contents[place.item()],
+    )
+  })
+}
+
+test "an ungrouping drops just the headings, and selects what showed of the rest" (
+  start: List<Growth>,
+  hides_done: Bool,
+  steps: List<(Bool, u8, u8, u8)>,
+) {
+  var editor = Editor { outline: grown(start), hides_done }
+  for (is_typing, folded, first, second) in steps[..min(steps.size, 6)] {
+    everywhere = all_places(editor.outline)
+    if everywhere.is_empty() { return }
+    editor.set_folded(everywhere[Int(folded) % everywhere.size], true)
+    editor.go_to(everywhere[Int(first) % everywhere.size])
+    choices = due_in_sight(editor)
+    if not is_typing { editor.select_to(choices[Int(second) % choices.size]) }
+
+    (before, shown, taken) = (copy editor, due_in_sight(editor), chosen(editor))
+    run = editor.run() else panic("the cursor is on a row")
+    headings = taken.filter(place => before.child_count(place) > 0)
+    editor.ungroup(run)
+    editor.fill_selection()
+    _ = checked_sight(editor)
+    expect listing(editor.outline, run.parent, []) == listing(before.outline, run.parent, headings)
+
+    // For each of the parent's children, the place that it had.
+    origins = all_places(before.outline).filter(place => {
+      headings.has(place.parent()) or (place.parent() == run.parent and not headings.has(place))
+    })
+
+    due = origins.filter(row => {
+      is_hidden = hides_done and is_finished_at(before.outline, row) and not shown.has(row)
+      taken.has(row) or (headings.has(row.parent()) and not is_hidden)
+    })
+
+    if headings.is_empty() {
+      expect editor.cursor == before.cursor
+    } else if due.is_empty() {
+      var deleted = copy before
+      deleted.delete(run)
+      expect editor.cursor.place()?.item() == deleted.cursor.place()?.item()
+      expect editor.cursor.typed_item() == deleted.cursor.typed_item()
+    } else {
+      expect editor.cursor is :selecting(_, _, _)
+      expect chosen(editor).map(place => origins[editor.position(place)]) == due
+    }
   }
 }
