@@ -26,6 +26,7 @@ const config = site.Config { base: "./", render: :in_browser }
 
 // Nothing on the page can take a row away except by these, which claim what they leave.
 claim never uses Nesting.remove except [Nesting.move, Editor.cut, Editor.remove_row]
+claim never uses Nesting.ungroup except [Editor.ungroup]
 claim never uses Editor.cut except [Editor.delete, clipboard.copy_rows]
 
 // Nor can it bring text in except by these, which warn of what was dropped.

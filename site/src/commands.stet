@@ -19,6 +19,7 @@ pub table Command | label: Str                     | keys: Str             | nee
   outdent         | "Outdent"                      | "shift+tab"           | true
   move_up         | "Move up"                      | "alt+shift+up"        | true
   move_down       | "Move down"                    | "alt+shift+down"      | true
+  ungroup         | "Ungroup"                      | "mod+shift+g"         | true
   fold            | "Fold"                         | "mod+up"              | true
   unfold          | "Unfold"                       | "mod+down"            | true
   copy_rows       | "Copy"                         | "mod+c"               | true
@@ -87,6 +88,7 @@ fn perform_on(run: Run, command: Command) {
     :outdent => notebook.change(it => it.outdent(run))
     :move_up => notebook.change(it => it.shift(run, :up))
     :move_down => notebook.change(it => it.shift(run, :down))
+    :ungroup => removing.ungroup(run)
     :fold => notebook.look(it => it.set_run_folded(run, true))
     :unfold => notebook.look(it => it.set_run_folded(run, false))
     :next_place => notebook.look(it => it.go_to_next_place(run.first(it.outline)))

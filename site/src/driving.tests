@@ -16,6 +16,13 @@ pub fn press_all(tab: BrowserTab, keys: Str) {
   for key in keys.words() { tab.press(key) }
 }
 
+pub fn as_text(tab: BrowserTab) -> Text {
+  tab.click("Copy out as text…")
+  text = tab.value("Indented text")
+  tab.press("escape")
+  text
+}
+
 // What the count beside the title says.
 pub fn top_count(tab: BrowserTab) -> Text { tab.texts(css("header .tally")).join(", ") }
 

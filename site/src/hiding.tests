@@ -1,18 +1,11 @@
 import test_tabs { BrowserTab, css, open_blank_tab, open_tab, role, wait }
-import ./driving { field, open_with, press_all, shown, top_count, words_at_caret }
+import ./driving { as_text, field, open_with, press_all, shown, top_count, words_at_caret }
 
 with test_tabs
 
 fn is_on(tab: BrowserTab) -> Bool { tab.attribute("Hide done", "aria-pressed") == "true" }
 
 fn hidden_counts(tab: BrowserTab) -> List<Text> { tab.texts(css(".hidden-count")) }
-
-fn as_text(tab: BrowserTab) -> Text {
-  tab.click("Copy out as text…")
-  text = tab.value("Indented text")
-  tab.press("escape")
-  text
-}
 
 test "the switch hides a finished row in each place, changes nothing, and outlasts a reload" {
   (tab, other) = (open_tab("/"), open_tab("/"))

@@ -2,21 +2,29 @@
 import widgets/toasts
 import ./notebook
 import ./rules/editor { Editor, JoinsMirror, Run }
-import ./rules/nesting { Id, InsideItself }
+import ./rules/nesting { Appearance, Id, InsideItself }
 import ./rules/places { Place }
 import ./views/words
 
 pub fn delete(run: Run) {
-  item = run.first(notebook.outline).item()
+  rows = run.appearances(notebook.outline)
   notebook.change(it => it.delete(run))
-  if run.size() > 1 {
-    return toasts.show("Deleted {run.size()} bullets{reach_under(run.parent)}.")
-  }
+  report("Deleted", rows, run.parent)
+}
 
-  // It's named only now, since an emptied row has just got its words back.
-  (name, left) = (words.quoted(notebook.outline, item), notebook.map.place_count(item))
+pub fn ungroup(run: Run) {
+  headings = run.headings(notebook.outline)
+  if headings.is_empty() { return toasts.show("Nothing to ungroup.") }
+  notebook.change(it => it.ungroup(run))
+  report("Ungrouped", headings, run.parent)
+}
+
+// A row is named only once it has gone, since an emptied one has then got its words back.
+fn report(verb: Str, gone: [Appearance], parent: Place) {
+  [row] = gone else return toasts.show("{verb} {gone.size} bullets{reach_under(parent)}.")
+  (name, left) = (words.quoted(notebook.outline, row.item), notebook.map.place_count(row.item))
   rest = if left > 0 { " It’s still in {words.place_count(left)}." } else { "" }
-  toasts.show("Deleted {name}{reach_under(run.parent)}.{rest}")
+  toasts.show("{verb} {name}{reach_under(parent)}.{rest}")
 }
 
 pub fn cut(run: Run) {

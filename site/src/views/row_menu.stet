@@ -9,7 +9,7 @@ import ./command_parts { CommandItem }
 const groups: List<List<Command>> = [
   [:mirror_to, :mirror_here, :move_to, :zoom_in],
   [:tick, :checkbox],
-  [:indent, :outdent, :move_up, :move_down],
+  [:indent, :outdent, :move_up, :move_down, :ungroup],
   [:copy_rows, :cut_rows, :delete],
 ]
 
