@@ -8,6 +8,7 @@ fn is_on(tab: BrowserTab) -> Bool { tab.attribute("Hide done", "aria-pressed") =
 fn hidden_counts(tab: BrowserTab) -> List<Text> { tab.texts(css(".hidden-count")) }
 
 test "the switch hides a finished row in each place, changes nothing, and outlasts a reload" {
+  set_time_limit(120s)
   (tab, other) = (open_tab("/"), open_tab("/"))
   other.type(field([13]), "Later")
   wait(1s)

@@ -34,6 +34,16 @@ test "five thousand bullets can be counted, searched and typed in" {
   expect words_at_caret(tab) == "abcde"
 }
 
+test "a hundred headings over five thousand bullets are ungrouped at once, and brought back" {
+  set_time_limit(120s)
+  tab = open_with(many_projects())
+  tab.press("ctrl+shift+g")
+  expect tab.is_visible("Ungrouped 100 bullets.") and tab.is_visible("Selected 4900 bullets")
+  expect tab.texts(css("header .tally")) == ["4,900 open"]
+  tab.press("ctrl+z")
+  expect tab.is_visible("Selected 100 bullets")
+}
+
 test "mirrors that unfold into a trillion rows don't stop the page" {
   set_time_limit(120s)
   tab = open_with(whole_text(doubling(40)) + "- Last\n  - Needle")
