@@ -117,6 +117,16 @@ fn Editor.give_words_back(edit self, item: Id) {
 }
 
 fn Editor.give_all_words_back(edit self, going: [Appearance]) {
+  claim identical(@outline.nesting, (old @outline).nesting)
+  claim every item, content in (old @outline).contents {
+    @outline.contents.get(item)
+      == if going.any(row => row.item == item) {
+        restored(content, (old @erasings).get(item))
+      } else {
+        content
+      }
+  }
+
   for at, row in going {
     invariant every item, content in (old @outline).contents {
       if going[..at].any(done => done.item == item) {

@@ -3,10 +3,46 @@ part of editor
 
 // The rows that an ungrouping takes away, which are those that have children.
 pub fn Run.headings(self, outline: Outline) -> List<Appearance> {
+  claim every row: Appearance {
+    result.has(row) == (@appearances(outline).has(row) and outline.children(row.item).size > 0)
+  }
+
   @appearances(outline).filter(row => not outline.children(row.item).is_empty())
 }
 
 pub fn Editor.ungroup(edit self, run: Run) {
+  spec before = old @outline
+  spec parent = run.parent.item()
+  spec siblings = before.children(parent)
+  claim if run.headings(before).is_empty() { identical(self, old self) }
+
+  // Each heading's children take its place, with their folds. No other row moves.
+  claim @outline.children(parent)
+    == siblings[..run.start]
+      + before.nesting.ungrouped(siblings[run.start..run.end], run.skipped)
+      + siblings[run.end..]
+  claim every other: Id {
+    other == parent or @outline.children(other) == before.children(other)
+  }
+
+  // Only the words of a heading that was emptied change, and they go back to what they were.
+  claim every item, content in before.contents {
+    @outline.contents.get(item)
+      == if run.headings(before).any(row => row.item == item) {
+        restored(content, (old @erasings).get(item))
+      } else {
+        content
+      }
+  }
+
+  // Nothing that was under a heading is lost, either here or in the heading's other places.
+  claim keeps_words(before, @outline)
+  claim every row in siblings {
+    keeps_branch(before.nesting, @outline.nesting, row.item) and every inner: Id {
+      if before.nesting.holds(row.item, inner) { @outline.nesting.holds(parent, inner) }
+    }
+  }
+
   headings = run.headings(@outline)
   if headings.is_empty() { return }
 

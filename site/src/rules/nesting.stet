@@ -192,19 +192,63 @@ pub fn Nesting.remove(edit self, parent: Id, start: Int, end: Int, skipped: Set<
   }
 }
 
+// The rows, with its children in place of each one that has any and isn't `skipped`.
+pub spec fn Nesting.ungrouped(self, rows: [Appearance], skipped: Set<Int>) -> [Appearance] {
+  range_list(0, rows.size).flat_map(at => @in_place_of(rows[at], skipped.has(at)))
+}
+
+spec fn Nesting.in_place_of(self, row: Appearance, is_skipped: Bool) -> [Appearance] {
+  if is_skipped or @children(row.item).is_empty() { [row] } else { @children(row.item) }
+}
+
 // Puts its children in place of each appearance from `start` up to `end` under `parent`, but for
 // those that are `skipped` or have none. They stay its children too, since it may appear elsewhere.
 pub fn Nesting.ungroup(edit self, parent: Id, start: Int, end: Int, skipped: Set<Int>) {
   require 0 <= start <= end <= @children(parent).size
+  spec before = (old self).children(parent)
+  claim @children(parent)
+    == before[..start] + (old self).ungrouped(before[start..end], skipped) + before[end..]
+  claim every other: Id {
+    other == parent or @children(other) == (old self).children(other)
+  }
+
+  claim every row in before { keeps_branch(old self, self, row.item) }
+
+  // Whatever was beneath any of its rows is still beneath the parent.
+  claim every row in before {
+    every inner: Id {
+      if (old self).holds(row.item, inner) { @holds(parent, inner) }
+    }
+  }
 
   siblings = @children(parent)
+  rows = siblings[start..end]
   var lifted = List<Appearance>()
-  for offset, row in siblings[start..end] {
-    inner = @children(row.item)
-    if skipped.has(offset) or inner.is_empty() { lifted.push(row) } else { lifted.extend(inner) }
+  for offset, row in rows {
+    invariant lifted
+      == range_list(0, offset).flat_map(at => @in_place_of(rows[at], skipped.has(at)))
+    invariant every each in lifted { height(@lifts, each.item) < height(@lifts, parent) }
+    invariant every done in rows[..offset] {
+      lifted.has(done) or every child in @children(done.item) { lifted.has(child) }
+    }
+
+    nested = @children(row.item)
+    if skipped.has(offset) or nested.is_empty() { lifted.push(row) } else { lifted.extend(nested) }
   }
 
   @lists[parent] = siblings[..start] + lifted + siblings[end..]
+  prove every row in before { keeps_branch(old self, self, row.item) } by {
+    lower_branch_is_kept(old self, self, parent, row.item)
+  }
+
+  prove every row in @children(parent) { keeps_branch(old self, self, row.item) } by {
+    lower_branch_is_kept(old self, self, parent, row.item)
+  }
+
+  prove every row in before {
+    @children(parent).has(row)
+      or every child in (old self).children(row.item) { @children(parent).has(child) }
+  }
 }
 
 // Moves the appearances from `start` up to `end` under `from`, but for those that are `skipped`, to
