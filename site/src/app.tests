@@ -33,10 +33,21 @@ const keys = [
 test "pressing the outliner's keys at random never breaks the page, or leaves anything unsaved" {
   set_time_limit(180s)
   tab = open_tab("/")
-  (seed, hides_done) = each((0, false), (1, false), (9, false), (2, true), (3, true))
+  (seed, hides_done, ungroups) = each(
+    (0, false, false),
+    (1, false, false),
+    (9, false, false),
+    (2, true, false),
+    (3, true, false),
+    (4, true, true),
+  )
   if hides_done { tab.press("ctrl+o") }
   var dice = random.new(seed)
-  for _ in 0..250 { tab.press(keys[dice.below(keys.size)]) }
+  for step in 0..250 {
+    tab.press(keys[dice.below(keys.size)])
+    if ungroups and step % 10 == 0 { tab.press("ctrl+shift+g") }
+  }
+
   if tab.count(css("dialog")) > 0 { tab.press_in(css("dialog input"), "escape") }
 
   // Tab and Enter can reach the switch too. While it's on, a finished row shows if it has the
