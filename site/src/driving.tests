@@ -52,3 +52,11 @@ pub fn open_with(text: Str, browser: Str = "tab") -> BrowserTab {
   tab.paste(css("#rows"), text)
   tab
 }
+
+// The simulated browser has no Undo of its own, and no layout for a click to miss in. Measuring
+// something moves a test to Chromium.
+pub fn open_in_chromium(address: Str = "/") -> BrowserTab {
+  tab = open_tab(address)
+  _ = tab.bounding_box(css("main"))
+  tab
+}
