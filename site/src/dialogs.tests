@@ -1,6 +1,7 @@
 // What's behind a dialog, while it's open.
+import random
 import test_tabs { BrowserTab, css, open_tab, role, wait }
-import ./driving { field, open_in_chromium, press_all, shown, top_count }
+import ./driving { field, open_in_chromium, press_all, run_from_palette, shown, top_count }
 
 with test_tabs
 
@@ -49,4 +50,62 @@ test "Ctrl Z in Search leaves the outline's Redo" {
   expect tab.value(field([13])) == "Someday"
   press_all(tab, "ctrl+f ctrl+z escape ctrl+shift+z")
   expect tab.value(field([1])) == "{project}!" and tab.value(field([13])) == "Someday?"
+}
+
+type Dialog = palette | move_to | mirror_to | mirror_here | search | places | text | help | confirm
+
+fn open_dialog(tab: BrowserTab, dialog: Dialog) {
+  match dialog {
+    :palette => tab.press("ctrl+k")
+    :move_to => tab.press("ctrl+g")
+    :mirror_to => tab.press("ctrl+d")
+    :mirror_here => run_from_palette(tab, "Mirror a branch here…")
+    :search => tab.press("ctrl+f")
+    :places => run_from_palette(tab, "Show its places…")
+    :text => tab.click("Copy out as text…")
+    :help => tab.press("ctrl+/")
+    :confirm => run_from_palette(tab, "Start with an empty outline…")
+  }
+
+  expect tab.count(css("dialog[open]")) == 1
+}
+
+const history_keys = ["ctrl+z", "ctrl+z", "ctrl+shift+z", "ctrl+y", "q"]
+
+test "in any dialog, Undo and Redo leave the notes, the cursor and the outline's own history" {
+  set_time_limit(120s)
+  number = each(0..Dialog.all.size)
+  is_selecting = number % 2 == 1
+  tab = open_in_chromium()
+  for (row, key) in [(1, "!"), (9, "+"), (13, "?")] {
+    tab.click(field([row]))
+    press_all(tab, "end {key}")
+  }
+
+  tab.press("ctrl+z")
+  tab.click(field([9, 11, 12]))
+  press_all(tab, if is_selecting { "escape shift+up" } else { "home right right right" })
+  before = shown(tab)
+  open_dialog(tab, Dialog.all[number])
+  var dice = random.new(number)
+  for _ in 0..8 {
+    tab.press(history_keys[dice.below(history_keys.size)])
+    expect shown(tab) == before
+  }
+
+  press_all(tab, "ctrl+z ctrl+z ctrl+z ctrl+z escape")
+  expect shown(tab) == before and tab.count(css(".selected")) == 2 * Int(is_selecting)
+  expect tab.has_text(css("aside h2"), if is_selecting { "Ask Noor" } else { "Can we borrow" })
+  press_all(tab, "ctrl+shift+z")
+  expect tab.value(field([13])) == "Someday?" and tab.is_disabled("Redo")
+  press_all(tab, "ctrl+z ctrl+z ctrl+z")
+  expect shown(tab)[0] == project and tab.is_disabled("Undo")
+}
+
+test "in a dialog, Undo and Redo still work on what was typed there" {
+  tab = type_then_click_van()
+  press_all(tab, "ctrl+f r ctrl+z")
+  expect tab.value("Search for") == ""
+  press_all(tab, each("ctrl+shift+z", "ctrl+z ctrl+z ctrl+shift+z"))
+  expect tab.value("Search for") == "r"
 }

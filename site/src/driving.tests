@@ -5,9 +5,10 @@ import test_tabs { BrowserTab, css, open_tab }
 // the outline was read from, starting at 1.
 pub fn field(items: [Int]) -> Text { css("#text-{items.map(item => "{item}_0").join("-")}") }
 
-// The words in each row's field.
+// The words in each row's field. Behind a dialog, those count as disabled.
 pub fn shown(tab: BrowserTab) -> List<Text> {
-  tab.screen().split_text(`<Bullet: "`).list()[1..].map(rest => Text(rest.cut_text(`">`).0))
+  screen = tab.screen().replace(`", disabled>`, `">`)
+  screen.split_text(`<Bullet: "`).list()[1..].map(rest => Text(rest.cut_text(`">`).0))
 }
 
 pub fn type_here(tab: BrowserTab, text: Str) { tab.type(css("textarea:focus"), text) }
@@ -59,4 +60,9 @@ pub fn open_in_chromium(address: Str = "/") -> BrowserTab {
   tab = open_tab(address)
   _ = tab.bounding_box(css("main"))
   tab
+}
+
+pub fn run_from_palette(tab: BrowserTab, label: Str) {
+  tab.press("ctrl+k")
+  tab.click(css("dialog [role=option]", showing: label))
 }
