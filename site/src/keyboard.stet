@@ -20,7 +20,7 @@ pub fn is_in_outline() -> Bool {
 }
 
 // While a dialog is open, keys can still come from outside it, as from a toast.
-fn is_covered() -> Bool { page.exists("dialog[open]") }
+pub fn is_covered() -> Bool { page.exists("dialog[open]") }
 
 fn press_command(keys: Str, has_rows: Bool) -> Bool {
   usual_keys = if keys == "mod+y" { Command.redo.keys } else { keys }

@@ -1,6 +1,7 @@
 // The field in which an item's words are typed, with the keys that depend on where its caret is.
 import page
 import widgets/shortcuts
+import ../keyboard
 import ../notebook
 import ../overlay
 import ../removing
@@ -15,6 +16,8 @@ pub view ItemField(place: Place, ...textarea) {
     on.mousedown={notebook.hold_rows_still()}
     on.focus={arrive(place)}
     on.blur={leave(place)}
+    // The browser has one Undo for all the fields, and it reaches those behind a dialog.
+    on.beforeinput={if keyboard.is_covered() { event.prevent_default() }}
     on.input={write(place, value, event)}
     on.keydown={
       if press(place, event) {
