@@ -8,7 +8,9 @@ part editor_typing
 part editor_ungrouping
 
 import ./nesting { Appearance }
-import ./outline { Content, Mark, Outline, differs_only_in, differs_only_under, keeps_words }
+import ./outline {
+  Content, Mark, Outline, differs_only_in, differs_only_under, is_reworded, keeps_words,
+}
 import ./places { Place, Step, step_to, steps_under }
 import ./rows { Fold }
 

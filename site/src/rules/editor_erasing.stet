@@ -12,7 +12,7 @@ pub data TypedOver { place: Place, words: Text }
 
 // Takes what's left of a row's text, after an edit that only took characters away.
 pub fn Editor.erase_to(edit self, place: Place, text: Str, caret: Int) {
-  claim differs_only_in(old @outline, @outline, [place.item()])
+  claim is_reworded(old @outline, @outline, place.item())
   claim @outline.contents.get(place.item())?.text == outline.one_line(text)
 
   item = place.item()
@@ -39,7 +39,7 @@ pub fn Editor.typed_over(self, place: Place) -> TypedOver {
 // `mirror_shorthand` doesn't count as typing. The row gets its words back as the picker opens, so
 // that no way of closing it, not even a reload, can leave them out.
 pub fn Editor.take_back_shorthand(edit self, row: TypedOver) {
-  claim differs_only_in(old @outline, @outline, [row.place.item()])
+  claim is_reworded(old @outline, @outline, row.place.item())
   claim @outline.contents.get(row.place.item())?.text == outline.one_line(row.words)
 
   if edit @erasings.get(row.place.item()) is some(erasing) { erasing.on_hold = none }

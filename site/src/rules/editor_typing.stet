@@ -14,6 +14,7 @@ pub const mirror_shorthand = "(("
 // Takes the text of a row that has been typed in. "[] " at the start of a note makes it a to-do.
 pub fn Editor.write(edit self, place: Place, text: Str, caret: Int) {
   claim differs_only_in(old @outline, @outline, [place.item()])
+  claim if place == old @zoom { is_reworded(old @outline, @outline, place.item()) }
 
   // The words are kept as they were typed, unless their start has become a checkbox.
   claim if not text.starts_with("[")
@@ -40,6 +41,7 @@ pub fn Editor.write(edit self, place: Place, text: Str, caret: Int) {
 // What Enter does, when the text from `start` up to `end` is selected.
 pub fn Editor.split(edit self, place: Place, start: Int, end: Int) {
   claim if (old @outline).nesting.mirrors(place.item()) { keeps_words(old @outline, @outline) }
+  claim if place == old @zoom { keeps_words(old @outline, @outline) }
 
   // No words are lost but those that were selected. What the row gives up, the new one has.
   claim every item, content in (old @outline).contents {
@@ -84,6 +86,7 @@ fn Editor.start_row(edit self, parent: Place, at: Int, text: Str) {
 // What Backspace does at the start of a row. A to-do loses its checkbox first.
 pub fn Editor.erase_backward(edit self, place: Place) {
   claim if (old @outline).nesting.mirrors(place.item()) { keeps_words(old @outline, @outline) }
+  claim if place == old @zoom { is_reworded(old @outline, @outline, place.item()) }
 
   if @outline.mark(place.item()) != :note and not @is_mirror(place) {
     @outline.set_mark(place.item(), :note)
@@ -109,6 +112,7 @@ pub fn Editor.erase_emptied_mirror(edit self, place: Place) {
 // What Delete does at the end of a row.
 pub fn Editor.erase_forward(edit self, place: Place) {
   claim if (old @outline).nesting.mirrors(place.item()) { keeps_words(old @outline, @outline) }
+  claim if place == old @zoom { is_reworded(old @outline, @outline, place.item()) }
 
   if @row_below(place) is some(below) { @join(place, below) }
 }

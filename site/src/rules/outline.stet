@@ -69,6 +69,12 @@ pub spec fn differs_only_in(before: Outline, after: Outline, items: [Id]) -> Boo
   }
 }
 
+// Whether nothing differs but this item's words.
+pub spec fn is_reworded(before: Outline, after: Outline, item: Id) -> Bool {
+  differs_only_in(before, after, [item])
+    and after.contents.get(item)?.mark == before.contents.get(item)?.mark
+}
+
 pub fn Outline.text(self, item: Id) -> Str { @contents[item].text }
 
 pub fn Outline.mark(self, item: Id) -> Mark { @contents[item].mark }
