@@ -11,7 +11,8 @@ const checkbox_shorthands: List<(Text, Mark)> = [("[] ", :open), ("[ ] ", :open)
 // Typing this in a blank row, or over all of its words, asks for a branch to mirror there.
 pub const mirror_shorthand = "(("
 
-// Takes the text of a row that has been typed in. "[] " at the start of a note makes it a to-do.
+// Takes the text of a row that has been typed in. "[] " at the start of a note makes it a to-do,
+// but not in the title, which draws no checkbox.
 pub fn Editor.write(edit self, place: Place, text: Str, caret: Int) {
   claim differs_only_in(old @outline, @outline, [place.item()])
   claim if place == old @zoom { is_reworded(old @outline, @outline, place.item()) }
@@ -27,7 +28,7 @@ pub fn Editor.write(edit self, place: Place, text: Str, caret: Int) {
   @set_words(item, text)
   if text == "(" { @erasings[item] = held }
   @cursor = :typing(place, caret)
-  if @outline.mark(item) != :note { return }
+  if place == @zoom or @outline.mark(item) != :note { return }
 
   for (shorthand, mark) in checkbox_shorthands {
     if caret == shorthand.size and text.strip_prefix(shorthand) is some(rest) {
@@ -88,12 +89,13 @@ pub fn Editor.erase_backward(edit self, place: Place) {
   claim if (old @outline).nesting.mirrors(place.item()) { keeps_words(old @outline, @outline) }
   claim if place == old @zoom { is_reworded(old @outline, @outline, place.item()) }
 
+  if place == @zoom { return }
   if @outline.mark(place.item()) != :note and not @is_mirror(place) {
     @outline.set_mark(place.item(), :note)
     @cursor = :typing(place, 0)
   } else if @row_above(place) is some(above) {
     @join(above, place)
-  } else if place != @zoom and @is_blank(place) {
+  } else if @is_blank(place) {
     @remove_row(place)
     @cursor = :nowhere
     if @row_below(@zoom) is some(first) { @cursor = :typing(first, 0) }
@@ -114,7 +116,7 @@ pub fn Editor.erase_forward(edit self, place: Place) {
   claim if (old @outline).nesting.mirrors(place.item()) { keeps_words(old @outline, @outline) }
   claim if place == old @zoom { is_reworded(old @outline, @outline, place.item()) }
 
-  if @row_below(place) is some(below) { @join(place, below) }
+  if place != @zoom and @row_below(place) is some(below) { @join(place, below) }
 }
 
 fn Editor.join(edit self, upper: Place, lower: Place) {
