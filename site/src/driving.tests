@@ -1,5 +1,6 @@
 // Helpers for the page tests.
 import test_tabs { BrowserTab, css, open_tab }
+import ./rules/places { Place }
 
 // The field at a place, which is given by its items' ids. Those follow the order of the lines that
 // the outline was read from, starting at 1.
@@ -65,4 +66,12 @@ pub fn open_in_chromium(address: Str = "/") -> BrowserTab {
 pub fn run_from_palette(tab: BrowserTab, label: Str) {
   tab.press("ctrl+k")
   tab.click(css("dialog [role=option]", showing: label))
+}
+
+// The items of the rows that are right under the title.
+pub fn top_level(tab: BrowserTab) -> List<Int> {
+  List.filled_by(tab.count(css(`[aria-level="1"]`)), index => {
+    key = tab.attribute(css(":nth-child({index + 1} of [aria-level='1'])"), "data-place") else ""
+    Int(Place.from_key(key).item())
+  })
 }

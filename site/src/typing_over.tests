@@ -1,6 +1,6 @@
 // Typing "((" over a row's words, to open the picker.
 import test_tabs { BrowserTab, css, open_tab, role, wait }
-import ./driving { field, press_all, shown, top_count, words_at_caret }
+import ./driving { as_text, field, press_all, shown, top_count, top_level, words_at_caret }
 
 with test_tabs
 
@@ -121,4 +121,25 @@ test "both brackets may come at once, as from a paste" {
   tab.paste(field([16]), "((")
   tab.press("escape")
   expect tab.value(field([16])) == ""
+}
+
+test "if another tab deletes the blank row, the pick lands at the end of the rows" {
+  tab = open_tab("/")
+  tab.press_in(field([13]), "end")
+  press_all(tab, "enter ( (")
+  open_tab("/").press_in(field([16]), "backspace")
+  wait(1s)
+  pick(tab, "Questions for Noor")
+  expect tab.count(css("dialog")) == 0 and tab.count(css(".toast")) == 0
+  expect top_level(tab) == [1, 9, 13, 11] and top_count(tab) == "6 open"
+}
+
+test "if another tab deletes the branch that has the row, the words that were typed over stay gone" {
+  tab = open_tab("/")
+  type_over(tab, field([9, 11, 12]))
+  open_tab("/").press_in(field([9, 11]), "ctrl+shift+backspace")
+  wait(1s)
+  pick(tab, "Someday")
+  expect tab.count(css("dialog")) == 0 and top_level(tab) == [1, 9, 13, 13]
+  expect not as_text(tab).contains("van") and top_count(tab) == "5 open"
 }
