@@ -1,7 +1,7 @@
 // What's behind a dialog, while it's open.
 import random
 import test_tabs { BrowserTab, css, open_tab, role, wait }
-import ./driving { field, open_in_chromium, press_all, run_from_palette, shown, top_count }
+import ./driving { as_text, field, open_in_chromium, press_all, run_from_palette, shown, top_count }
 
 with test_tabs
 
@@ -108,4 +108,27 @@ test "in a dialog, Undo and Redo still work on what was typed there" {
   expect tab.value("Search for") == ""
   press_all(tab, each("ctrl+shift+z", "ctrl+z ctrl+z ctrl+shift+z"))
   expect tab.value("Search for") == "r"
+}
+
+// The van is in a row or is the title, and `none` stands for typing "((" over it.
+test "whatever was opened on a bullet, it can be finished after another tab has deleted that" {
+  set_time_limit(120s)
+  (dialog, is_title) = (Dialog.all.get(each(0..=Dialog.all.size)), each(false, true))
+  if is_title and dialog is some(:move_to | :mirror_to | :places) { return }
+  tab = open_tab(if is_title { "/#9_0-11_0-12_0" } else { "/" })
+  tab.focus(field([9, 11, 12]))
+  if dialog is some(chosen) { open_dialog(tab, chosen) } else { press_all(tab, "ctrl+a ( (") }
+  open_tab("/").press_in(field([9, 11]), "ctrl+shift+backspace")
+  wait(1s)
+  if tab.count(css("dialog input:focus")) > 0 {
+    tab.type(css("dialog input"), if dialog == :palette { "Fold everything" } else { "Someday" })
+    tab.press("enter")
+  } else {
+    tab.press("escape")
+  }
+
+  expect tab.count(css("dialog[open]")) == 0 and tab.count(css(".toast")) == 0
+  text = as_text(tab)
+  is_added = dialog is none | some(:mirror_here)
+  expect not text.contains(van) and text.contains("Someday \{mirror of") == is_added
 }
