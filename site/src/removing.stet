@@ -45,14 +45,19 @@ pub fn erase_emptied_mirror(place: Place) {
 }
 
 // Makes a join, a paste or a pick, any of which may take away a row that has been emptied. A
-// pick may take the row that was `typed_over`, too.
+// pick may take the row that was `typed_over` too, unless another tab has deleted it.
 pub fn change_over_blank_row(
   make: fn(edit Editor) fails InsideItself | JoinsMirror,
   typed_over: Id? = none,
 ) {
   var emptied =
     notebook.now().erasings.keys().filter(item => notebook.outline.text(item).is_empty())
-  if typed_over is some(item) and not notebook.outline.text(item).is_empty() { emptied.push(item) }
+  if typed_over is some(item)
+      and notebook.map.items.has(item)
+      and not notebook.outline.text(item).is_empty() {
+    emptied.push(item)
+  }
+
   counts = emptied.map(item => (item, notebook.map.place_count(item)))
   notebook.change(make)
 
