@@ -6,7 +6,7 @@ import ../notebook
 import ../rules/places { Place }
 import ./command_parts { CommandItem }
 
-const groups: List<List<Command>> = [
+pub const groups: List<List<Command>> = [
   [:mirror_to, :mirror_here, :move_to, :zoom_in],
   [:tick, :checkbox],
   [:indent, :outdent, :move_up, :move_down, :ungroup],

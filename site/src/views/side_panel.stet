@@ -4,7 +4,9 @@ import ../rules/nesting { Id }
 import ./command_parts { CommandKeys }
 import ./whereabouts { Whereabouts }
 
-const first_commands: List<Command> = [:mirror_to, :tick, :indent, :fold, :zoom_in, :palette, :help]
+pub const first_commands: List<Command> = [
+  :mirror_to, :tick, :indent, :fold, :zoom_in, :palette, :help,
+]
 
 // The item with the cursor. Failing that it's the title, or else the most mirrored item.
 fn subject() -> Id? {

@@ -3,7 +3,7 @@ import widgets/menus { Menu }
 import ../commands { Command }
 import ./command_parts { CommandButton, CommandItem, CommandKeys }
 
-const more_commands: List<Command> = [:fold_all, :unfold_all, :palette, :help, :start_empty]
+pub const more_commands: List<Command> = [:fold_all, :unfold_all, :palette, :help, :start_empty]
 
 pub view TopBar() {
   <header>
