@@ -57,6 +57,7 @@ pub fn is_available(command: Command) -> Bool {
 }
 
 pub fn perform(command: Command) {
+  notebook.look_up_caret()
   match command {
     :zoom_out => notebook.look(it => it.zoom_out(it.zoom.depth() - 1))
     :fold_all => notebook.look(it => it.set_all_folded(true))
@@ -109,5 +110,5 @@ action start_empty() {
     accept: "Delete everything",
     is_destructive: true,
   )
-  if is_sure { notebook.change(it => it.delete_everything()) }
+  if is_sure { notebook.change(it => it.delete_everything()) } else { notebook.reclaim_focus() }
 }

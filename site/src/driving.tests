@@ -1,5 +1,5 @@
 // Helpers for the page tests.
-import test_tabs { BrowserTab, css, open_tab }
+import test_tabs { BrowserTab, css, open_tab, role }
 import ./rules/places { Place }
 
 // The field at a place, which is given by its items' ids. Those follow the order of the lines that
@@ -65,7 +65,9 @@ pub fn open_in_chromium(address: Str = "/") -> BrowserTab {
 
 pub fn run_from_palette(tab: BrowserTab, label: Str) {
   tab.press("ctrl+k")
-  tab.click(css("dialog [role=option]", showing: label))
+  option = copy tab.texts(role(:option)).first_where(text => text.starts_with(label))
+    else panic("the command isn't offered")
+  tab.click(css("[role=option]", text: option))
 }
 
 // The items of the rows that are right under the title.

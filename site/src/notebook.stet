@@ -1,9 +1,11 @@
 // The page's state. Every change to the outline goes through here.
+import browser
 import page { Window }
 import router
 import storage
 import extra/undo { History }
 import widgets/toasts
+import ./keyboard
 import ./rules/atlas { Atlas }
 import ./rules/editor { Cursor, Editor, Erasing, JoinsMirror }
 import ./rules/hiding { Veil }
@@ -153,6 +155,13 @@ pub fn write(place: Place, text: Str, make: fn(edit Editor)) {
 // Follows a caret that the browser has moved.
 pub fn track_caret(place: Place, caret: Int) { @cursor = :typing(place, caret) }
 
+// A field doesn't say where a click or an arrow has left its caret.
+pub fn look_up_caret() {
+  :typing(place, _) = copy @cursor else return
+  field = document.get_element_by_id(field_id(place))?.as<HTMLTextAreaElement>() else return
+  track_caret(place, String.slice(field.value, 0, field.selection_end).size)
+}
+
 // An erasing ends when the cursor or the focus leaves an item that still has words.
 pub fn leave(item: Id) {
   if @erasings.has(item) and not @outline.text(item).is_empty() { _ = @erasings.swap_remove(item) }
@@ -281,6 +290,24 @@ task look_for_clearing {
 }
 
 pub fn field_id(place: Place) -> HtmlName { "text-{place.key()}" }
+
+// As a dialog or a menu goes, it gives the focus back to wherever that was. That may be a button,
+// or a row that the cursor has since left, so the cursor doesn't follow the focus while this runs.
+pub action reclaim_focus() {
+  restart if running
+
+  await next_draw()
+  if keyboard.is_covered() { return }
+
+  // If the focus is right already, any selected words and the scrolling stay as they are.
+  is_right = match @cursor {
+    :nowhere => not page.exists("textarea:focus")
+    :typing(place, _) => page.exists("#{field_id(place)}:focus")
+    :selecting(_, _, _) => page.exists("#rows:focus")
+  }
+
+  if not is_right { focus_cursor() }
+}
 
 pub fn focus_cursor() {
   place = @cursor.place() else return Window.focus("rows")

@@ -1,4 +1,5 @@
 // Which dialog is open over the outline.
+import ./notebook
 import ./rules/nesting { Id }
 import ./rules/picking { Purpose }
 
@@ -13,4 +14,7 @@ pub fn typed_over_item() -> Id? {
 
 pub fn open(overlay: Overlay) { @current = overlay }
 
-pub fn close() { @current = none }
+pub fn close() {
+  @current = none
+  notebook.reclaim_focus()
+}

@@ -91,12 +91,12 @@ const meeting = """
 fn start_afresh(tab: BrowserTab, is_selecting: Bool) {
   tab.store(:unsent, "outline", json.encode(Saved.of(pasting.outline_of(meeting))), is_heard: false)
   tab.store(:local, "hide_done", none, is_heard: false)
-  tab.visit("/#1_0")
+  if tab.address() != "/#1_0" { tab.visit("/#1_0") }
   tab.reload()
-  tab.focus(field([1, 5]))
-  press_all(tab, "escape delete delete ctrl+z")
+  tab.press_in(field([1, 5]), "escape")
+  press_all(tab, "delete delete ctrl+z")
   tab.focus(field([1, 3]))
-  press_all(tab, if is_selecting { "escape shift+down" } else { "home right right" })
+  press_all(tab, if is_selecting { "escape shift+down" } else { "home right" })
 }
 
 type Way = keys | palette | row_menu | top_menu | side_panel | top_bar
@@ -146,7 +146,7 @@ fn outcome(tab: BrowserTab) -> Text {
 test "every command has one outcome, with a caret or a selection that's ready, however it's run" {
   set_time_limit(120s)
   (command, is_selecting) = (Command.all[each(0..Command.all.size)], each(false, true))
-  tab = open_tab("/")
+  tab = open_tab("/#1_0")
   outcomes = ways_to(command, is_selecting).map(way => {
     start_afresh(tab, is_selecting)
     run_by(tab, way, command)

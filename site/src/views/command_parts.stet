@@ -1,6 +1,7 @@
 import widgets/menus { MenuItem }
 import widgets/shortcuts { KeyCaps }
 import ../commands { Command }
+import ../notebook
 
 // Pressing it leaves the focus in the row, so that a phone's keyboard stays up.
 pub view CommandButton(command: Command, children: view()) {
@@ -22,7 +23,10 @@ pub view CommandItem(command: Command) {
   <MenuItem
     aria-label={command.label}
     disabled={not commands.is_available(command)}
-    on.click={commands.perform(command)}
+    on.click={
+      commands.perform(command)
+      notebook.reclaim_focus()
+    }
   >
     {command.label}<span class="end wide-only"><CommandKeys command={command}/></span>
   </MenuItem>

@@ -30,6 +30,7 @@ pub view ItemField(place: Place, ...textarea) {
 }
 
 fn arrive(place: Place) {
+  if notebook.reclaim_focus.running { return }
   if notebook.cursor is :typing(current, _) and current == place { return }
   notebook.track_caret(place, notebook.outline.text(place.item()).size)
 }

@@ -15,11 +15,18 @@ pub const groups: List<List<Command>> = [
 
 var anchor: Anchor? = none
 
+pub live is_open = @anchor is not none
+
 pub action open(place: Place, event: PointerEvent) {
   restart if running
 
-  // The selection takes the focus first, so that the menu gives it back there.
-  notebook.look(it => it.select(it.run_at(place)))
+  // The cursor takes the focus first, so that the menu gives it back there. A caret that's in this
+  // row stays, as it would for a command's key.
+  notebook.look_up_caret()
+  notebook.look(it => {
+    if it.cursor is not :typing(_, _) or it.cursor.place() != place { it.select(it.run_at(place)) }
+  })
+
   await next_draw()
   @anchor = :point(event.client_x, event.client_y)
 }

@@ -17,9 +17,7 @@ pub view TextDialog() {
     added = await Files.read_text(file)
       else return toasts.show("That file isn’t plain text.", kind: :error)
 
-    // The dialog goes first, since it gives the focus back to a row, which ends any selection.
     overlay.close()
-    await next_draw()
     clipboard.add_at_end(added)
   }
 
