@@ -1,6 +1,11 @@
 // A command or a pick acts on the rows that its dialog was opened for, or else on none.
+import json
+import random
 import test_tabs { BrowserTab, css, open_tab, role, wait }
-import ./driving { as_text, field, open_with, press_all, shown, top_level }
+import ./driving { field, open_with, press_all, shown }
+import ./rules/nesting { Appearance, Id, root }
+import ./rules/outline { Content, Outline }
+import ./rules/saved { Saved }
 
 with test_tabs
 
@@ -52,4 +57,65 @@ test "once a click on the page has taken the caret away, the commands offer noth
   }
 
   expect tab.count(role(:option), showing: "Delete from here") == Int(has_caret)
+}
+
+// The model gives each row a tag of its own, so it can tell twins apart.
+data Tagged { tag: Int, item: Id }
+
+// As another tab would, saves an outline with these rows under one heading.
+fn save_rows(tab: BrowserTab, rows: [Tagged]) {
+  var outline = Outline()
+  heading = outline.add(root, 0, Content { text: "Heading" })
+  for text in ["2", "3", "4"] { _ = outline.create(Content { text }) }
+  outline.nesting.insert(heading, 0, rows.map(row => Appearance { item: row.item }))
+  tab.store(:unsent, "outline", json.encode(Saved.of(outline)))
+  wait(100ms)
+}
+
+fn read(rows: [Tagged]) -> List<Text> { rows.map(row => "{row.item}") }
+
+type Upset = nothing | back | removal | addition | move
+
+test "whatever happens behind the commands, a deletion takes the rows they opened on, or none" {
+  set_time_limit(120s)
+  upset = Upset.all[each(0..Upset.all.size)]
+  var dice = random.new(Int(upset))
+  tab = open_tab("/")
+  for _ in 0..8 {
+    var rows = List<Tagged>()
+    for tag in 0..5 { rows.push(Tagged { tag, item: Id(2 + dice.below(3)) }) }
+    save_rows(tab, rows)
+    if tab.address() != "/#1_0" { tab.click("Zoom into Heading") }
+    (first, more) = (dice.below(3), dice.below(3))
+    tab.click(css(":nth-child({first + 1} of .line) textarea"))
+    if more > 0 { press_all(tab, "escape {"shift+down ".repeat(more)}") }
+    aimed_at = rows[first..first + more + 1].list()
+
+    tab.press("ctrl+k")
+    match upset {
+      :nothing => {}
+      :back => tab.back()
+      :removal => _ = rows.remove(dice.below(5))
+      :addition => rows.insert(dice.below(6), Tagged { tag: 5, item: Id(2 + dice.below(3)) })
+      :move => {
+        moved = rows.remove(dice.below(5))
+        rows.insert(dice.below(5), moved)
+      }
+    }
+
+    // A move that only swaps twins saves what was there already, which no tab can notice.
+    is_unseen = upset == :move and read(rows) == shown(tab)
+    if upset is not :nothing | :back { save_rows(tab, rows) }
+    is_offered = tab.count(role(:option), showing: "Delete from here") > 0
+    expect is_offered or upset is not :nothing | :back
+    if is_offered and not is_unseen {
+      tab.click(css("[role=option]", showing: "Delete from here"))
+      rows.retain(row => not aimed_at.has(row))
+    } else {
+      tab.press("escape")
+    }
+
+    expect shown(tab).filter(words => words != "Heading") == read(rows)
+    expect (shown(tab).first() == "Heading") == (upset == :back)
+  }
 }
