@@ -49,11 +49,13 @@ test "once a click on the page has taken the caret away, the commands offer noth
   has_caret = each(true, false)
   tab.click(field([13]))
   if not has_caret { tab.click(css("h1")) }
-  if each(true, false) {
-    tab.press("ctrl+k")
-  } else {
-    tab.click("More")
-    tab.click(role(:menuitem, "All commands…"))
+  match each("key", "menu", "side panel") {
+    "key" => tab.press("ctrl+k")
+    "menu" => {
+      tab.click("More")
+      tab.click(role(:menuitem, "All commands…"))
+    }
+    else => tab.click(css("aside button", showing: "All commands…"))
   }
 
   expect tab.count(role(:option), showing: "Delete from here") == Int(has_caret)

@@ -28,6 +28,7 @@ fn press_command(keys: Str, has_rows: Bool) -> Bool {
 
   // With no row to act on, Tab moves the focus as usual.
   if command.needs_rows and not (has_rows and commands.is_available(command)) { return false }
+  if command == :palette { notebook.drop_unseen_caret() }
   commands.perform(command)
   true
 }

@@ -6,6 +6,7 @@ import storage
 import extra/undo { History }
 import widgets/toasts
 import ./keyboard
+import ./overlay
 import ./rules/atlas { Atlas }
 import ./rules/editor { Cursor, Editor, Erasing, JoinsMirror }
 import ./rules/hiding { Veil }
@@ -96,6 +97,7 @@ pub fn change(
   }
 
   if not next.outline.same_as(@outline) { @history.record(now()) }
+  keep_aim(edit next)
   show(next, moves_focus: moves_focus)
   true
 }
@@ -112,7 +114,13 @@ action warn(reason: Text) {
 pub fn look(make: fn(edit Editor), moves_focus: Bool = true) {
   var next = now()
   make(edit next)
+  keep_aim(edit next)
   show(next, moves_focus: moves_focus)
+}
+
+// Back, another tab, or a cut that's finishing can all change things while a dialog is open.
+fn keep_aim(edit next: Editor) {
+  if overlay.is_aimed() { next.keep_aim(now()) }
 }
 
 pub fn toggle_hiding(moves_focus: Bool = true) {
@@ -161,6 +169,13 @@ pub fn look_up_caret() {
   field = document.get_element_by_id(field_id(place))?.as<HTMLTextAreaElement>() else return
   track_caret(place, String.slice(field.value, 0, field.selection_end).size)
 }
+
+// The cursor outlasts a click on the bare page, but nothing then marks its row.
+pub fn drop_unseen_caret() {
+  if @cursor is :typing(place, _) and not has_focus(place) { @cursor = :nowhere }
+}
+
+fn has_focus(place: Place) -> Bool { page.exists("#{field_id(place)}:focus") }
 
 // An erasing ends when the cursor or the focus leaves an item that still has words.
 pub fn leave(item: Id) {
@@ -268,6 +283,7 @@ fn take_outside_change() {
 
   var next = Editor { ..now(), outline: saved_outline(), erasings: Map() }
   next.settle()
+  keep_aim(edit next)
   @outline = next.outline
   @history.clear()
   forget_cut()
@@ -302,7 +318,7 @@ pub action reclaim_focus() {
   // If the focus is right already, any selected words and the scrolling stay as they are.
   is_right = match @cursor {
     :nowhere => not page.exists("textarea:focus")
-    :typing(place, _) => page.exists("#{field_id(place)}:focus")
+    :typing(place, _) => has_focus(place)
     :selecting(_, _, _) => page.exists("#rows:focus")
   }
 

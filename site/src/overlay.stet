@@ -12,6 +12,9 @@ pub fn typed_over_item() -> Id? {
   if @current is some(:pick(purpose)) { purpose.typed_over_item() } else { none }
 }
 
+// Whether what's chosen in the dialog will act on the rows at the cursor.
+pub fn is_aimed() -> Bool { @current is some(:palette | :pick(_)) }
+
 pub fn open(overlay: Overlay) { @current = overlay }
 
 pub fn close() {

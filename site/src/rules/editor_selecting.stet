@@ -90,6 +90,30 @@ fn Editor.skipped_steps(self, run: Run) -> Set<Step> {
   Set.of(run.skipped.map(offset => steps[run.start + offset]))
 }
 
+// Puts the cursor back as it was `before` a change that came from behind a dialog. If it would now
+// stand for other rows, it lets go.
+pub fn Editor.keep_aim(edit self, before: Editor) {
+  claim @cursor == :nowhere or every row: Place { @is_selected(row) == before.is_selected(row) }
+
+  @cursor = before.cursor
+  @settle()
+  @fill_selection()
+  if @selected_rows() != before.selected_rows() or @may_have_swapped_twins(before) {
+    @cursor = :nowhere
+  }
+}
+
+// Twins are only told apart by their order, so once their parent's rows change, one may have taken
+// another's place.
+fn Editor.may_have_swapped_twins(self, before: Editor) -> Bool {
+  run = @run() else return false
+  parent = run.parent.item()
+  items = Set.of(run.appearances(@outline).map(row => row.item))
+  steps = steps_under(before.outline.nesting, parent) + steps_under(@outline.nesting, parent)
+  @outline.children(parent) != before.outline.children(parent)
+    and steps.any(step => step.twin > 0 and items.has(step.item))
+}
+
 // The rows that a press on this one is about: the whole selection if it's one of those.
 pub fn Editor.run_at(self, place: Place) -> Run {
   if @run() is some(run) and run.parent == place.parent() and run.covers(@outline, place) {

@@ -21,7 +21,14 @@ pub view SidePanel() {
     if subject() is some(item) { <div class="panel"><Whereabouts item={item}/></div> }
     <div role="group" aria-label="Main commands">
       for command in first_commands {
-        <button class="plain" on.mousedown.prevent={} on.click={commands.perform(command)}>
+        <button
+          class="plain"
+          on.mousedown.prevent={}
+          on.click={
+            notebook.drop_unseen_caret()
+            commands.perform(command)
+          }
+        >
           {command.label}<CommandKeys command={command}/>
         </button>
       }
