@@ -1,6 +1,6 @@
 // Double and triple clicks, whose first click may move the rows.
 import test_tabs { BrowserTab, css, open_tab, role, wait }
-import ./driving { field, open_with, shown, top_count, words_at_caret }
+import ./driving { field, open_with, press_all, shown, top_count, words_at_caret }
 
 with test_tabs
 
@@ -47,4 +47,48 @@ test "a double click on a search's result leaves the caret in the bullet that wa
   tab.type("Search for", "rye")
   tab.double_click(role(:option))
   expect words_at_caret(tab) == "Try a rye sourdough"
+}
+
+// Things to click, each of which lets a finished row go, or takes itself from under the pointer.
+type Part = words | checkbox | bullet | more | add | result | choice | command | menu_item
+
+fn bring_up(tab: BrowserTab, part: Part, row: Str) -> Text {
+  match part {
+    :words => return css("#text-{row}")
+    :checkbox => return css(".line:has(#text-{row}) input")
+    :bullet | :more => return css(".line:has(#text-{row}) .{part.name}")
+    :add => return "Add a bullet"
+    :result => press_all(tab, "ctrl+f r y e")
+    :choice => press_all(tab, "ctrl+g s o m e d a y")
+    :command => press_all(tab, "ctrl+k o u t d e n t")
+    :menu_item => {
+      tab.click(css(".line:has(#text-{row}) .more"))
+      return role(:menuitem, "Tick or untick")
+    }
+  }
+
+  role(:option)
+}
+
+test "wherever it lands, a double click reaches no bullet that a single click doesn't" {
+  set_time_limit(120s)
+  part = Part.all[each(0..Part.all.size)]
+  outcomes = ["once", "twice"].map(times => {
+    tab = open_tab("/", browser: times)
+    tab.press("ctrl+o")
+    tab.press_in(field([1, 3, 5]), "ctrl+enter")
+    target = bring_up(tab, part, "1_0-3_0-6_0")
+    if times == "once" { tab.click(target) } else { tab.double_click(target) }
+    wait(1s)
+    if tab.count(role(:menu)) > 0 { tab.press("escape") }
+    (
+      tab.attribute(css(":focus"), "id"),
+      tab.texts(css("aside h2")),
+      tab.address(),
+      shown(tab),
+      tab.stored(:unsent, "outline"),
+    )
+  })
+
+  expect outcomes[1] == outcomes[0]
 }
