@@ -1,9 +1,11 @@
+import browser
 import site
 import widgets/dialog
 import widgets/shortcuts
 import widgets/toasts
 import widgets/tooltips
 import ./address
+import ./clicks
 import ./clipboard
 import ./commands
 import ./keyboard
@@ -34,6 +36,7 @@ claim never uses Editor.paste except [clipboard.paste, clipboard.add_at_end]
 
 view Page() {
   <div
+    on.mount={clicks.watch(element)}
     on.keydown={if not row_drag.takes_key(event) { keyboard.press(event) }}
     on.keyup={row_drag.note_alt(event.alt)}
     on.pointermove={row_drag.note_alt(event.alt)}

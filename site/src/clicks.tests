@@ -1,5 +1,5 @@
 // Double and triple clicks, whose first click may move the rows.
-import test_tabs { BrowserTab, css, open_tab, role, wait }
+import test_tabs { BrowserTab, css, open_blank_tab, open_tab, role, wait }
 import ./driving { field, open_with, press_all, shown, top_count, words_at_caret }
 
 with test_tabs
@@ -91,4 +91,17 @@ test "wherever it lands, a double click reaches no bullet that a single click do
   })
 
   expect outcomes[1] == outcomes[0]
+}
+
+test "a button that's clicked twice goes on with one bullet, but not to the next" {
+  tab = open_blank_tab()
+  tab.add_touch_screen()
+  tab.visit("/")
+  tab.tap(field([1, 3, 5]))
+  tab.double_click("Move down")
+  expect shown(tab)[4..7]
+    == ["Test a card payment", "Ask Noor about delivery zones", "Proofread the menu"]
+  wait(1s)
+  tab.double_click("Delete from here")
+  expect shown(tab).size == 17 and top_count(tab) == "5 open"
 }

@@ -111,6 +111,7 @@ test "a ticked row shows until the last open to-do beneath it is ticked and left
   tab.press_in(field([16, 22, 23]), "ctrl+enter")
   expect shown(tab) == open_jobs
   tab.click(field([16]))
+  wait(1s)
   expect shown(tab) == open_jobs[..3] and said_by_jobs(tab) == ["3 hidden", "2 open"]
 }
 
@@ -167,6 +168,7 @@ test "a search lists finished bullets last, and shows the one that it goes to" {
   expect tab.is_focused(field([16, 20, 21])) and said_by_jobs(tab) == ["1 hidden", "3 open"]
   expect shown(tab)[3..5] == ["Order boxes", "Ask for the blue ones"] and is_on(tab)
   tab.click(job(1))
+  wait(1s)
   expect shown(tab) == open_jobs and said_by_jobs(tab) == ["2 hidden", "3 open"]
 }
 
@@ -221,6 +223,7 @@ test "a finished row that's left by a click stays until the button is up, so the
   expect tab.bounding_box(field([1, 3, 6])) == before
   tab.point_at(field([1, 3, 6]), 41.0, 15.0)
   tab.pointer_up()
+  wait(1s)
   expect not shown(tab).has("Proofread the menu") and tab.is_focused(field([1, 3, 6]))
   tab.press("x")
   expect words_at_caret(tab).ends_with("card payment")
@@ -235,5 +238,6 @@ test "on a phone the switch fits, and a tap leaves a finished row" {
   tab.tap("Hide done")
   expect tab.is_focused(field([1, 3, 4])) and not tab.overflows_horizontally(css("html"))
   tab.tap(field([1, 3, 5]))
+  wait(1s)
   expect not shown(tab).has("Photograph the bread")
 }

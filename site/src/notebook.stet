@@ -26,6 +26,9 @@ const warning_time = 4s
 // Typing in one row is a single step for Undo, until a pause of this long.
 const typing_pause = 2s
 
+// A page can't ask how slow a double click may be, but that's usually half a second.
+const click_pause = 700ms
+
 // The area `:unsent` is the one that outlasts a browser's crash.
 pub live slot = storage.slot(
   storage_key,
@@ -132,14 +135,15 @@ pub fn toggle_hiding(moves_focus: Bool = true) {
   show(now(), moves_focus: moves_focus)
 }
 
-// A finished row that's left by a click goes only as the click ends. Otherwise the words would
-// slide from under the pointer while it's placing the caret.
+// A finished row that's left by a click goes only once the clicking is over. Otherwise the words
+// would slide from under the pointer while it's placing the caret, or selecting one of them.
 pub action hold_rows_still() {
-  skip if running
+  restart if running
 
-  if @spared.is_empty() { return }
-  @lingering = @spared
+  if @veil.spared.is_empty() { return }
+  @lingering = @veil.spared
   await Window.wait_for(["mouseup", "contextmenu", "dragend", "keydown", "blur"])
+  await sleep(click_pause)
   @lingering = Set()
 }
 
