@@ -33,6 +33,16 @@ test "if another tab deletes the first of two mirrors, its command doesn't pass 
   expect shown(tab) == ["b", "a"]
 }
 
+test "nor does a command from that row's menu" {
+  tab = open_with("a \{#90}\nb\na \{mirror of #90}")
+  tab.click(field([16]))
+  tab.click(css(".line:focus-within .more"))
+  expect tab.count(css(".selected")) == 1
+  open_tab("/").press_in(field([16]), "ctrl+shift+backspace")
+  wait(1s)
+  expect tab.is_disabled(role(:menuitem, "Delete from here"))
+}
+
 test "a row that another tab puts among the selected ones isn't deleted from Ctrl K" {
   tab = open_with("a\nb")
   tab.press("ctrl+k")
