@@ -17,6 +17,7 @@ import ./rules/places { Place }
 import ./rules/rows
 import ./rules/sample
 import ./rules/saved { Saved }
+import ./views/row_menu
 
 const storage_key = "outline"
 const switch_key = "hide_done"
@@ -121,7 +122,7 @@ pub fn look(make: fn(edit Editor), moves_focus: Bool = true) {
   show(next, moves_focus: moves_focus)
 }
 
-// Back, another tab, or a cut that's finishing can all change things while a dialog is open.
+// Back, or a cut that's finishing, can move the cursor while a dialog is open.
 fn keep_aim(edit next: Editor) {
   if overlay.is_aimed() { next.keep_aim(now()) }
 }
@@ -287,7 +288,7 @@ fn take_outside_change() {
 
   var next = Editor { ..now(), outline: saved_outline(), erasings: Map() }
   next.settle()
-  keep_aim(edit next)
+  if overlay.is_aimed() or row_menu.is_open { next.keep_aim(now()) }
   @outline = next.outline
   @history.clear()
   forget_cut()
