@@ -1,5 +1,5 @@
 import test_tabs { css, open_tab }
-import ./driving { field, shown, type_here }
+import ./driving { field, shown, top_count, type_here }
 
 with test_tabs
 
@@ -8,7 +8,7 @@ test "zooming shows one branch and the way to it, and Back comes out" {
   tab.press_in(field([9, 3]), "ctrl+.")
   expect tab.texts(css("nav button")) == ["All notes", "Monday meeting"]
   expect tab.value("Title") == "Launch checklist" and shown(tab).size == 4
-  expect tab.texts(css("header .tally")) == ["3 open"] and tab.has_text(css(".shared"), "2 places")
+  expect top_count(tab) == "3 open" and tab.has_text(css(".shared"), "2 places")
   expect tab.is_focused(field([9, 3, 4])) and tab.title() == "Launch checklist · Mirrored Branches"
 
   tab.press("ctrl+,")
@@ -32,7 +32,7 @@ test "an empty branch offers its first bullet" {
   tab.click("Zoom into Write the “About us” page")
   tab.click("Nothing here yet. Add the first bullet")
   type_here(tab, "[] Find a photo")
-  expect shown(tab) == ["Find a photo"] and tab.texts(css("header .tally")) == ["1 open"]
+  expect shown(tab) == ["Find a photo"] and top_count(tab) == "1 open"
   tab.press("up")
   expect tab.is_focused("Title")
 }

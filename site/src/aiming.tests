@@ -2,17 +2,12 @@
 import json
 import random
 import test_tabs { BrowserTab, css, open_tab, role, wait }
-import ./driving { field, open_with, press_all, shown }
+import ./driving { field, open_with, pick, press_all, shown, type_command }
 import ./rules/nesting { Appearance, Id, root }
 import ./rules/outline { Content, Outline }
 import ./rules/saved { Saved }
 
 with test_tabs
-
-fn pick(tab: BrowserTab, query: Str) {
-  tab.type(css("dialog input"), query)
-  tab.press("enter")
-}
 
 test "after Back, a pick still moves the row that had the caret" {
   tab = open_tab("/")
@@ -29,7 +24,7 @@ test "if another tab deletes the first of two mirrors, its command doesn't pass 
   tab.press_in(field([16]), "ctrl+k")
   open_tab("/").press_in(field([16]), "ctrl+shift+backspace")
   wait(1s)
-  pick(tab, "Delete from here")
+  type_command(tab, "Delete from here")
   expect shown(tab) == ["b", "a"]
 }
 
@@ -50,7 +45,7 @@ test "a row that another tab puts among the selected ones isn't deleted from Ctr
   other.press_in(field([16]), "end")
   press_all(other, "enter x")
   wait(1s)
-  pick(tab, "Delete from here")
+  type_command(tab, "Delete from here")
   expect shown(tab).has("x")
 }
 

@@ -1,6 +1,6 @@
 import random
 import test_tabs { css, open_tab }
-import ./driving { shown }
+import ./driving { shown, top_count }
 
 with test_tabs
 
@@ -8,7 +8,7 @@ test "the sample's counts take each to-do once" {
   tab = open_tab("/")
 
   // Ten open boxes are in the outline, and they are six different to-dos.
-  expect tab.texts(css("header .tally")) == ["6 open"]
+  expect top_count(tab) == "6 open"
   expect tab.texts(css(".line .tally"))
     == ["4 open", "3 open", "4 open", "3 open", "2 open", "1 open"]
   expect tab.attribute(css("header .progress"), "stroke-dasharray") == "2 8"

@@ -1,6 +1,8 @@
 // Double and triple clicks, whose first click may move the rows.
-import test_tabs { BrowserTab, css, open_blank_tab, open_tab, role, wait }
-import ./driving { field, open_with, press_all, shown, top_count, words_at_caret }
+import test_tabs { BrowserTab, css, open_tab, role, wait }
+import ./driving {
+  field, open_on_touch_screen, open_with, press_all, shown, top_count, words_at_caret,
+}
 
 with test_tabs
 
@@ -94,9 +96,7 @@ test "wherever it lands, a double click reaches no bullet that a single click do
 }
 
 test "a button that's clicked twice goes on with one bullet, but not to the next" {
-  tab = open_blank_tab()
-  tab.add_touch_screen()
-  tab.visit("/")
+  tab = open_on_touch_screen()
   tab.tap(field([1, 3, 5]))
   tab.double_click("Move down")
   expect shown(tab)[4..7]

@@ -1,5 +1,5 @@
 import test_tabs { css, open_tab }
-import ./driving { field, open_with, shown }
+import ./driving { field, open_with, shown, top_count }
 
 with test_tabs
 
@@ -13,7 +13,7 @@ test "the outline copies out, and pastes into another browser with live mirrors"
   expect text.lines().size == 17 and text.lines()[10] == `  - Launch checklist {mirror of #3}`
 
   away = open_with(text.replace("Noor", "Sam"), browser: "away")
-  expect away.texts(css("header .tally")) == ["6 open"]
+  expect top_count(away) == "6 open"
   away.type(field([16, 18, 22]), "Ask everyone")
   expect shown(away).count(words => words == "Ask everyone") == 2
   expect away.texts(css(".places")) == ["2 places", "3 places", "2 places", "3 places"]

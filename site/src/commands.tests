@@ -1,5 +1,5 @@
-import test_tabs { css, open_blank_tab, open_tab, role }
-import ./driving { field, shown, type_here }
+import test_tabs { css, open_tab, role }
+import ./driving { field, open_on_touch_screen, shown, top_count, type_command, type_here }
 
 with test_tabs
 
@@ -19,9 +19,8 @@ test "a row's menu acts on that row, and not on the one with the caret" {
 test "the palette runs a command on the row that had the caret" {
   tab = open_tab("/")
   tab.press_in(field([1, 2]), "ctrl+k")
-  tab.type(css("dialog input"), "checkbox")
-  tab.press("enter")
-  expect tab.texts(css("header .tally")) == ["7 open"] and tab.is_focused(field([1, 2]))
+  type_command(tab, "checkbox")
+  expect top_count(tab) == "7 open" and tab.is_focused(field([1, 2]))
 }
 
 test "starting afresh asks first, and can be undone" {
@@ -56,10 +55,7 @@ test "the help lists the keys, and no two commands share any" {
 }
 
 test "on a phone, the page fits and a bar stands in for the keys" {
-  tab = open_blank_tab()
-  tab.add_touch_screen()
-  tab.resize(360, 740)
-  tab.visit("/")
+  tab = open_on_touch_screen(size: (360, 740))
   expect not tab.overflows_horizontally(css("html"))
   tab.tap(field([1, 8]))
   tab.tap("Indent")

@@ -1,6 +1,6 @@
 // Cutting rows that have mirrors in them, and pasting them later.
-import test_tabs { BrowserTab, css, open_tab, wait }
-import ./driving { cut_row, field, press_all, shown, top_count, warnings }
+import test_tabs { css, open_tab, wait }
+import ./driving { as_text, cut_row, field, pick, press_all, shown, top_count, warnings }
 
 with test_tabs
 
@@ -33,8 +33,7 @@ test "a cut mirror is refused where its branch has since come to hold the row" {
   tab = open_tab("/")
   text = cut_row(tab, [9, 3])
   tab.press_in(field([9, 11]), "ctrl+d")
-  tab.type("Find a bullet", "launch checklist")
-  tab.press("enter")
+  pick(tab, "launch checklist")
   before = tab.stored(:unsent, "outline")
   tab.paste(field([9, 11, 12]), text)
   expect tab.stored(:unsent, "outline") == before
@@ -51,11 +50,6 @@ table Meanwhile | row: Int | keys: Str {
   move_row_out  | 5        | "shift+tab"
   reorder       | 7        | "alt+shift+up"
   undo_some     | 7        | "end x ctrl+enter ctrl+z"
-}
-
-fn as_text(tab: BrowserTab) -> Text {
-  tab.click("Copy out as text…")
-  tab.value("Indented text")
 }
 
 test "whatever changes in between, rows that are cut and pasted back are as if they had stayed" {

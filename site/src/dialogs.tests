@@ -1,7 +1,9 @@
 // What's behind a dialog, while it's open.
 import random
-import test_tabs { BrowserTab, css, open_tab, role, wait }
-import ./driving { as_text, field, open_in_chromium, press_all, run_from_palette, shown, top_count }
+import test_tabs { BrowserTab, css, open_tab, wait }
+import ./driving {
+  as_text, field, open_in_chromium, pick, press_all, run_from_palette, shown, top_count,
+}
 
 with test_tabs
 
@@ -33,8 +35,7 @@ test "after Ctrl Z in a picker, a pick moves the row that had the caret" {
   tab = type_then_click_van()
   press_all(tab, "ctrl+g ctrl+z")
   expect tab.texts(css("dialog h2")) == ["Move “{van}” under…"]
-  tab.type("Find a bullet", "Someday")
-  tab.press("enter")
+  pick(tab, "Someday")
   expect tab.is_focused(field([13, 12])) and shown(tab).last() == van
   expect shown(tab)[0] == "{project}!"
 }

@@ -1,5 +1,5 @@
 // Helpers for the page tests.
-import test_tabs { BrowserTab, css, open_tab, role }
+import test_tabs { BrowserTab, css, open_blank_tab, open_tab, role }
 import ./rules/places { Place }
 
 // The field at a place, which is given by its items' ids. Those follow the order of the lines that
@@ -27,6 +27,18 @@ pub fn as_text(tab: BrowserTab) -> Text {
 
 // What the count beside the title says.
 pub fn top_count(tab: BrowserTab) -> Text { tab.texts(css("header .tally")).join(", ") }
+
+// What the rows that are right under the title say is hidden and open beneath them.
+pub fn said_by_tops(tab: BrowserTab) -> List<Text> {
+  tab.texts(css(`[aria-level="1"] :is(.hidden-count, .tally)`))
+}
+
+// The words of the selected rows, and of those that show beneath them.
+pub fn selected(tab: BrowserTab) -> List<Text> {
+  List.filled_by(tab.count(css(".selected")), index => {
+    tab.value(css(":nth-child({index + 1} of .selected) textarea"))
+  })
+}
 
 // Oldest first, and without the button that dismisses each.
 pub fn warnings(tab: BrowserTab) -> List<Text> {
@@ -61,6 +73,26 @@ pub fn open_in_chromium(address: Str = "/") -> BrowserTab {
   tab = open_tab(address)
   _ = tab.bounding_box(css("main"))
   tab
+}
+
+pub fn open_on_touch_screen(size: (Int, Int)? = none) -> BrowserTab {
+  tab = open_blank_tab()
+  tab.add_touch_screen()
+  if size is some((width, height)) { tab.resize(width, height) }
+  tab.visit("/")
+  tab
+}
+
+// Takes the first choice for these words, in a picker that's open.
+pub fn pick(tab: BrowserTab, query: Str) {
+  tab.type("Find a bullet", query)
+  tab.press("enter")
+}
+
+// Runs the first command for these words, if there is one, while Ctrl K is open.
+pub fn type_command(tab: BrowserTab, query: Str) {
+  tab.type(css("dialog input"), query)
+  tab.press("enter")
 }
 
 pub fn run_from_palette(tab: BrowserTab, label: Str) {

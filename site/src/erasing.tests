@@ -1,7 +1,9 @@
 // Erasing a mirror's words, and then removing its row.
 import random
-import test_tabs { BrowserTab, css, open_blank_tab, open_tab, role, wait }
-import ./driving { field, open_with, press_all, shown, words_at_caret }
+import test_tabs { BrowserTab, css, open_tab, role, wait }
+import ./driving {
+  field, open_on_touch_screen, open_with, pick, press_all, shown, top_count, words_at_caret,
+}
 
 with test_tabs
 
@@ -42,14 +44,13 @@ test "each key that deletes an emptied mirror gives its words back" {
     each("escape delete", "ctrl+shift+backspace", "up end delete", "down home backspace"),
   )
   expect read_rows(tab) == "Project / Call Sam / Meeting / Agenda / Minutes"
-  expect not tab.is_checked("Done: Call Sam") and tab.texts(css("header .tally")) == ["1 open"]
+  expect not tab.is_checked("Done: Call Sam") and top_count(tab) == "1 open"
 }
 
 test "a branch that's picked in place of an emptied mirror gives its words back" {
   tab = open_erased()
   press_all(tab, "( (")
-  tab.type("Find a bullet", "Minutes")
-  tab.press("enter")
+  pick(tab, "Minutes")
   expect read_rows(tab) == "Project / Call Sam / Meeting / Agenda / Minutes / Minutes"
   expect tab.texts(css(".places")) == ["2 places", "2 places"]
 }
@@ -202,7 +203,7 @@ fn erase_and_remove(strokes: [Stroke], removal: Removal) {
   expect tab.value(in_project()) == ""
   remove(tab, removal)
   expect read_rows(tab) == "Project / {due} / Meeting / {removal.meeting}"
-  expect tab.texts(css("header .tally")) == ["1 open"]
+  expect top_count(tab) == "1 open"
 }
 
 test "every way of removing an emptied mirror gives its words back" {
@@ -273,9 +274,7 @@ test "zooming past a half-erased row leaves it, though its field is never blurre
 }
 
 test "on a phone, the bar's button gives an emptied mirror's words back" {
-  tab = open_blank_tab()
-  tab.add_touch_screen()
-  tab.visit("/")
+  tab = open_on_touch_screen()
   tab.tap(field([1, 3]))
   press_all(tab, "ctrl+a backspace")
   expect tab.value(field([9, 3])) == ""

@@ -1,5 +1,8 @@
-import test_tabs { BrowserTab, css, open_blank_tab, open_tab, role, wait }
-import ./driving { as_text, field, open_with, press_all, shown, top_count, words_at_caret }
+import test_tabs { BrowserTab, css, open_tab, role, wait }
+import ./driving {
+  as_text, field, open_on_touch_screen, open_with, pick, press_all, said_by_tops, shown, top_count,
+  type_command, words_at_caret,
+}
 
 with test_tabs
 
@@ -36,8 +39,7 @@ test "the button and the palette work the switch too, and leave the caret where 
   tab.press("b")
   expect words_at_caret(tab) == "abc" and tab.count(field([9, 3, 4])) == 0
   tab.press("ctrl+k")
-  tab.type(css("dialog input"), "hide done")
-  tab.press("enter")
+  type_command(tab, "hide done")
   expect not is_on(tab) and tab.is_focused(field([1, 3, 4]))
 }
 
@@ -92,10 +94,6 @@ fn open_jobs_hidden() -> BrowserTab {
 // The field of one of the jobs, which are numbered by their lines.
 fn job(line: Int) -> Text { field([16, 16 + line]) }
 
-fn said_by_jobs(tab: BrowserTab) -> List<Text> {
-  tab.texts(css(`[aria-level="1"] :is(.hidden-count, .tally)`))
-}
-
 // Turns the switch off to see.
 fn all_jobs(tab: BrowserTab) -> Text {
   tab.press("ctrl+o")
@@ -107,12 +105,12 @@ fn all_jobs(tab: BrowserTab) -> Text {
 
 test "a ticked row shows until the last open to-do beneath it is ticked and left" {
   tab = open_jobs_hidden()
-  expect shown(tab) == open_jobs and said_by_jobs(tab) == ["2 hidden", "3 open"]
+  expect shown(tab) == open_jobs and said_by_tops(tab) == ["2 hidden", "3 open"]
   tab.press_in(field([16, 22, 23]), "ctrl+enter")
   expect shown(tab) == open_jobs
   tab.click(field([16]))
   wait(1s)
-  expect shown(tab) == open_jobs[..3] and said_by_jobs(tab) == ["3 hidden", "2 open"]
+  expect shown(tab) == open_jobs[..3] and said_by_tops(tab) == ["3 hidden", "2 open"]
 }
 
 test "a selection is copied, deleted, cut or shifted without the hidden row that it spans" {
@@ -165,21 +163,20 @@ test "a search lists finished bullets last, and shows the one that it goes to" {
   tab.press("ctrl+f")
   tab.type("Search for", "blue")
   tab.click(role(:option))
-  expect tab.is_focused(field([16, 20, 21])) and said_by_jobs(tab) == ["1 hidden", "3 open"]
+  expect tab.is_focused(field([16, 20, 21])) and said_by_tops(tab) == ["1 hidden", "3 open"]
   expect shown(tab)[3..5] == ["Order boxes", "Ask for the blue ones"] and is_on(tab)
   tab.click(job(1))
   wait(1s)
-  expect shown(tab) == open_jobs and said_by_jobs(tab) == ["2 hidden", "3 open"]
+  expect shown(tab) == open_jobs and said_by_tops(tab) == ["2 hidden", "3 open"]
 }
 
 test "a hidden bullet can be picked, and a branch is cut and pasted with its hidden rows" {
   tab = open_jobs_hidden()
   tab.press_in(job(1), "ctrl+d")
-  tab.type("Find a bullet", "boxes")
-  tab.press("enter")
+  pick(tab, "boxes")
   tab.click(field([16]))
   expect shown(tab)[3..6] == ["Order boxes", "Ask for the blue ones", "Buy flour"]
-  expect said_by_jobs(tab) == ["1 hidden", "3 open"]
+  expect said_by_tops(tab) == ["1 hidden", "3 open"]
   tab.click("Fold Order boxes")
   tab.click(field([16]))
   expect shown(tab)[3..5] == ["Order boxes", "Fix the oven"]
@@ -230,10 +227,7 @@ test "a finished row that's left by a click stays until the button is up, so the
 }
 
 test "on a phone the switch fits, and a tap leaves a finished row" {
-  tab = open_blank_tab()
-  tab.add_touch_screen()
-  tab.resize(360, 740)
-  tab.visit("/")
+  tab = open_on_touch_screen(size: (360, 740))
   tab.tap(field([1, 3, 4]))
   tab.tap("Hide done")
   expect tab.is_focused(field([1, 3, 4])) and not tab.overflows_horizontally(css("html"))

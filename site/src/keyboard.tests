@@ -1,5 +1,5 @@
 import test_tabs { css, open_tab, role, wait }
-import ./driving { field, shown, type_here, words_at_caret }
+import ./driving { field, shown, top_count, type_command, type_here, words_at_caret }
 
 with test_tabs
 
@@ -85,7 +85,7 @@ test "several rows can be selected, ticked and deleted" {
   tab.press("shift+down")
   expect tab.count(css(".selected")) == 2
   tab.press("space")
-  expect tab.texts(css("header .tally")) == ["4 open"]
+  expect top_count(tab) == "4 open"
   tab.press("delete")
   tab.press("enter")
   expect shown(tab).size == 15 and tab.is_focused(field([1, 3, 7]))
@@ -120,8 +120,7 @@ test "the keyboard can open the drawing of a bullet's places, where there's no s
   tab = open_tab("/")
   tab.resize(900, 800)
   tab.press_in(field([1, 3]), "ctrl+k")
-  tab.type(css("dialog input"), "its places")
-  tab.press("enter")
+  type_command(tab, "its places")
   expect tab.count(css("dialog figure")) == 1
 }
 

@@ -1,5 +1,5 @@
 import test_tabs { BrowserTab, css, role }
-import ./driving { field, open_with, shown, type_here, words_at_caret }
+import ./driving { field, open_with, shown, top_count, words_at_caret }
 import ./rules/copying { whole_text }
 import ./rules/model { doubling }
 
@@ -18,7 +18,7 @@ fn many_projects() -> Text {
 test "five thousand bullets can be counted, searched and typed in" {
   set_time_limit(120s)
   tab = open_with(many_projects())
-  expect tab.texts(css("header .tally")) == ["4,900 open"]
+  expect top_count(tab) == "4,900 open"
   tab.press("ctrl+f")
   tab.type("Search for", "88.44")
   tab.press("enter")
@@ -26,7 +26,7 @@ test "five thousand bullets can be counted, searched and typed in" {
   for _ in 0..40 { tab.press("down") }
   expect words_at_caret(tab) == "Job 89.34 of a long year"
   tab.press("enter")
-  expect tab.texts(css("header .tally")) == ["4,901 open"]
+  expect top_count(tab) == "4,901 open"
 
   // Typing goes on even if its row has been scrolled far out of sight.
   tab.scroll_by(css("textarea:focus"), 0.0, -9000.0)
@@ -39,7 +39,7 @@ test "a hundred headings over five thousand bullets are ungrouped at once, and b
   tab = open_with(many_projects())
   tab.press("ctrl+shift+g")
   expect tab.is_visible("Ungrouped 100 bullets.") and tab.is_visible("Selected 4900 bullets")
-  expect tab.texts(css("header .tally")) == ["4,900 open"]
+  expect top_count(tab) == "4,900 open"
   tab.press("ctrl+z")
   expect tab.is_visible("Selected 100 bullets")
 }
@@ -49,7 +49,7 @@ test "mirrors that unfold into a trillion rows don't stop the page" {
   tab = open_with(whole_text(doubling(40)) + "- Last\n  - Needle")
   tab.click("More")
   tab.click(role(:menuitem, "Unfold everything"))
-  expect tab.texts(css("header .tally")) == ["40 open"]
+  expect top_count(tab) == "40 open"
   expect not tab.overflows_horizontally(css("#rows"))
   expect tab.has_text(css(".alert"), "Only the first 20,000 rows")
   tab.press("ctrl+f")

@@ -2,7 +2,7 @@
 import json
 import test_tabs { BrowserTab, css, open_tab, role }
 import ./commands { Command }
-import ./driving { field, press_all, run_from_palette }
+import ./driving { field, pick, press_all, run_from_palette, selected }
 import ./rules/pasting
 import ./rules/saved { Saved }
 import ./views/row_menu
@@ -15,15 +15,8 @@ with test_tabs
 fn open_with_twins() -> BrowserTab {
   tab = open_tab("/")
   tab.press_in(field([9, 11]), "ctrl+d")
-  tab.type("Find a bullet", "Monday meeting")
-  tab.press("enter")
+  pick(tab, "Monday meeting")
   tab
-}
-
-fn selected(tab: BrowserTab) -> List<Text> {
-  List.filled_by(tab.count(css(".selected")), index => {
-    tab.value(css(":nth-child({index + 1} of .selected) textarea"))
-  })
 }
 
 test "Ungroup from Ctrl K, on the first of two mirrors, selects the rows that came up" {
@@ -130,8 +123,7 @@ fn run_by(tab: BrowserTab, way: Way, command: Command) {
 fn outcome(tab: BrowserTab) -> Text {
   heading = tab.texts(css("dialog h2"))
   if tab.count("Find a bullet") > 0 {
-    tab.type("Find a bullet", "Dates")
-    tab.press("enter")
+    pick(tab, "Dates")
   } else if tab.count(css("dialog[open]")) > 0 {
     tab.press("escape")
   }

@@ -1,5 +1,5 @@
 import test_tabs { css, open_tab }
-import ./driving { field, shown, type_here, words_at_caret }
+import ./driving { field, shown, top_count, type_here, words_at_caret }
 
 with test_tabs
 
@@ -11,7 +11,7 @@ test "what's typed in one appearance shows in the others" {
   tab.press("enter")
   type_here(tab, "Buy a domain")
   expect shown(tab).count(words => words == "Buy a domain") == 2
-  expect tab.texts(css("header .tally")) == ["7 open"]
+  expect top_count(tab) == "7 open"
 }
 
 test "Enter splits at the caret, and Backspace puts the row and the caret back" {

@@ -1,6 +1,6 @@
 // Typing "((" over a row's words, to open the picker.
 import test_tabs { BrowserTab, css, open_tab, role, wait }
-import ./driving { as_text, field, press_all, shown, top_count, top_level, words_at_caret }
+import ./driving { as_text, field, pick, press_all, shown, top_count, top_level, words_at_caret }
 
 with test_tabs
 
@@ -8,11 +8,6 @@ fn type_over(tab: BrowserTab, target: Str) {
   tab.focus(target)
   press_all(tab, "ctrl+a ( (")
   expect tab.is_visible("Which branch should appear here?")
-}
-
-fn pick(tab: BrowserTab, query: Str) {
-  tab.type("Find a bullet", query)
-  tab.press("enter")
 }
 
 test "a branch keeps its name, and the pick lands after it" {

@@ -1,7 +1,8 @@
 // Removing a heading, and keeping what's under it.
 import test_tabs { BrowserTab, css, open_tab, role }
 import ./driving {
-  as_text, copy_row, field, open_with, press_all, shown, top_count, words_at_caret,
+  as_text, copy_row, field, open_with, press_all, said_by_tops, selected, shown, top_count,
+  type_command, words_at_caret,
 }
 
 with test_tabs
@@ -33,29 +34,23 @@ fn open_afresh(text: Str = fair) -> BrowserTab {
   tab
 }
 
-// The words of the rows that match, which `shown` has in the same order as the page.
-fn rows_where(tab: BrowserTab, selector: Str) -> Text {
+// The words of the rows at one level, which `shown` has in the same order as the page.
+fn at_level(tab: BrowserTab, level: Int) -> Text {
   var found = List<Text>()
   for index, words in shown(tab) {
-    if tab.count(css(":nth-child({index + 1} of .line){selector}")) > 0 { found.push(words) }
+    if tab.count(css(":nth-child({index + 1} of .line)[aria-level='{level}']")) > 0 {
+      found.push(words)
+    }
   }
 
   found.join(", ")
-}
-
-fn at_level(tab: BrowserTab, level: Int) -> Text { rows_where(tab, "[aria-level='{level}']") }
-
-fn selected(tab: BrowserTab) -> Text { rows_where(tab, ".selected[aria-level='2']") }
-
-fn said_by_tops(tab: BrowserTab) -> List<Text> {
-  tab.texts(css(`[aria-level="1"] :is(.hidden-count, .tally)`))
 }
 
 test "a heading's children take its place and are selected, in one step that's saved" {
   tab = open_afresh()
   tab.press_in(baking(), "ctrl+shift+g")
   expect at_level(tab, 2) == without_baking and tab.count(field([16, 21, 22])) == 1
-  expect selected(tab) == "Buy flour, Pay Sam, Loaves"
+  expect selected(tab) == ["Buy flour", "Pay Sam", "Loaves", "Rye"]
   expect tab.is_visible("Ungrouped “Baking”.") and said_by_tops(tab) == ["5 open"]
   tab.press("ctrl+z")
   expect tab.is_focused(baking()) and tab.is_disabled("Undo") and as_text(tab).trim() == fair
@@ -76,8 +71,7 @@ test "a folded heading is ungrouped from its menu, and its children keep their f
 test "a heading's checkbox goes with it, and the palette ungroups too" {
   tab = open_afresh()
   tab.press_in(signs(), "ctrl+k")
-  tab.type(css("dialog input"), "ungroup")
-  tab.press("enter")
+  type_command(tab, "ungroup")
   expect at_level(tab, 2) == "Book the stall, Baking, Paint the board, Paid"
   expect said_by_tops(tab) == ["4 open"] and tab.is_focused(css("#rows"))
 }
@@ -92,8 +86,9 @@ test "each selected heading is ungrouped, the other rows stay selected, and one 
   tab = open_afresh()
   tab.press_in(field([16, 17]), "escape")
   press_all(tab, "shift+down shift+down ctrl+shift+g")
-  lifted = "Book the stall, Buy flour, Pay Sam, Loaves, Paint the board"
-  expect at_level(tab, 2) == "{lifted}, Paid" and selected(tab) == lifted
+  expect at_level(tab, 2) == "Book the stall, Buy flour, Pay Sam, Loaves, Paint the board, Paid"
+  expect selected(tab)
+    == ["Book the stall", "Buy flour", "Pay Sam", "Loaves", "Rye", "Paint the board"]
   expect tab.is_visible("Ungrouped 2 bullets.")
   tab.press("ctrl+z")
   expect tab.is_disabled("Undo") and as_text(tab).trim() == fair
@@ -127,7 +122,8 @@ test "a hidden child comes up unselected, so deleting the selection leaves it" {
   tab = open_afresh()
   tab.press("ctrl+o")
   tab.press_in(baking(), "ctrl+shift+g")
-  expect selected(tab) == "Buy flour, Loaves" and said_by_tops(tab) == ["1 hidden", "5 open"]
+  expect selected(tab) == ["Buy flour", "Loaves", "Rye"]
+    and said_by_tops(tab) == ["1 hidden", "5 open"]
   press_all(tab, "delete ctrl+o")
   expect at_level(tab, 2) == "Book the stall, Pay Sam, Signs, Paid"
 }

@@ -1,13 +1,11 @@
 import ./copying
 import ./nesting { InsideItself }
-import ./scenes { editing, place_of, written }
-
-fn current(editor: Editor) -> Run { editor.run() else panic("the test has a cursor") }
+import ./scenes { editing, place_of, run_of, written }
 
 test "indenting unfolds the new parent, and keeps the caret" {
   var editor = editing("a /   b / cd", "cd")
   editor.set_folded(place_of(editor, "a"), true)
-  editor.indent(current(editor))
+  editor.indent(run_of(editor))
   expect written(editor) == "a /   b /   cd" and editor.is_shown(place_of(editor, "cd"))
   expect editor.cursor == :typing(place_of(editor, "cd"), 2)
 }
@@ -15,34 +13,34 @@ test "indenting unfolds the new parent, and keeps the caret" {
 test "outdenting puts a row after its parent, but never out of the zoom" {
   var editor = editing("a /   b /     c /   d", "c")
   editor.zoom = place_of(editor, "a")
-  editor.outdent(current(editor))
-  editor.outdent(current(editor))
+  editor.outdent(run_of(editor))
+  editor.outdent(run_of(editor))
   expect written(editor) == "a /   b /   c /   d"
 }
 
 test "a row can't be indented under a mirror of something that it holds" {
   var editor = editing(`b {#1} / a /   b {mirror of #1}`, "a")
-  expect editor.indent(current(editor)) fails InsideItself {}
+  expect editor.indent(run_of(editor)) fails InsideItself {}
 }
 
 test "rows shift among their siblings, and stop at the end" {
   var editor = editing("a / b / c", "a")
-  for _ in 0..3 { editor.shift(current(editor), :down) }
-  editor.shift(current(editor), :up)
+  for _ in 0..3 { editor.shift(run_of(editor), :down) }
+  editor.shift(run_of(editor), :up)
   expect written(editor) == "b / a / c"
 }
 
 test "deleting the first appearance, or its parent, leaves the other whole" {
   (deleted, expected) = each(("list", "p / m /   list /     x"), ("p", "m /   list /     x"))
   var editor = editing(`p /   list {#1} /     x / m /   list {mirror of #1}`, deleted)
-  editor.delete(current(editor))
+  editor.delete(run_of(editor))
   expect written(editor) == expected
 }
 
 test "ticking a selection ticks twins once, and leaves its notes alone" {
   var editor = editing(`[ ] a {#1} / b / [ ] a {mirror of #1} / [x] c`, "a")
   editor.select_all()
-  editor.tick(current(editor))
+  editor.tick(run_of(editor))
   expect written(editor) == `[x] a {#1} / b / [x] a {mirror of #1} / [x] c`
 }
 
@@ -68,7 +66,7 @@ test "a refused paste or pick leaves the blank row, the zoom and the cursor as t
 // Cuts the first row that says `text`, and returns what goes on the clipboard.
 fn cut_row(edit editor: Editor, text: Str) -> Text {
   editor.go_to(place_of(editor, text))
-  run = current(editor)
+  run = run_of(editor)
   copied = copying.text_of(editor.outline, run.appearances(editor.outline))
   editor.cut(run)
   copied
@@ -89,7 +87,7 @@ test "a cut mirror whose other place was changed and then deleted comes back as 
   text = cut_row(edit editor, "a")
   editor.write(place_of(editor, "b"), "c", 1)
   editor.go_to(place_of(editor, "a"))
-  editor.delete(current(editor))
+  editor.delete(run_of(editor))
   editor.paste(text, was_cut: true)
   expect written(editor) == "z / a /   b"
 }
@@ -97,7 +95,7 @@ test "a cut mirror whose other place was changed and then deleted comes back as 
 test "a cut mirror that's pasted over its own emptied last place keeps what was changed there" {
   var editor = editing(`[ ] a {#1} / [ ] a {mirror of #1}`, "a")
   text = cut_row(edit editor, "a")
-  editor.tick(current(editor))
+  editor.tick(run_of(editor))
   editor.erase_to(place_of(editor, "a"), "", 0)
   editor.paste(text, was_cut: true)
   expect written(editor) == "[x] a"
@@ -125,7 +123,7 @@ test "rows that a selection skips stay as they are, whatever is done with it" {
     ),
   )
   var editor = skipping()
-  run = current(editor)
+  run = run_of(editor)
   match deed {
     "delete" => editor.delete(run)
     "tick" => editor.tick(run)
@@ -138,12 +136,12 @@ test "rows that a selection skips stay as they are, whatever is done with it" {
 
   expect written(editor) == expected
   expect deed == "delete"
-    or current(editor).appearances(editor.outline).map(row => row.item) == [2, 6]
+    or run_of(editor).appearances(editor.outline).map(row => row.item) == [2, 6]
 }
 
 test "a selection that's folded, or dropped where it is, leaves the skipped rows alone" {
   var editor = skipping()
-  editor.set_run_folded(current(editor), true)
-  editor.move(current(editor), Gap { parent: Place {}, at: each(1..=5) })
+  editor.set_run_folded(run_of(editor), true)
+  editor.move(run_of(editor), Gap { parent: Place {}, at: each(1..=5) })
   expect editor.outline.same_as(skipping().outline) and editor.cursor == skipping().cursor
 }

@@ -1,8 +1,6 @@
-import ./scenes { editing, place_of, written }
+import ./scenes { editing, place_of, run_of, written }
 
 fn hiding(text: Str, at: Str) -> Editor { Editor { ..editing(text, at), hides_done: true } }
-
-fn selection(editor: Editor) -> Run { editor.run() else panic("the test has a cursor") }
 
 fn in_sight(editor: Editor) -> Text {
   rows.under(editor.outline.nesting, editor.zoom, veil: editor.veil())
@@ -22,12 +20,12 @@ test "a finished row shows with its notes while the caret is in it or beneath it
 test "selected rows that are ticked stay, and can be unticked without those that were hidden" {
   var editor = hiding("[x] g / [ ] a / [x] h / [ ] b / [ ] c / [x] i", "a")
   editor.select_all()
-  editor.tick(selection(editor))
+  editor.tick(run_of(editor))
   editor.fill_selection()
   expect in_sight(editor) == "a b c"
   editor.stretch(:up)
   expect in_sight(editor) == "a b"
-  editor.tick(selection(editor))
+  editor.tick(run_of(editor))
   expect written(editor) == "[x] g / [ ] a / [x] h / [ ] b / [x] c / [x] i"
 }
 
@@ -35,7 +33,7 @@ test "a selected row's hidden twin isn't selected" {
   var editor = hiding(`[x] a {#1} / [x] a {mirror of #1} / b / c`, "a")
   editor.select_to(place_of(editor, "b"))
   expect in_sight(editor) == "a b c"
-  editor.delete(selection(editor))
+  editor.delete(run_of(editor))
   expect written(editor) == "[x] a / c" and in_sight(editor) == "c"
 }
 
@@ -44,13 +42,13 @@ test "a skipped row joins the selection once it shows" {
   editor.select_all()
   editor.hides_done = false
   editor.fill_selection()
-  expect selection(editor).size() == 3
+  expect run_of(editor).size() == 3
 }
 
 test "with no sibling that shows, Tab and the shifts do nothing" {
   var editor = hiding("[x] g / a / [x] h", "a")
-  editor.indent(selection(editor))
-  editor.shift(selection(editor), each(Direction.up, Direction.down))
+  editor.indent(run_of(editor))
+  editor.shift(run_of(editor), each(Direction.up, Direction.down))
   expect written(editor) == "[x] g / a / [x] h"
 }
 
@@ -63,7 +61,7 @@ test "after a deletion the caret goes to a sibling that shows, or else to the pa
     ("[x] g / a / [x] h", ""),
   )
   var editor = hiding(text, "a")
-  editor.delete(selection(editor))
+  editor.delete(run_of(editor))
   expect editor.outline.text(editor.cursor.typed_item() else root) == expected
 }
 

@@ -1,7 +1,7 @@
-import ./scenes { editing, place_of, written }
+import ./scenes { editing, place_of, run_of, written }
 
 fn ungroup_chosen(edit editor: Editor) {
-  editor.ungroup(editor.run() else panic("the test has a cursor"))
+  editor.ungroup(run_of(editor))
   editor.fill_selection()
 }
 

@@ -1,6 +1,6 @@
 // A short way to write an editor's state in a test. Lines are separated by " / ".
 import ./copying { whole_text }
-import ./editor { Editor }
+import ./editor { Editor, Run }
 import ./model { all_places }
 import ./pasting { outline_of }
 import ./places { Place }
@@ -15,6 +15,9 @@ pub fn editing(text: Str, at: Str) -> Editor {
 pub fn place_of(editor: Editor, text: Str, skip: Int = 0) -> Place {
   all_places(editor.outline).filter(place => editor.outline.text(place.item()) == text)[skip]
 }
+
+// The rows that a command would act on.
+pub fn run_of(editor: Editor) -> Run { editor.run() else panic("the test has a cursor") }
 
 pub fn written(editor: Editor) -> Text {
   whole_text(editor.outline).replace("- ", "").lines().join(" / ")

@@ -1,13 +1,12 @@
 import test_tabs { css, open_tab }
-import ../driving { field, shown, type_here }
+import ../driving { field, pick, shown, top_count, type_here }
 
 with test_tabs
 
 test "a second mirror under one parent doesn't raise its count" {
   tab = open_tab("/")
   tab.press_in(field([1, 3]), "ctrl+d")
-  tab.type("Find a bullet", "monday")
-  tab.press("enter")
+  pick(tab, "monday")
   expect tab.is_focused(css("#text-9_0-3_1"))
   expect tab.texts(css(".line:has(#text-9_0) .tally")) == ["4 open"]
   expect tab.texts(css(".line:focus-within .places")) == ["3 places"]
@@ -17,17 +16,15 @@ test "typing two parentheses brings a mirror here" {
   tab = open_tab("/#13_0")
   tab.click("Add a bullet")
   type_here(tab, "((")
-  tab.type("Find a bullet", "launch check")
-  tab.press("enter")
+  pick(tab, "launch check")
   expect shown(tab)[1..4] == ["Fix the proofing drawer", "Launch checklist", "Photograph the bread"]
-  expect tab.texts(css("header .tally")) == ["4 open"] and tab.is_focused(field([13, 3]))
+  expect top_count(tab) == "4 open" and tab.is_focused(field([13, 3]))
 }
 
 test "a move takes its to-dos from one count to another" {
   tab = open_tab("/")
   tab.press_in(field([1, 8]), "ctrl+g")
-  tab.type("Find a bullet", "someday")
-  tab.press("enter")
+  pick(tab, "someday")
   expect tab.texts(css(`[aria-level="1"] .tally`)) == ["3 open", "4 open", "2 open"]
   expect tab.is_focused(field([13, 8]))
 }
@@ -36,8 +33,7 @@ test "a destination that's inside the branch, through a mirror, can't be picked"
   tab = open_tab("/")
   before = shown(tab)
   tab.press_in(field([9]), "ctrl+g")
-  tab.type("Find a bullet", "proofread")
-  tab.press("enter")
+  pick(tab, "proofread")
   expect tab.is_visible("The branch would be inside itself")
   tab.press("escape")
   expect shown(tab) == before

@@ -1,5 +1,5 @@
-import test_tabs { BrowserTab, css, open_blank_tab, open_tab, role, wait }
-import ../driving { field, shown }
+import test_tabs { BrowserTab, css, open_tab, role, wait }
+import ../driving { field, open_on_touch_screen, shown }
 
 with test_tabs
 
@@ -62,10 +62,7 @@ test "a drop does nothing if another tab has deleted what's held" {
 
 // Opens the page on a touch screen, and puts a finger on Someday's bullet.
 fn touch_someday() -> BrowserTab {
-  tab = open_blank_tab()
-  tab.add_touch_screen()
-  tab.resize(800, 1200)
-  tab.visit("/")
+  tab = open_on_touch_screen(size: (800, 1200))
   tab.finger_down("Zoom into Someday", 8.0, 8.0)
   tab
 }
