@@ -2,7 +2,7 @@
 import json
 import random
 import test_tabs { BrowserTab, css, open_tab, role, wait }
-import ./driving { field, open_with, pick, press_all, shown, type_command }
+import ./driving { field, open_with, pick, press_all, shown, top_count, type_command }
 import ./rules/nesting { Appearance, Id, root }
 import ./rules/outline { Content, Outline }
 import ./rules/saved { Saved }
@@ -47,6 +47,19 @@ test "a row that another tab puts among the selected ones isn't deleted from Ctr
   wait(1s)
   type_command(tab, "Delete from here")
   expect shown(tab).has("x")
+}
+
+test "if another tab deletes the row that a picker would move, a pick moves nothing" {
+  (tab, other) = (open_tab("/"), open_tab("/"))
+  tab.press_in(field([9, 11, 12]), "ctrl+g")
+  other.press_in(field([9, 11, 12]), "ctrl+shift+backspace")
+  wait(1s)
+  expect tab.texts(css("dialog h2")) == ["Move nothing under…"]
+  saved = tab.stored(:unsent, "outline")
+  pick(tab, "Someday")
+  expect tab.count(css("dialog")) == 0 and tab.count(css("textarea:focus, .selected")) == 0
+  expect shown(tab) == shown(other) and tab.stored(:unsent, "outline") == saved
+  expect tab.is_disabled("Undo") and top_count(tab) == "5 open"
 }
 
 test "once a click on the page has taken the caret away, the commands offer nothing for its row" {

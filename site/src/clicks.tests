@@ -35,6 +35,30 @@ test "after one click, the ticked row goes by itself within a second" {
   expect shown(tab) == ["Bbbb", "Cccc"] and words_at_caret(tab) == "Bbbb"
 }
 
+fn tick_second_and_click_third() -> BrowserTab {
+  tab = open_to_dos()
+  tab.press_in(field([17]), "ctrl+enter")
+  tab.click(field([18]))
+  expect shown(tab) == ["Aaaa", "Bbbb", "Cccc"]
+  tab
+}
+
+test "while a finished row waits for a second click, the keys already pass over it" {
+  tab = tick_second_and_click_third()
+  press_all(tab, "up x")
+  wait(2s)
+  expect shown(tab) == ["Aaaax", "Cccc"] and tab.texts(css(".hidden-count")) == ["1 hidden"]
+}
+
+test "a finished row that's clicked while it waits gets the caret, and stays" {
+  tab = tick_second_and_click_third()
+  tab.click(field([17]))
+  tab.press("x")
+  wait(2s)
+  expect shown(tab) == ["Aaaa", "Bbbbx", "Cccc"] and tab.is_checked("Done: Bbbbx")
+  expect tab.count(css(".hidden-count")) == 0
+}
+
 test "a double click on a checkbox doesn't tick the to-do that comes up in its place" {
   tab = open_to_dos()
   tab.click(field([18]))

@@ -33,12 +33,15 @@ pub fn said_by_tops(tab: BrowserTab) -> List<Text> {
   tab.texts(css(`[aria-level="1"] :is(.hidden-count, .tally)`))
 }
 
-// The words of the selected rows, and of those that show beneath them.
-pub fn selected(tab: BrowserTab) -> List<Text> {
-  List.filled_by(tab.count(css(".selected")), index => {
-    tab.value(css(":nth-child({index + 1} of .selected) textarea"))
+// The words of the rows that match a selector.
+pub fn words_in(tab: BrowserTab, rows: Str) -> List<Text> {
+  List.filled_by(tab.count(css(rows)), index => {
+    tab.value(css(":nth-child({index + 1} of {rows}) textarea"))
   })
 }
+
+// The words of the selected rows, and of those that show beneath them.
+pub fn selected(tab: BrowserTab) -> List<Text> { words_in(tab, ".selected") }
 
 // Oldest first, and without the button that dismisses each.
 pub fn warnings(tab: BrowserTab) -> List<Text> {
@@ -65,6 +68,11 @@ pub fn open_with(text: Str, browser: Str = "tab") -> BrowserTab {
   tab.press("delete")
   tab.paste(css("#rows"), text)
   tab
+}
+
+// Text for "Week 1" and so on at the top level, each with this line beneath it.
+pub fn weeks(count: Int, child: fn(Int) -> Text) -> Text {
+  List.filled_by(count, index => "Week {index + 1}\n  {child(index + 1)}\n").join("")
 }
 
 // The simulated browser has no Undo of its own, and no layout for a click to miss in. Measuring

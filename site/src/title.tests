@@ -43,3 +43,15 @@ test "Delete at the title's end leaves the to-do beneath it" {
   edit_title(tab, [13], "end delete")
   expect tab.value("Title") == "Someday" and shown(tab)[0] == "Try a rye sourdough"
 }
+
+test "in the title, Ctrl Enter does nothing, and Enter starts a row without splitting the words" {
+  about = "Write the “About us” page"
+  tab = open_tab("/")
+  edit_title(tab, [1, 8], "ctrl+enter")
+  expect tab.value("Title") == about and shown(tab).is_empty() and tab.is_disabled("Undo")
+  press_all(tab, "end left left left left enter P h o t o")
+  expect tab.value("Title") == about and shown(tab) == ["Photo"]
+  expect tab.count(css(".line input")) == 0
+  tab.click("All notes")
+  expect top_count(tab) == "6 open"
+}

@@ -1,5 +1,7 @@
 import test_tabs { css, open_tab }
-import ./driving { field, shown, top_count, type_here, words_at_caret }
+import ./driving {
+  copy_row, field, press_all, shown, top_count, type_here, words_at_caret, words_in,
+}
 
 with test_tabs
 
@@ -59,4 +61,30 @@ test "erasing a mirror with Backspace leaves its words and children in the other
   tab.press_in(field([1, 3]), "end")
   for _ in 0..="Launch checklist".size { tab.press("backspace") }
   expect shown(tab) == before[..2] + before[7..] and tab.is_focused(field([1, 2]))
+}
+
+test "a checkbox that's typed at the start of a note makes a to-do, but in a to-do it's words" {
+  tab = open_tab("/")
+  tab.focus(field([13]))
+  press_all(tab, "end shift+enter [ x ] space P a i d")
+  expect words_in(tab, "[aria-level='1']").last() == "Paid" and tab.is_checked("Done: Paid")
+
+  goal = "Goal: take orders online before the spring fair"
+  tab.focus(field([1, 2]))
+  press_all(tab, "home [ space ] space")
+  expect words_at_caret(tab) == goal and not tab.is_checked("Done: {goal}")
+
+  about = "[x] Write the “About us” page"
+  tab.focus(field([1, 8]))
+  press_all(tab, "home [ x ] space")
+  expect words_at_caret(tab) == about and not tab.is_checked("Done: {about}")
+  expect top_count(tab) == "7 open"
+  expect copy_row(tab, [1, 8]) == `- [ ] \[x] Write the “About us” page` + "\n"
+}
+
+test "erasing a note down to [] and a space leaves it a note" {
+  tab = open_tab("/")
+  tab.type(field([13]), "[]x ")
+  press_all(tab, "left backspace end y backspace")
+  expect words_at_caret(tab) == "[] " and tab.count(css(".line:focus-within input")) == 0
 }

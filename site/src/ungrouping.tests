@@ -2,7 +2,7 @@
 import test_tabs { BrowserTab, css, open_tab, role }
 import ./driving {
   as_text, copy_row, field, open_with, press_all, said_by_tops, selected, shown, top_count,
-  type_command, words_at_caret,
+  type_command, words_at_caret, words_in,
 }
 
 with test_tabs
@@ -34,16 +34,8 @@ fn open_afresh(text: Str = fair) -> BrowserTab {
   tab
 }
 
-// The words of the rows at one level, which `shown` has in the same order as the page.
 fn at_level(tab: BrowserTab, level: Int) -> Text {
-  var found = List<Text>()
-  for index, words in shown(tab) {
-    if tab.count(css(":nth-child({index + 1} of .line)[aria-level='{level}']")) > 0 {
-      found.push(words)
-    }
-  }
-
-  found.join(", ")
+  words_in(tab, "[aria-level='{level}']").join(", ")
 }
 
 test "a heading's children take its place and are selected, in one step that's saved" {

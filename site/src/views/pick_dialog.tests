@@ -1,5 +1,5 @@
 import test_tabs { css, open_tab }
-import ../driving { field, pick, shown, top_count, type_here }
+import ../driving { field, open_with, pick, shown, top_count, type_here, weeks, words_at_caret }
 
 with test_tabs
 
@@ -37,4 +37,16 @@ test "a destination that's inside the branch, through a mirror, can't be picked"
   expect tab.is_visible("The branch would be inside itself")
   tab.press("escape")
   expect shown(tab) == before
+}
+
+test "a picker offers 60 choices, and says so only if there are more" {
+  set_time_limit(120s)
+  count = each(60, 61)
+  tab = open_with("{weeks(count, _ => "Agenda")}[ ] Call Sam")
+  tab.press("enter")
+  expect words_at_caret(tab) == "Call Sam"
+  tab.press("ctrl+d")
+  tab.type("Find a bullet", "Agenda")
+  expect tab.texts(css("[role=option] .trail")) == List.filled_by(60, index => "Week {index + 1}")
+  expect tab.is_visible("There are more. Type to narrow them down.") == (count == 61)
 }

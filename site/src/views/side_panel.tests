@@ -1,5 +1,5 @@
 import test_tabs { css, open_tab, wait }
-import ../driving { field }
+import ../driving { field, open_with, top_level, weeks }
 
 with test_tabs
 
@@ -70,4 +70,24 @@ test "the list of a bullet's places closes when another tab deletes the bullet" 
   other.press("ctrl+z")
   wait(1s)
   expect tab.count(css("dialog")) == 0
+}
+
+test "the panel lists a bullet's first 20 places, and the key goes round them all" {
+  set_time_limit(120s)
+  count = each(20, 21)
+  tab = open_with(weeks(count, week => if week == 1 {
+    `Rota {#900}`
+  } else {
+    `Rota {mirror of #900}`
+  }))
+
+  rotas = top_level(tab).map(week => field([week, 17]))
+  tab.click(rotas[0])
+  expect tab.texts(css("aside h2")) == ["“Rota” is in {count} places"]
+  expect tab.texts(css("aside .trail")) == List.filled_by(20, index => "Week {index + 1}")
+  expect tab.is_visible("Search for it to see the rest.") == (count == 21)
+  for next in rotas[1..] + [rotas[0]] {
+    tab.press("ctrl+j")
+    expect tab.is_focused(next)
+  }
 }
