@@ -1,27 +1,8 @@
+// What's particular to one command, to the table of them, or to a phone's bar.
 import test_tabs { css, open_tab, role }
-import ./driving { field, open_on_touch_screen, shown, top_count, type_command, type_here }
+import ./driving { field, open_on_touch_screen, shown, type_here }
 
 with test_tabs
-
-test "a row's menu acts on that row, and not on the one with the caret" {
-  tab = open_tab("/")
-  before = shown(tab)
-  tab.focus(field([9, 10]))
-  tab.click("More for Write the “About us” page")
-  tab.click(role(:menuitem, "Delete from here"))
-  expect shown(tab) == before[..7] + before[8..]
-
-  tab.right_click("Zoom into Someday")
-  tab.click(role(:menuitem, "Mirror to…"))
-  expect tab.is_visible("Mirror “Someday” under…") and tab.is_focused("Find a bullet")
-}
-
-test "the palette runs a command on the row that had the caret" {
-  tab = open_tab("/")
-  tab.press_in(field([1, 2]), "ctrl+k")
-  type_command(tab, "checkbox")
-  expect top_count(tab) == "7 open" and tab.is_focused(field([1, 2]))
-}
 
 test "starting afresh asks first, and can be undone" {
   tab = open_tab("/#9_0")

@@ -110,6 +110,33 @@ pub fn run_from_palette(tab: BrowserTab, label: Str) {
   tab.click(css("[role=option]", text: option))
 }
 
+pub type Dialog =
+  | palette
+  | move_to
+  | mirror_to
+  | mirror_here
+  | search
+  | places
+  | text
+  | help
+  | confirm
+
+pub fn open_dialog(tab: BrowserTab, dialog: Dialog) {
+  match dialog {
+    :palette => tab.press("ctrl+k")
+    :move_to => tab.press("ctrl+g")
+    :mirror_to => tab.press("ctrl+d")
+    :mirror_here => run_from_palette(tab, "Mirror a branch here…")
+    :search => tab.press("ctrl+f")
+    :places => run_from_palette(tab, "Show its places…")
+    :text => tab.click("Copy out as text…")
+    :help => tab.press("ctrl+/")
+    :confirm => run_from_palette(tab, "Start with an empty outline…")
+  }
+
+  expect tab.count(css("dialog[open]")) == 1
+}
+
 // The items of the rows that are right under the title.
 pub fn top_level(tab: BrowserTab) -> List<Int> {
   List.filled_by(tab.count(css(`[aria-level="1"]`)), index => {

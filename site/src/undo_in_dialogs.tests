@@ -1,9 +1,7 @@
-// What's behind a dialog, while it's open.
+// In a dialog, Undo and Redo change only what was typed there.
 import random
-import test_tabs { BrowserTab, css, open_tab, wait }
-import ./driving {
-  as_text, field, open_in_chromium, pick, press_all, run_from_palette, shown, top_count,
-}
+import test_tabs { BrowserTab, css }
+import ./driving { Dialog, field, open_dialog, open_in_chromium, pick, press_all, shown, top_count }
 
 with test_tabs
 
@@ -53,24 +51,6 @@ test "Ctrl Z in Search leaves the outline's Redo" {
   expect tab.value(field([1])) == "{project}!" and tab.value(field([13])) == "Someday?"
 }
 
-type Dialog = palette | move_to | mirror_to | mirror_here | search | places | text | help | confirm
-
-fn open_dialog(tab: BrowserTab, dialog: Dialog) {
-  match dialog {
-    :palette => tab.press("ctrl+k")
-    :move_to => tab.press("ctrl+g")
-    :mirror_to => tab.press("ctrl+d")
-    :mirror_here => run_from_palette(tab, "Mirror a branch here…")
-    :search => tab.press("ctrl+f")
-    :places => run_from_palette(tab, "Show its places…")
-    :text => tab.click("Copy out as text…")
-    :help => tab.press("ctrl+/")
-    :confirm => run_from_palette(tab, "Start with an empty outline…")
-  }
-
-  expect tab.count(css("dialog[open]")) == 1
-}
-
 const history_keys = ["ctrl+z", "ctrl+z", "ctrl+shift+z", "ctrl+y", "q"]
 
 test "in any dialog, Undo and Redo leave the notes, the cursor and the outline's own history" {
@@ -109,27 +89,4 @@ test "in a dialog, Undo and Redo still work on what was typed there" {
   expect tab.value("Search for") == ""
   press_all(tab, each("ctrl+shift+z", "ctrl+z ctrl+z ctrl+shift+z"))
   expect tab.value("Search for") == "r"
-}
-
-// The van is in a row or is the title, and `none` stands for typing "((" over it.
-test "whatever was opened on a bullet, it can be finished after another tab has deleted that" {
-  set_time_limit(120s)
-  (dialog, is_title) = (Dialog.all.get(each(0..=Dialog.all.size)), each(false, true))
-  if is_title and dialog is some(:move_to | :mirror_to | :places) { return }
-  tab = open_tab(if is_title { "/#9_0-11_0-12_0" } else { "/" })
-  tab.focus(field([9, 11, 12]))
-  if dialog is some(chosen) { open_dialog(tab, chosen) } else { press_all(tab, "ctrl+a ( (") }
-  open_tab("/").press_in(field([9, 11]), "ctrl+shift+backspace")
-  wait(1s)
-  if tab.count(css("dialog input:focus")) > 0 {
-    tab.type(css("dialog input"), if dialog == :palette { "Fold everything" } else { "Someday" })
-    tab.press("enter")
-  } else {
-    tab.press("escape")
-  }
-
-  expect tab.count(css("dialog[open]")) == 0 and tab.count(css(".toast")) == 0
-  text = as_text(tab)
-  is_added = dialog is none | some(:mirror_here)
-  expect not text.contains(van) and text.contains("Someday \{mirror of") == is_added
 }

@@ -1,13 +1,35 @@
-// A command or a pick acts on the rows that its dialog was opened for, or else on none.
+// Which rows a command or a pick acts on: those that its dialog or menu opened on, or else none.
 import json
 import random
 import test_tabs { BrowserTab, css, open_tab, role, wait }
-import ./driving { field, open_with, pick, press_all, shown, top_count, type_command }
+import ./driving {
+  Dialog, as_text, field, open_dialog, open_with, pick, press_all, shown, top_count, type_command,
+}
 import ./rules/nesting { Appearance, Id, root }
 import ./rules/outline { Content, Outline }
 import ./rules/saved { Saved }
 
 with test_tabs
+
+test "a row's menu acts on that row, and not on the one with the caret" {
+  tab = open_tab("/")
+  before = shown(tab)
+  tab.focus(field([9, 10]))
+  tab.click("More for Write the “About us” page")
+  tab.click(role(:menuitem, "Delete from here"))
+  expect shown(tab) == before[..7] + before[8..]
+
+  tab.right_click("Zoom into Someday")
+  tab.click(role(:menuitem, "Mirror to…"))
+  expect tab.is_visible("Mirror “Someday” under…") and tab.is_focused("Find a bullet")
+}
+
+test "the palette runs a command on the row that had the caret" {
+  tab = open_tab("/")
+  tab.press_in(field([1, 2]), "ctrl+k")
+  type_command(tab, "checkbox")
+  expect top_count(tab) == "7 open" and tab.is_focused(field([1, 2]))
+}
 
 test "after Back, a pick still moves the row that had the caret" {
   tab = open_tab("/")
@@ -19,7 +41,7 @@ test "after Back, a pick still moves the row that had the caret" {
   expect tab.is_focused(field([13, 12])) and tab.count(field([9, 11, 7])) == 1
 }
 
-test "if another tab deletes the first of two mirrors, its command doesn't pass to the second" {
+test "if another tab deletes the first of two mirrors, Ctrl K doesn't pass to the second" {
   tab = open_with("a \{#90}\nb\na \{mirror of #90}")
   tab.press_in(field([16]), "ctrl+k")
   open_tab("/").press_in(field([16]), "ctrl+shift+backspace")
@@ -28,7 +50,7 @@ test "if another tab deletes the first of two mirrors, its command doesn't pass 
   expect shown(tab) == ["b", "a"]
 }
 
-test "nor does a command from that row's menu" {
+test "if another tab deletes the first of two mirrors, its menu doesn't pass to the second" {
   tab = open_with("a \{#90}\nb\na \{mirror of #90}")
   tab.click(field([16]))
   tab.click(css(".line:focus-within .more"))
@@ -77,6 +99,30 @@ test "once a click on the page has taken the caret away, the commands offer noth
   }
 
   expect tab.count(role(:option), showing: "Delete from here") == Int(has_caret)
+}
+
+// The van is in a row or is the title, and `none` stands for typing "((" over it.
+test "whatever was opened on a bullet, it can be finished after another tab has deleted that" {
+  set_time_limit(120s)
+  (dialog, is_title) = (Dialog.all.get(each(0..=Dialog.all.size)), each(false, true))
+  if is_title and dialog is some(:move_to | :mirror_to | :places) { return }
+  tab = open_tab(if is_title { "/#9_0-11_0-12_0" } else { "/" })
+  tab.focus(field([9, 11, 12]))
+  if dialog is some(chosen) { open_dialog(tab, chosen) } else { press_all(tab, "ctrl+a ( (") }
+  open_tab("/").press_in(field([9, 11]), "ctrl+shift+backspace")
+  wait(1s)
+  if tab.count(css("dialog input:focus")) > 0 {
+    tab.type(css("dialog input"), if dialog == :palette { "Fold everything" } else { "Someday" })
+    tab.press("enter")
+  } else {
+    tab.press("escape")
+  }
+
+  expect tab.count(css("dialog[open]")) == 0 and tab.count(css(".toast")) == 0
+  text = as_text(tab)
+  is_added = dialog is none | some(:mirror_here)
+  expect not text.contains("Can we borrow the van on Saturday?")
+    and text.contains("Someday \{mirror of") == is_added
 }
 
 // The model gives each row a tag of its own, so it can tell twins apart.
