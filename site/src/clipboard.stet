@@ -1,6 +1,7 @@
 // Copying and pasting whole rows, as indented text.
 import browser
 import widgets/toasts
+import ./last_cut
 import ./notebook
 import ./removing
 import ./rules/copying
@@ -25,7 +26,7 @@ pub action copy_rows(run: Run, cuts: Bool) {
   // Rows are cut only once they're on the clipboard, and only if they're still the same rows.
   if cuts and notebook.outline.same_as(before.outline) and notebook.cursor == before.cursor {
     removing.cut(run)
-    notebook.remember_cut(text)
+    last_cut.remember(text)
   } else {
     toasts.show("Copied {name}.")
   }
@@ -40,7 +41,7 @@ pub action copy_everything() {
 fn write(text: Str) -> Bool {
   is_written = await Clipboard.write(text)
   if is_written {
-    notebook.forget_cut()
+    last_cut.forget()
   } else {
     toasts.show("This browser wouldn’t copy that.", kind: :error)
   }
@@ -55,14 +56,14 @@ pub fn note_copied_words(event: TextEvent) {
     none => document.get_selection()?.is_collapsed == false
   }
 
-  if has_words { notebook.forget_cut() }
+  if has_words { last_cut.forget() }
 }
 
 // A few words that are pasted in a row are left to the browser.
 pub fn paste(event: TextEvent) {
   if event.in_text_field and not pasting.has_rows(event.text) { return }
   event.prevent_default()
-  was_cut = notebook.is_last_cut(event.text)
+  was_cut = last_cut.matches(event.text)
   var losses = Losses {}
   removing.change_over_blank_row(it => losses = it.paste(event.text, was_cut: was_cut))
   warn_of(losses)

@@ -6,6 +6,7 @@ import storage
 import extra/undo { History }
 import widgets/toasts
 import ./keyboard
+import ./last_cut
 import ./overlay
 import ./rules/atlas { Atlas }
 import ./rules/editor { Cursor, Editor, Erasing, JoinsMirror }
@@ -50,9 +51,6 @@ var last_typed: (Place, Moment)? = none
 // It's read just once, and not through a slot, since each open tab keeps its own.
 pub var hides_done = Storage.get(:local, switch_key) == "on"
 
-// The text of the rows that this tab last cut, for as long as a paste of it counts as moving them.
-var last_cut: Text? = none
-
 // The saved text that this tab's outline grew from.
 var last_stored = stored_text()
 
@@ -62,9 +60,9 @@ pub type Unsaved = cleared | behind
 
 pub var unsaved: Unsaved? = none
 
-pub live map = Atlas(@outline.nesting)
+pub live atlas = Atlas(@outline.nesting)
 pub live first_parents = parents.first_two(@outline.nesting)
-pub live finished = if @hides_done { hiding.finished_items(@outline, @map) } else { Set<Id>() }
+pub live finished = if @hides_done { hiding.finished_items(@outline, @atlas) } else { Set<Id>() }
 
 // This seldom changes as the cursor moves, and the rows are only laid out again when it does.
 live spared = if @finished.is_empty() { Set<Place>() } else { now().spared_among(@finished) }
@@ -187,13 +185,6 @@ pub fn leave(item: Id) {
   if @erasings.has(item) and not @outline.text(item).is_empty() { _ = @erasings.swap_remove(item) }
 }
 
-pub fn remember_cut(text: Str) { @last_cut = Text(text) }
-
-pub fn forget_cut() { @last_cut = none }
-
-// A clipboard may give the lines other endings.
-pub fn is_last_cut(text: Str) -> Bool { @last_cut is some(cut) and cut.lines() == text.lines() }
-
 pub fn undo_step() {
   var next = now()
   if @history.undo(edit next) { go_back_to(next) }
@@ -291,7 +282,7 @@ fn take_outside_change() {
   if overlay.is_aimed() or row_menu.is_open { next.keep_aim(now()) }
   @outline = next.outline
   @history.clear()
-  forget_cut()
+  last_cut.forget()
   show(next, moves_focus: false)
 }
 

@@ -22,7 +22,7 @@ pub fn ungroup(run: Run) {
 // A row is named only once it has gone, since an emptied one has then got its words back.
 fn report(verb: Str, gone: [Appearance], parent: Place) {
   [row] = gone else return toasts.show("{verb} {gone.size} bullets{reach_under(parent)}.")
-  (name, left) = (words.quoted(notebook.outline, row.item), notebook.map.place_count(row.item))
+  (name, left) = (words.quoted(notebook.outline, row.item), notebook.atlas.place_count(row.item))
   rest = if left > 0 { " It’s still in {words.place_count(left)}." } else { "" }
   toasts.show("{verb} {name}{reach_under(parent)}.{rest}")
 }
@@ -53,23 +53,23 @@ pub fn change_over_blank_row(
   var emptied =
     notebook.now().erasings.keys().filter(item => notebook.outline.text(item).is_empty())
   if typed_over is some(item)
-      and notebook.map.items.has(item)
+      and notebook.atlas.items.has(item)
       and not notebook.outline.text(item).is_empty() {
     emptied.push(item)
   }
 
-  counts = emptied.map(item => (item, notebook.map.place_count(item)))
+  counts = emptied.map(item => (item, notebook.atlas.place_count(item)))
   notebook.change(make)
 
   for (item, places_before) in counts {
-    lost = places_before - notebook.map.place_count(item)
+    lost = places_before - notebook.atlas.place_count(item)
     if lost > 1 {
       toasts.show("Deleted {words.quoted(notebook.outline, item)}{reach(lost)}.")
     }
   }
 }
 
-fn reach_under(parent: Place) -> Text { reach(notebook.map.place_count(parent.item())) }
+fn reach_under(parent: Place) -> Text { reach(notebook.atlas.place_count(parent.item())) }
 
 fn reach(place_count: Int) -> Text {
   if place_count > 1 { " from a branch that’s in {words.place_count(place_count)}" } else { "" }

@@ -100,7 +100,7 @@ fn is_emptied_mirror(place: Place) -> Bool {
   item = place.item()
   place != notebook.zoom
     and notebook.outline.text(item).is_empty()
-    and notebook.map.is_mirrored(item)
+    and notebook.atlas.is_mirrored(item)
 }
 
 // In a row that wraps, the arrows go through its lines before they leave it. A bullet is one line

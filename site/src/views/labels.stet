@@ -20,7 +20,7 @@ pub view Trail(to: Place) {
     if to.depth() == 1 { "Top level" }
     for depth, step in to.steps if depth < to.depth() - 1 key depth {
       if depth > 0 { " › " }
-      <span class={words.tint(step.item)} class.mirror={notebook.map.is_mirrored(step.item)}>
+      <span class={words.tint(step.item)} class.mirror={notebook.atlas.is_mirrored(step.item)}>
         {words.shortened(words.title(notebook.outline, step.item), 40)}
       </span>
     }

@@ -19,7 +19,7 @@ pub view OutlineRow(row: Row) {
   live item = row.place.item()
   live name = words.title(notebook.outline, @item)
   live mark = notebook.outline.mark(@item)
-  live is_mirror = notebook.map.is_mirrored(@item)
+  live is_mirror = notebook.atlas.is_mirrored(@item)
   live lineage = row.place.steps[notebook.zoom.depth()..].map(step => step.item)
   live other_parent = if @is_mirror {
     parents.other_than(row.place.parent().item(), notebook.first_parents[@item])
@@ -124,6 +124,6 @@ view FoldButton(row: Row, name: Str) {
 
 view PlacesButton(item: Id) {
   <button class="plain places" tabindex="-1" on.click={overlay.open(:whereabouts(item))}>
-    {words.place_count(notebook.map.place_count(item))}
+    {words.place_count(notebook.atlas.place_count(item))}
   </button>
 }

@@ -5,7 +5,7 @@ import ./words
 
 // The lines are stretched to fit their box, where the width is 1 and so is each level's height.
 pub view PathsDiagram(item: Id) {
-  drawing = diagram.leading_to(notebook.outline.nesting, notebook.map, item) else return
+  drawing = diagram.leading_to(notebook.outline.nesting, notebook.atlas, item) else return
 
   <figure aria-hidden="true">
     <div style.--levels={drawing.levels} style.--columns={drawing.columns}>
@@ -15,7 +15,7 @@ pub view PathsDiagram(item: Id) {
       for node in drawing.nodes {
         <span
           class="node {words.tint(node.item)}"
-          class.mirror={notebook.map.is_mirrored(node.item)}
+          class.mirror={notebook.atlas.is_mirrored(node.item)}
           class.goal={node.item == item}
           style.--level={node.spot.level}
           style.--across={node.spot.across}
@@ -33,7 +33,7 @@ view Line(segment: Segment) {
 
   <path
     class={words.tint(item)}
-    class.mirror={notebook.map.is_mirrored(item)}
+    class.mirror={notebook.atlas.is_mirrored(item)}
     d="M {from.across} {from.level} C {from.across} {bend + 0.2} {to.across} {bend - 0.2} {to.across} {to.level}"
   />
 }

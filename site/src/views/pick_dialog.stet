@@ -12,7 +12,7 @@ const most_choices = 60
 
 pub view PickDialog(purpose: Purpose) {
   var query = ""
-  live choices = picking.choices(notebook.now(), notebook.map, purpose, @query)
+  live choices = picking.choices(notebook.now(), notebook.atlas, purpose, @query)
   live offered: List<Choice> = @choices[..min(@choices.size, most_choices)]
   live subject = commands.rows.map(run => words.rows(notebook.outline, run)) else "nothing"
   live title = match purpose {
@@ -47,7 +47,7 @@ pub view PickDialog(purpose: Purpose) {
           <ItemLabel item={choice.item} query={@query}/>
           if choice.would_loop {
             <small>"The branch would be inside itself"</small>
-          } else if notebook.map.places(choice.item, 1).first() is some(place) {
+          } else if notebook.atlas.places(choice.item, 1).first() is some(place) {
             <Trail to={place}/>
           }
         </span>

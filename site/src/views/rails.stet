@@ -6,7 +6,7 @@ import ./words
 // mirrored branch that it's in. `lineage` has the items from the top of the screen down to the row.
 pub view Rails(lineage: [Id]) {
   for depth, item in lineage key depth {
-    (is_mirror, is_own) = (notebook.map.is_mirrored(item), depth == lineage.size - 1)
+    (is_mirror, is_own) = (notebook.atlas.is_mirrored(item), depth == lineage.size - 1)
     if is_mirror {
       <span class="band {words.tint(item)}" class.head={is_own} style.--depth={depth}></span>
     }

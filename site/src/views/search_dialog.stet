@@ -15,11 +15,14 @@ pub view SearchDialog() {
   live items = if search.is_blank(@query) {
     []
   } else {
-    search.finished_last(search.matches(notebook.outline, notebook.map, @query), notebook.finished)
+    search.finished_last(
+      search.matches(notebook.outline, notebook.atlas, @query),
+      notebook.finished,
+    )
   }
 
-  live paths = search.paths(notebook.map, @items, @limit)
-  live total = @items.sum(item => notebook.map.place_count(item))
+  live paths = search.paths(notebook.atlas, @items, @limit)
+  live total = @items.sum(item => notebook.atlas.place_count(item))
 
   fn go_to(place: Place) {
     overlay.close()

@@ -73,7 +73,7 @@ view Breadcrumbs() {
 view Heading() {
   live item = notebook.zoom.item()
   live name = words.title(notebook.outline, @item)
-  live place_count = notebook.map.place_count(@item)
+  live place_count = notebook.atlas.place_count(@item)
 
   <title>"{@name} · Mirrored Branches"</title>
   <header>

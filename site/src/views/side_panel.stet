@@ -12,7 +12,7 @@ pub const first_commands: List<Command> = [
 fn subject() -> Id? {
   if notebook.cursor.place() is some(place) { return place.item() }
   if not notebook.zoom.is_top() { return notebook.zoom.item() }
-  atlas = notebook.map
+  atlas = notebook.atlas
   atlas.items.keys().filter(item => atlas.is_mirrored(item)).max_by(item => atlas.place_count(item))
 }
 

@@ -10,14 +10,14 @@ const most_listed = 20
 
 // All the places of one item, as a drawing and as a list to go to them by.
 pub view Whereabouts(item: Id) {
-  live count = notebook.map.place_count(item)
+  live count = notebook.atlas.place_count(item)
 
   <section class="whereabouts">
     <h2>
       "“{words.shortened(words.title(notebook.outline, item), 36)}” is in {words.place_count(@count)}"
     </h2>
     <PathsDiagram item={item}/>
-    for place in notebook.map.places(item, most_listed) key place.key() {
+    for place in notebook.atlas.places(item, most_listed) key place.key() {
       <button
         class="plain"
         aria-current={if place == notebook.cursor.place() { "location" }}
@@ -35,7 +35,7 @@ pub view Whereabouts(item: Id) {
 
 pub view WhereaboutsDialog(item: Id) {
   // Another tab may delete the item.
-  live is_gone = not notebook.map.items.has(item)
+  live is_gone = not notebook.atlas.items.has(item)
 
   task close_when_gone {
     run while @is_gone
