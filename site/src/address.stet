@@ -1,5 +1,6 @@
 // Keeps the zoom in the page's address, so that Back, reloads and bookmarks all work.
 import router
+import ./editing
 import ./notebook
 import ./rules/places { Place }
 
@@ -7,7 +8,7 @@ task follow_address {
   restart on router.fragment()
 
   wanted = Place.from_key(router.fragment()).surviving(notebook.outline.nesting)
-  if wanted != notebook.zoom { notebook.look(it => it.zoom_to(wanted)) }
+  if wanted != notebook.zoom { editing.look(it => it.zoom_to(wanted)) }
 }
 
 task follow_zoom {

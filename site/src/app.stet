@@ -8,6 +8,7 @@ import ./address
 import ./clicks
 import ./clipboard
 import ./commands
+import ./focus
 import ./keyboard
 import ./overlay
 import ./rules/editor { Editor }
@@ -42,7 +43,7 @@ view Page() {
     on.pointermove={row_drag.note_alt(event.alt)}
     on.copy={clipboard.note_copied_words(event)}
     on.cut={clipboard.note_copied_words(event)}
-    on.paste={if keyboard.is_in_outline() { clipboard.paste(event) }}
+    on.paste={if focus.is_in_outline() { clipboard.paste(event) }}
   >
     <TopBar/>
     <div class="desk"><Sheet/><SidePanel/></div>

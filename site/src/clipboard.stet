@@ -1,6 +1,7 @@
 // Copying and pasting whole rows, as indented text.
 import browser
 import widgets/toasts
+import ./editing
 import ./last_cut
 import ./notebook
 import ./removing
@@ -71,7 +72,7 @@ pub fn paste(event: TextEvent) {
 
 pub fn add_at_end(text: Str) {
   var losses = Losses {}
-  notebook.change(it => losses = it.paste_at_end(text))
+  editing.change(it => losses = it.paste_at_end(text))
   warn_of(losses)
 }
 

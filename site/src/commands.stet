@@ -3,6 +3,8 @@ import widgets/dialog
 import widgets/shortcuts
 import widgets/toasts
 import ./clipboard
+import ./editing
+import ./focus
 import ./notebook
 import ./overlay
 import ./removing
@@ -57,20 +59,20 @@ pub fn is_available(command: Command) -> Bool {
 }
 
 pub fn perform(command: Command) {
-  notebook.look_up_caret()
+  focus.look_up_caret()
   match command {
-    :zoom_out => notebook.look(it => it.zoom_out(it.zoom.depth() - 1))
-    :fold_all => notebook.look(it => it.set_all_folded(true))
-    :unfold_all => notebook.look(it => it.set_all_folded(false))
-    :hide_done => notebook.toggle_hiding()
+    :zoom_out => editing.look(it => it.zoom_out(it.zoom.depth() - 1))
+    :fold_all => editing.look(it => it.set_all_folded(true))
+    :unfold_all => editing.look(it => it.set_all_folded(false))
+    :hide_done => editing.toggle_hiding()
     :mirror_here => overlay.open(:pick(:mirror_here(none)))
     :as_text => overlay.open(:text)
     :palette => overlay.open(:palette)
     :help => overlay.open(:help)
     :start_empty => start_empty()
     :search => overlay.open(:search)
-    :undo => notebook.undo_step()
-    :redo => notebook.redo_step()
+    :undo => editing.undo_step()
+    :redo => editing.redo_step()
     else => if copy @rows is some(run) {
       perform_on(run, command)
     } else {
@@ -83,18 +85,18 @@ fn perform_on(run: Run, command: Command) {
   match command {
     :mirror_to => overlay.open(:pick(:mirror_to))
     :move_to => overlay.open(:pick(:move_to))
-    :tick => notebook.change(it => it.tick(run))
-    :checkbox => notebook.change(it => it.toggle_checkboxes(run))
-    :indent => notebook.change(it => it.indent(run))
-    :outdent => notebook.change(it => it.outdent(run))
-    :move_up => notebook.change(it => it.shift(run, :up))
-    :move_down => notebook.change(it => it.shift(run, :down))
+    :tick => editing.change(it => it.tick(run))
+    :checkbox => editing.change(it => it.toggle_checkboxes(run))
+    :indent => editing.change(it => it.indent(run))
+    :outdent => editing.change(it => it.outdent(run))
+    :move_up => editing.change(it => it.shift(run, :up))
+    :move_down => editing.change(it => it.shift(run, :down))
     :ungroup => removing.ungroup(run)
-    :fold => notebook.look(it => it.set_run_folded(run, true))
-    :unfold => notebook.look(it => it.set_run_folded(run, false))
-    :next_place => notebook.look(it => it.go_to_next_place(run.first(it.outline)))
+    :fold => editing.look(it => it.set_run_folded(run, true))
+    :unfold => editing.look(it => it.set_run_folded(run, false))
+    :next_place => editing.look(it => it.go_to_next_place(run.first(it.outline)))
     :show_places => overlay.open(:whereabouts(run.first(notebook.outline).item()))
-    :zoom_in => notebook.look(it => it.zoom_in(run.first(it.outline)))
+    :zoom_in => editing.look(it => it.zoom_in(run.first(it.outline)))
     :copy_rows | :cut_rows => clipboard.copy_rows(run, command == :cut_rows)
     :delete => removing.delete(run)
     else => panic("this command doesn't act on rows")
@@ -110,5 +112,5 @@ action start_empty() {
     accept: "Delete everything",
     is_destructive: true,
   )
-  if is_sure { notebook.change(it => it.delete_everything()) } else { notebook.reclaim_focus() }
+  if is_sure { editing.change(it => it.delete_everything()) } else { focus.reclaim() }
 }

@@ -1,26 +1,19 @@
 // What the keys do, apart from those that a row's field takes for itself.
-import page
 import widgets/shortcuts
 import ./commands { Command }
+import ./editing
+import ./focus
 import ./notebook
 
 pub fn press(key: KeyEvent) {
-  if is_covered() { return }
+  if focus.has_open_dialog() { return }
   keys = shortcuts.keys_of(key) else return
   if key.in_text_field and keys is "mod+c" | "mod+x" { return }
 
-  is_on_rows = is_in_outline() and not key.in_text_field
-  has_rows = is_in_outline() and (key.in_text_field or notebook.cursor is :selecting(_, _, _))
+  is_on_rows = focus.is_in_outline() and not key.in_text_field
+  has_rows = focus.is_in_outline() and (key.in_text_field or notebook.cursor is :selecting(_, _, _))
   if press_command(keys, has_rows) or (is_on_rows and press_on_rows(keys)) { key.prevent_default() }
 }
-
-// The outline also gets the keys while nothing has the focus.
-pub fn is_in_outline() -> Bool {
-  page.exists(":is(#rows, h1):focus-within") or not (page.exists(":focus") or is_covered())
-}
-
-// While a dialog is open, keys can still come from outside it, as from a toast.
-pub fn is_covered() -> Bool { page.exists("dialog[open]") }
 
 fn press_command(keys: Str, has_rows: Bool) -> Bool {
   usual_keys = if keys == "mod+y" { Command.redo.keys } else { keys }
@@ -28,7 +21,7 @@ fn press_command(keys: Str, has_rows: Bool) -> Bool {
 
   // With no row to act on, Tab moves the focus as usual.
   if command.needs_rows and not (has_rows and commands.is_available(command)) { return false }
-  if command == :palette { notebook.drop_unseen_caret() }
+  if command == :palette { focus.drop_unseen_caret() }
   commands.perform(command)
   true
 }
@@ -36,18 +29,18 @@ fn press_command(keys: Str, has_rows: Bool) -> Bool {
 // The keys for when whole rows are selected, or none are.
 fn press_on_rows(keys: Str) -> Bool {
   match keys {
-    "down" => notebook.look(it => it.select_next(:down))
-    "enter" => notebook.look(it => it.start_typing())
-    "mod+a" => notebook.look(it => it.select_all())
+    "down" => editing.look(it => it.select_next(:down))
+    "enter" => editing.look(it => it.start_typing())
+    "mod+a" => editing.look(it => it.select_all())
     _ if notebook.cursor is not :selecting(_, _, _) => return false
-    "up" => notebook.look(it => it.select_next(:up))
-    "shift+up" => notebook.look(it => it.stretch(:up))
-    "shift+down" => notebook.look(it => it.stretch(:down))
+    "up" => editing.look(it => it.select_next(:up))
+    "shift+up" => editing.look(it => it.stretch(:up))
+    "shift+down" => editing.look(it => it.stretch(:down))
     "left" => commands.perform(:fold)
     "right" => commands.perform(:unfold)
     "space" => commands.perform(:tick)
     "backspace" | "delete" => commands.perform(:delete)
-    "escape" => notebook.look(it => it.cursor = :nowhere)
+    "escape" => editing.look(it => it.cursor = :nowhere)
     else => return false
   }
 

@@ -1,5 +1,5 @@
 // Which dialog is open over the outline.
-import ./notebook
+import ./focus
 import ./rules/nesting { Id }
 import ./rules/picking { Purpose }
 
@@ -19,5 +19,5 @@ pub fn open(overlay: Overlay) { @current = overlay }
 
 pub fn close() {
   @current = none
-  notebook.reclaim_focus()
+  focus.reclaim()
 }

@@ -1,5 +1,6 @@
 // Takes rows away. With mirrors about, it's worth saying how far that has reached.
 import widgets/toasts
+import ./editing
 import ./notebook
 import ./rules/editor { Editor, JoinsMirror, Run }
 import ./rules/nesting { Appearance, Id, InsideItself }
@@ -8,14 +9,14 @@ import ./views/words
 
 pub fn delete(run: Run) {
   rows = run.appearances(notebook.outline)
-  notebook.change(it => it.delete(run))
+  editing.change(it => it.delete(run))
   report("Deleted", rows, run.parent)
 }
 
 pub fn ungroup(run: Run) {
   headings = run.headings(notebook.outline)
   if headings.is_empty() { return toasts.show("Nothing to ungroup.") }
-  notebook.change(it => it.ungroup(run))
+  editing.change(it => it.ungroup(run))
   report("Ungrouped", headings, run.parent)
 }
 
@@ -29,12 +30,12 @@ fn report(verb: Str, gone: [Appearance], parent: Place) {
 
 pub fn cut(run: Run) {
   name = words.rows(notebook.outline, run)
-  notebook.change(it => it.cut(run))
+  editing.change(it => it.cut(run))
   toasts.show("Cut {name}{reach_under(run.parent)}.")
 }
 
 pub fn erase_emptied_mirror(place: Place) {
-  notebook.change(it => it.erase_emptied_mirror(place))
+  editing.change(it => it.erase_emptied_mirror(place))
   fate = if notebook.outline.text(place.item()).is_blank() {
     "are blank"
   } else {
@@ -59,7 +60,7 @@ pub fn change_over_blank_row(
   }
 
   counts = emptied.map(item => (item, notebook.atlas.place_count(item)))
-  notebook.change(make)
+  editing.change(make)
 
   for (item, places_before) in counts {
     lost = places_before - notebook.atlas.place_count(item)

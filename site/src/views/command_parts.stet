@@ -1,7 +1,7 @@
 import widgets/menus { MenuItem }
 import widgets/shortcuts { KeyCaps }
 import ../commands { Command }
-import ../notebook
+import ../focus
 
 // Pressing it leaves the focus in the row, so that a phone's keyboard stays up.
 pub view CommandButton(command: Command, children: view()) {
@@ -25,7 +25,7 @@ pub view CommandItem(command: Command) {
     disabled={not commands.is_available(command)}
     on.click={
       commands.perform(command)
-      notebook.reclaim_focus()
+      focus.reclaim()
     }
   >
     {command.label}<span class="end wide-only"><CommandKeys command={command}/></span>

@@ -1,7 +1,9 @@
 // The field in which an item's words are typed, with the keys that depend on where its caret is.
 import page
 import widgets/shortcuts
-import ../keyboard
+import ../editing
+import ../focus
+import ../layout
 import ../notebook
 import ../overlay
 import ../removing
@@ -10,14 +12,14 @@ import ../rules/places { Place }
 
 pub view ItemField(place: Place, ...textarea) {
   <textarea
-    id={notebook.field_id(place)}
+    id={focus.field_id(place)}
     rows="1"
     value={notebook.outline.text(place.item())}
-    on.mousedown={notebook.hold_rows_still()}
+    on.mousedown={layout.hold_rows_still()}
     on.focus={arrive(place)}
     on.blur={leave(place)}
     // The browser has one Undo for all the fields, and it reaches those behind a dialog.
-    on.beforeinput={if keyboard.is_covered() { event.prevent_default() }}
+    on.beforeinput={if focus.has_open_dialog() { event.prevent_default() }}
     on.input={write(place, value, event)}
     on.keydown={
       if press(place, event) {
@@ -30,9 +32,9 @@ pub view ItemField(place: Place, ...textarea) {
 }
 
 fn arrive(place: Place) {
-  if notebook.reclaim_focus.running { return }
+  if focus.reclaim.running { return }
   if notebook.cursor is :typing(current, _) and current == place { return }
-  notebook.track_caret(place, notebook.outline.text(place.item()).size)
+  focus.track_caret(place, notebook.outline.text(place.item()).size)
 }
 
 // The picker that `mirror_shorthand` opens is the one dialog that doesn't end an erasing.
@@ -45,12 +47,12 @@ fn write(place: Place, text: Str, input: TextEvent) {
   caret = input.selection?.1 else text.size
   if text == mirror_shorthand and before.size < text.size {
     row = notebook.now().typed_over(place)
-    notebook.write(place, row.words, it => it.take_back_shorthand(row))
+    editing.write(place, row.words, it => it.take_back_shorthand(row))
     overlay.open(:pick(:mirror_here(row)))
   } else if only_erases(input.input_type, before, text, caret) {
-    notebook.write(place, text, it => it.erase_to(place, text, caret))
+    editing.write(place, text, it => it.erase_to(place, text, caret))
   } else {
-    notebook.write(place, text, it => it.write(place, text, caret))
+    editing.write(place, text, it => it.write(place, text, caret))
   }
 }
 
@@ -68,7 +70,7 @@ fn press(place: Place, key: KeyEvent) -> Bool {
   (start, end) = key.selection else return false
   text: Text = notebook.outline.text(place.item())
   (is_at_start, is_at_end) = (end == 0, start == text.size)
-  notebook.track_caret(place, end)
+  focus.track_caret(place, end)
 
   // A caret that's at the end of one row goes to the end of the next.
   column = if is_at_end and not is_at_start {
@@ -78,18 +80,18 @@ fn press(place: Place, key: KeyEvent) -> Bool {
   }
 
   match shortcuts.keys_of(key) else return false {
-    "enter" | "shift+enter" => notebook.change(it => it.split(place, start, end))
+    "enter" | "shift+enter" => editing.change(it => it.split(place, start, end))
     "backspace" | "delete" if is_emptied_mirror(place) => removing.erase_emptied_mirror(place)
     "backspace" if is_at_start => removing.change_over_blank_row(it => it.erase_backward(place))
     "delete" if is_at_end => removing.change_over_blank_row(it => it.erase_forward(place))
-    "left" if is_at_start => notebook.look(it => it.go_up(place, Int.max_value()))
-    "right" if is_at_end => notebook.look(it => it.go_down(place, 0))
-    "up" if is_at_start or not wraps(place) => notebook.look(it => it.go_up(place, column))
-    "down" if is_at_end or not wraps(place) => notebook.look(it => it.go_down(place, column))
-    "escape" => notebook.look(it => it.select_row(place))
-    "shift+up" if start == 0 => notebook.look(it => it.select_row(place))
-    "shift+down" if end == text.size => notebook.look(it => it.select_row(place))
-    "mod+a" if end - start == text.size => notebook.look(it => it.select_all())
+    "left" if is_at_start => editing.look(it => it.go_up(place, Int.max_value()))
+    "right" if is_at_end => editing.look(it => it.go_down(place, 0))
+    "up" if is_at_start or not wraps(place) => editing.look(it => it.go_up(place, column))
+    "down" if is_at_end or not wraps(place) => editing.look(it => it.go_down(place, column))
+    "escape" => editing.look(it => it.select_row(place))
+    "shift+up" if start == 0 => editing.look(it => it.select_row(place))
+    "shift+down" if end == text.size => editing.look(it => it.select_row(place))
+    "mod+a" if end - start == text.size => editing.look(it => it.select_all())
     else => return false
   }
 
@@ -106,7 +108,7 @@ fn is_emptied_mirror(place: Place) -> Bool {
 // In a row that wraps, the arrows go through its lines before they leave it. A bullet is one line
 // high, whatever size the text is.
 fn wraps(place: Place) -> Bool {
-  field = page.rect(page.id_selector(notebook.field_id(place))) else return false
+  field = page.rect(page.id_selector(focus.field_id(place))) else return false
   bullet = page.rect(".bullet") else return false
   place != notebook.zoom and field.height > bullet.height * 1.5
 }

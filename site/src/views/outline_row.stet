@@ -1,5 +1,6 @@
 import icons { Icon }
 import ../commands
+import ../editing
 import ../notebook
 import ../overlay
 import ../rules/outline { Content }
@@ -49,7 +50,7 @@ pub view OutlineRow(row: Row) {
     on.mousedown={
       if event.shift and notebook.cursor.place() != row.place {
         event.prevent_default()
-        notebook.look(it => it.select_to(row.place))
+        editing.look(it => it.select_to(row.place))
       }
     }
   >
@@ -63,7 +64,7 @@ pub view OutlineRow(row: Row) {
         aria-label="Done: {@name}"
         checked={@mark == :done}
         on.mousedown.prevent={}
-        on.change={notebook.change(
+        on.change={editing.change(
           it => it.tick(it.run_between(row.place, row.place)),
           moves_focus: false,
         )}
@@ -101,7 +102,7 @@ view Bullet(row: Row, name: Str) {
     class="plain bullet"
     tabindex="-1"
     aria-label="Zoom into {name}"
-    on.click={notebook.look(it => it.zoom_in(row.place))}
+    on.click={editing.look(it => it.zoom_in(row.place))}
     on.pointerdown={row_drag.drag.begin(row.place, event.handle)}
     on.touchmove={if row_drag.drag.is_lifted { event.prevent_default() }}
     on.contextmenu.prevent={if not row_drag.drag.is_pressed { row_menu.open(row.place, event) }}
@@ -116,7 +117,7 @@ view FoldButton(row: Row, name: Str) {
     tabindex="-1"
     aria-label={if @is_open { "Fold {name}" } else { "Unfold {name}" }}
     on.mousedown.prevent={}
-    on.click={notebook.look(it => it.set_folded(row.place, @is_open), moves_focus: false)}
+    on.click={editing.look(it => it.set_folded(row.place, @is_open), moves_focus: false)}
   >
     <Icon name={icons.chevron_right}/>
   </button>

@@ -2,6 +2,8 @@
 import browser
 import page { Window }
 import extra/sortable/dragging
+import ../editing
+import ../layout
 import ../notebook
 import ../rules/editor { Gap, Run, Side }
 import ../rules/places { Place }
@@ -38,7 +40,7 @@ pub live would_loop =
 
 // A row that has been hidden meanwhile is as good as gone.
 fn exists(row: Place) -> Bool {
-  row.surviving(notebook.outline.nesting) == row and not notebook.veil.covers(notebook.zoom, row)
+  row.surviving(notebook.outline.nesting) == row and not layout.veil.covers(notebook.zoom, row)
 }
 
 pub fn note_alt(is_down: Bool) { @is_mirroring = is_down }
@@ -79,7 +81,7 @@ fn target_at(point: dragging.Point) -> Target? {
 fn put_down() {
   if @run is some(run) and @gap is some(gap) {
     (rows, to, mirrors) = (copy run, copy gap, @is_mirroring)
-    notebook.change(it => if mirrors { it.mirror(rows, to) } else { it.move(rows, to) })
+    editing.change(it => if mirrors { it.mirror(rows, to) } else { it.move(rows, to) })
   }
 
   let_go()

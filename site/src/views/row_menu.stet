@@ -2,7 +2,8 @@
 import widgets/floating { Anchor }
 import widgets/menus { ContextMenu }
 import ../commands { Command }
-import ../notebook
+import ../editing
+import ../focus
 import ../rules/places { Place }
 import ./command_parts { CommandItem }
 
@@ -22,8 +23,8 @@ pub action open(place: Place, event: PointerEvent) {
 
   // The cursor takes the focus first, so that the menu gives it back there. A caret that's in this
   // row stays, as it would for a command's key.
-  notebook.look_up_caret()
-  notebook.look(it => {
+  focus.look_up_caret()
+  editing.look(it => {
     if it.cursor is not :typing(_, _) or it.cursor.place() != place { it.select(it.run_at(place)) }
   })
 

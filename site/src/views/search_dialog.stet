@@ -1,5 +1,7 @@
 import widgets/combobox { Combobox }
 import widgets/dialog { Dialog }
+import ../editing
+import ../layout
 import ../notebook
 import ../overlay
 import ../rules/places { Place }
@@ -15,10 +17,7 @@ pub view SearchDialog() {
   live items = if search.is_blank(@query) {
     []
   } else {
-    search.finished_last(
-      search.matches(notebook.outline, notebook.atlas, @query),
-      notebook.finished,
-    )
+    search.finished_last(search.matches(notebook.outline, notebook.atlas, @query), layout.finished)
   }
 
   live paths = search.paths(notebook.atlas, @items, @limit)
@@ -26,7 +25,7 @@ pub view SearchDialog() {
 
   fn go_to(place: Place) {
     overlay.close()
-    notebook.look(it => it.go_to(place))
+    editing.look(it => it.go_to(place))
   }
 
   <Dialog class="finder" aria-label="Search" on.close={overlay.close()}>

@@ -1,6 +1,8 @@
 // The branch that's zoomed into: the way to it, its title, and then its rows.
 import icons { Icon }
 import ../commands { Command }
+import ../editing
+import ../layout
 import ../notebook
 import ../rules/rows { most_rows }
 import ../rules/tally
@@ -15,14 +17,14 @@ pub view Sheet() {
     <Breadcrumbs/>
     <Heading/>
     <ul id="rows" aria-label="Outline" tabindex="0">
-      for row in notebook.shown_rows row_height 30 { <OutlineRow row={row}/> }
+      for row in layout.drawn_rows row_height 30 { <OutlineRow row={row}/> }
     </ul>
-    if notebook.shown_rows.size == most_rows {
+    if layout.drawn_rows.size == most_rows {
       <p class="alert">
         "Only the first {most_rows.with_commas()} rows are shown. Fold or zoom in to see the rest."
       </p>
     }
-    <button class="plain add" on.click={notebook.change(it => it.add_last_row())}>
+    <button class="plain add" on.click={editing.change(it => it.add_last_row())}>
       <Icon name={icons.plus}/>
       if notebook.outline.children(notebook.zoom.item()).is_empty() {
         "Nothing here yet. Add the first bullet"
@@ -62,7 +64,7 @@ view Breadcrumbs() {
   <nav aria-label="Zoom out">
     for depth in 0..notebook.zoom.depth() {
       name = words.title(notebook.outline, notebook.zoom.ancestor(depth).item())
-      <button class="plain" on.click={notebook.look(it => it.zoom_out(depth))}>
+      <button class="plain" on.click={editing.look(it => it.zoom_out(depth))}>
         {words.shortened(name, 36)}
       </button>
       <Icon name={icons.chevron_right}/>
@@ -104,7 +106,7 @@ view Heading() {
 view HidingSwitch() {
   live nesting = notebook.outline.nesting
   live hidden = @nesting.children(notebook.zoom.item()).size
-    - notebook.veil.showing_under(@nesting, notebook.zoom).size
+    - layout.veil.showing_under(@nesting, notebook.zoom).size
 
   <div class="hiding">
     <button
@@ -112,7 +114,7 @@ view HidingSwitch() {
       class.primary={notebook.hides_done}
       aria-pressed={notebook.hides_done}
       on.mousedown.prevent={}
-      on.click={notebook.toggle_hiding(moves_focus: false)}
+      on.click={editing.toggle_hiding(moves_focus: false)}
     >
       <Icon name={if notebook.hides_done { icons.eye_off } else { icons.eye }}/>
       {Command.hide_done.label}

@@ -1,4 +1,5 @@
 import ../commands { Command }
+import ../focus
 import ../notebook
 import ../rules/nesting { Id }
 import ./command_parts { CommandKeys }
@@ -25,7 +26,7 @@ pub view SidePanel() {
           class="plain"
           on.mousedown.prevent={}
           on.click={
-            notebook.drop_unseen_caret()
+            focus.drop_unseen_caret()
             commands.perform(command)
           }
         >

@@ -1,4 +1,5 @@
 import widgets/dialog
+import ../editing
 import ../notebook
 import ../overlay
 import ../rules/nesting { Id }
@@ -23,7 +24,7 @@ pub view Whereabouts(item: Id) {
         aria-current={if place == notebook.cursor.place() { "location" }}
         on.click={
           overlay.close()
-          notebook.look(it => it.go_to(place))
+          editing.look(it => it.go_to(place))
         }
       >
         <Trail to={place}/>
