@@ -8,11 +8,14 @@ import ./address
 import ./clicks
 import ./clipboard
 import ./commands
+import ./editing
 import ./focus
 import ./keyboard
+import ./notebook
 import ./overlay
 import ./rules/editor { Editor }
 import ./rules/nesting { Nesting }
+import ./saving
 import ./views/help_dialog { HelpDialog }
 import ./views/pick_dialog { PickDialog }
 import ./views/row_drag { DragLabel }
@@ -34,6 +37,10 @@ claim never uses Editor.cut except [Editor.delete, clipboard.copy_rows]
 
 // Nor can it bring text in except by these, which warn of what was dropped.
 claim never uses Editor.paste except [clipboard.paste, clipboard.add_at_end]
+
+// An edit reaches the notebook only by way of the function that saves it.
+claim never uses notebook.adopt except [editing.adopt, notebook.start_from]
+claim never uses notebook.start_from except [saving.load, saving.take_outside_change]
 
 view Page() {
   <div

@@ -1,5 +1,5 @@
 // The ways for a key, a click or a command to change the notebook. Each makes the change, and then
-// sees to Undo and the focus.
+// sees to Undo, saving and the focus.
 import widgets/toasts
 import ./focus
 import ./layout
@@ -8,6 +8,7 @@ import ./overlay
 import ./rules/editor { Editor, JoinsMirror }
 import ./rules/nesting { InsideItself }
 import ./rules/places { Place }
+import ./saving
 
 const warning_time = 4s
 
@@ -58,7 +59,7 @@ fn keep_aim(edit next: Editor) {
 
 pub fn toggle_hiding(moves_focus: Bool = true) {
   look(it => it.hides_done = not it.hides_done, moves_focus: moves_focus)
-  if not notebook.save_hiding() {
+  if not saving.save_switch() {
     warn("This browser wouldn’t save that choice, so it lasts only until you leave the page.")
   }
 }
@@ -68,7 +69,7 @@ pub fn write(place: Place, text: Str, make: fn(edit Editor)) {
   notebook.record_typing(place)
   var next = notebook.now()
   make(edit next)
-  notebook.adopt(next)
+  adopt(next)
 
   // The browser has the caret in the right place, unless the text isn't what was typed.
   if notebook.outline.text(place.item()) != text { focus.go_to_cursor() }
@@ -86,11 +87,15 @@ fn show(take next: Editor, moves_focus: Bool = true) {
   zoom_before = copy notebook.zoom
   next.fill_selection()
   notebook.end_typing()
-  notebook.adopt(next)
+  adopt(next)
   if moves_focus {
     zoom_if_cut_off(zoom_before)
     focus.go_to_cursor()
   }
+}
+
+fn adopt(next: Editor) {
+  if notebook.adopt(next) { saving.save() }
 }
 
 // A row that's past the last one to be laid out can only be shown from closer up.

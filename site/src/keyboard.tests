@@ -1,5 +1,5 @@
 import test_tabs { css, open_tab, role, wait }
-import ./driving { field, shown, top_count, type_command, type_here, words_at_caret }
+import ./driving { field, press_all, shown, top_count, type_command, type_here, words_at_caret }
 
 with test_tabs
 
@@ -68,6 +68,19 @@ test "Undo takes back a burst of typing at once, and ignores a key that did noth
   expect shown(tab)[1..3] == ["one", ""] and words_at_caret(tab) == ""
   tab.press("ctrl+shift+z")
   expect shown(tab)[1..3] == ["one", "two"]
+}
+
+test "Undo goes back 200 steps and no further, and Ctrl Y redoes one" {
+  set_time_limit(180s)
+  tab = open_tab("/")
+  tab.focus(field([1, 8]))
+  press_all(tab, "ctrl+enter ".repeat(201) + "ctrl+z ".repeat(199))
+  expect tab.is_enabled("Undo")
+  tab.press("ctrl+z")
+  box = "Done: Write the “About us” page"
+  expect tab.is_checked(box) and top_count(tab) == "5 open" and tab.is_disabled("Undo")
+  tab.press("ctrl+y")
+  expect not tab.is_checked(box) and top_count(tab) == "6 open"
 }
 
 test "each appearance folds by itself, and keeps its count" {

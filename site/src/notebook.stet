@@ -1,55 +1,27 @@
 // The page's state, and its history for Undo. editing.stet has the ways to change it.
 import page { Window }
-import router
-import storage
 import extra/undo { History }
-import ./last_cut
-import ./overlay
 import ./rules/atlas { Atlas }
 import ./rules/editor { Cursor, Editor, Erasing }
 import ./rules/nesting { Id }
 import ./rules/outline { Outline }
 import ./rules/parents
 import ./rules/places { Place }
-import ./rules/sample
-import ./rules/saved { Saved }
-import ./views/row_menu
 
-const storage_key = "outline"
-const switch_key = "hide_done"
 pub const most_undo_steps = 200
 
 // Typing in one row is a single step for Undo, until a pause of this long.
 const typing_pause = 2s
 
-// The area `:unsent` is the one that outlasts a browser's crash.
-pub live slot = storage.slot(
-  storage_key,
-  Saved.of(sample.bakery()),
-  from_text: saved.read,
-  area: :unsent,
-  shows_notice: false,
-  on.outside_change: take_outside_change(),
-)
-
-pub var outline = saved_outline()
+// saving.stet opens the saved notes here, before anything is drawn.
+pub var outline = Outline()
 pub var zoom = Place {}
 pub var cursor = Cursor.nowhere
 var erasings = Map<Id, Erasing>()
+pub var hides_done = false
+
 pub var history = History<Editor>.new(max_steps: most_undo_steps)
 var last_typed: (Place, Moment)? = none
-
-// It's read just once, and not through a slot, since each open tab keeps its own.
-pub var hides_done = Storage.get(:local, switch_key) == "on"
-
-// The saved text that this tab's outline grew from.
-var last_stored = stored_text()
-
-// Why this tab's notes may be the only copy. Once the storage has been `cleared`, its next change
-// saves them. If it's `behind`, it can't save them, since that would overwrite another tab's.
-pub type Unsaved = cleared | behind
-
-pub var unsaved: Unsaved? = none
 
 pub live atlas = Atlas(@outline.nesting)
 pub live first_parents = parents.first_two(@outline.nesting)
@@ -65,13 +37,10 @@ pub fn now() -> Editor {
 }
 
 // Writing the outline, the zoom or the switch lays all the rows out again, so none is written
-// needlessly.
-pub fn adopt(next: Editor) {
-  if not next.outline.same_as(@outline) {
-    @outline = next.outline
-    save()
-  }
-
+// needlessly. Returns whether the outline changed.
+pub fn adopt(next: Editor) -> Bool {
+  has_changed = not next.outline.same_as(@outline)
+  if has_changed { @outline = next.outline }
   if next.zoom != @zoom {
     @zoom = next.zoom
     Window.scroll("html", 0, 0)
@@ -83,6 +52,18 @@ pub fn adopt(next: Editor) {
   for item, _ in next.erasings {
     if item != next.cursor.typed_item() { leave(item) }
   }
+
+  has_changed
+}
+
+// Takes notes that weren't made in this tab, with nothing to undo.
+pub fn start_from(take next: Editor) {
+  // Its next id counts too, even if it reads the same.
+  @outline = next.outline
+  @history.clear()
+  end_typing()
+  next.fill_selection()
+  _ = adopt(next)
 }
 
 pub fn set_cursor(cursor: Cursor) { @cursor = cursor }
@@ -126,66 +107,4 @@ fn brought_up_to_date(take version: Editor) -> Editor {
   version.outline.skip_ids_of(@outline)
   version.hides_done = @hides_done
   version
-}
-
-// Returns false if the browser refuses.
-pub fn save_hiding() -> Bool {
-  Storage.set(:local, switch_key, if @hides_done { "on" } else { "off" })
-}
-
-// A tab doesn't hear the others while it's frozen, or after a save of its own has failed.
-fn save() {
-  is_behind = stored_text() is some(text) and text != @last_stored and saved.read(text) is not none
-  @unsaved = if is_behind { :behind } else { none }
-  if is_behind { return }
-  @slot.set(Saved.of(@outline))
-  @last_stored = stored_text()
-}
-
-fn stored_text() -> Text? { Storage.get(:unsent, storage_key) }
-
-task guard_unsaved_changes {
-  run while @slot.has_failed or @unsaved is not none
-
-  await router.ask_before_leaving("Leave without saving your changes?")
-}
-
-fn saved_outline() -> Outline {
-  @slot.value.outline() else panic("the slot only takes what `saved.read` has checked")
-}
-
-// The history and the erased words go, or bringing them back would overwrite the other tab's work.
-fn take_outside_change() {
-  stored = stored_text() else return keep_after_clearing()
-  if @unsaved is not none {
-    @unsaved = :behind
-    return
-  }
-
-  @last_stored = stored
-
-  var next = Editor { ..now(), outline: saved_outline(), erasings: Map() }
-  next.settle()
-  if overlay.is_aimed() or row_menu.is_open { next.keep_aim(now()) }
-  @outline = next.outline
-  @history.clear()
-  last_cut.forget()
-  next.fill_selection()
-  end_typing()
-  adopt(next)
-}
-
-// Whoever cleared the storage may have meant to, so nothing is written until the next change.
-fn keep_after_clearing() {
-  @last_stored = none
-  is_sample = Saved.of(@outline).items == Saved.of(sample.bakery()).items
-  @unsaved = if is_sample { none } else { :cleared }
-}
-
-// A tab that's in the background may be frozen, and not hear of a clearing.
-task look_for_clearing {
-  loop {
-    await Window.wait_for(["visibilitychange", "pageshow", "focus"])
-    if @last_stored is not none and stored_text() is none { keep_after_clearing() }
-  }
 }

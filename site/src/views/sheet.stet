@@ -6,6 +6,7 @@ import ../layout
 import ../notebook
 import ../rules/rows { most_rows }
 import ../rules/tally
+import ../saving
 import ./item_field { ItemField }
 import ./outline_row { OutlineRow }
 import ./tally_badge { TallyBadge }
@@ -41,19 +42,19 @@ pub view Sheet() {
 }
 
 view StorageTrouble() {
-  if notebook.unsaved == :behind {
+  if saving.unsaved == :behind {
     <p class="alert danger" role="alert">
       "Another tab has changed your notes, so this one isn’t saving. Copy what you need from here, and then reload."
     </p>
-  } else if notebook.slot.has_failed {
+  } else if saving.slot.has_failed {
     <p class="alert danger" role="alert">
       "This browser isn’t saving your changes. Copy your notes out as text before you leave."
     </p>
-  } else if notebook.unsaved == :cleared {
+  } else if saving.unsaved == :cleared {
     <p class="alert danger" role="alert">
       "This browser’s storage was cleared, so these notes are no longer saved. Your next change here will save them all again."
     </p>
-  } else if notebook.slot.is_unreadable {
+  } else if saving.slot.is_unreadable {
     <p class="alert warning" role="alert">
       "Your saved notes couldn’t be read. If you edit what’s shown here, they’ll be set aside in this browser’s storage as “outline.unread”."
     </p>

@@ -1,5 +1,6 @@
+// Reloads, other tabs, and storage that's full, damaged or cleared.
 import test_tabs { BrowserTab, css, open_tab, wait }
-import ./driving { field, press_all, shown, top_count }
+import ./driving { field, shown, top_count }
 
 with test_tabs
 
@@ -253,17 +254,4 @@ test "a clearing is noticed after damage, or by a tab that was frozen" {
   }
 
   expect shown(tab).has("Later") and tab.has_text(css(".alert"), "no longer saved")
-}
-
-test "Undo goes back 200 steps and no further, and Ctrl Y redoes one" {
-  set_time_limit(180s)
-  tab = open_tab("/")
-  tab.focus(field([1, 8]))
-  press_all(tab, "ctrl+enter ".repeat(201) + "ctrl+z ".repeat(199))
-  expect tab.is_enabled("Undo")
-  tab.press("ctrl+z")
-  box = "Done: Write the “About us” page"
-  expect tab.is_checked(box) and top_count(tab) == "5 open" and tab.is_disabled("Undo")
-  tab.press("ctrl+y")
-  expect not tab.is_checked(box) and top_count(tab) == "6 open"
 }
