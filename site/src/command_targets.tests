@@ -3,7 +3,8 @@ import json
 import random
 import test_tabs { BrowserTab, css, open_tab, role, wait }
 import ./driving {
-  Dialog, as_text, field, open_dialog, open_with, pick, press_all, shown, top_count, type_command,
+  Dialog, as_text, field, open_dialog, open_on_touch_screen, open_with, pick, press_all, shown,
+  top_count, type_command,
 }
 import ./rules/nesting { Appearance, Id, root }
 import ./rules/outline { Content, Outline }
@@ -99,6 +100,35 @@ test "once a click on the page has taken the caret away, the commands offer noth
   }
 
   expect tab.count(role(:option), showing: "Delete from here") == Int(has_caret)
+}
+
+test "after a click on the page, only a way that can't reach a row's commands brings the caret back" {
+  (way, comes_back) = each(("key", true), ("top bar", true), ("menu", false), ("side panel", false))
+  tab = open_tab("/")
+  tab.click(field([13]))
+  tab.click(css("h1"))
+  match way {
+    "key" => tab.press("ctrl+/")
+    "top bar" => tab.click("Search")
+    "menu" => {
+      tab.click("More")
+      tab.click(role(:menuitem, "Keys and help"))
+    }
+    else => tab.click(css("aside button", showing: "Keys and help"))
+  }
+
+  expect tab.count(css("dialog[open]")) == 1
+  tab.press("escape")
+  expect tab.is_focused(field([13])) == comes_back
+}
+
+test "a phone's bar still acts on the row after a tap on the page" {
+  tab = open_on_touch_screen()
+  tab.tap(field([1, 8]))
+  tab.tap(css("h1"))
+  expect tab.count(css("textarea:focus")) == 0
+  tab.tap("Indent")
+  expect tab.is_focused(field([1, 3, 8]))
 }
 
 // The van is in a row or is the title, and `none` stands for typing "((" over it.
