@@ -5,6 +5,7 @@ import widgets/shortcuts
 import widgets/toasts
 import widgets/tooltips
 import ./address
+import ./aim
 import ./clicks
 import ./clipboard
 import ./commands
@@ -42,6 +43,9 @@ claim never uses Editor.paste except [clipboard.paste, clipboard.add_at_end]
 claim never uses notebook.adopt except [editing.adopt, notebook.start_from]
 claim never uses notebook.start_from except [saving.load, saving.take_outside_change]
 
+// No dialog closes without bringing the focus back to the cursor.
+claim never uses overlay.close except [aim.close_dialog]
+
 view Page() {
   <div
     on.mount={clicks.watch(element)}
@@ -72,8 +76,8 @@ view OpenDialog() {
     some(:help) => <HelpDialog/>
     some(:palette) => <shortcuts.Palette
       commands={commands.in_palette}
-      on.run={commands.perform(value)}
-      on.close={overlay.close()}
+      on.run={commands.perform(value, :palette)}
+      on.close={aim.close_dialog()}
     />
     some(:whereabouts(item)) => <WhereaboutsDialog item={item}/>
     none => {}

@@ -2,9 +2,9 @@
 import widgets/dialog
 import widgets/shortcuts
 import widgets/toasts
+import ./aim { Way }
 import ./clipboard
 import ./editing
-import ./focus
 import ./notebook
 import ./overlay
 import ./removing
@@ -58,8 +58,11 @@ pub fn is_available(command: Command) -> Bool {
   }
 }
 
-pub fn perform(command: Command) {
-  focus.look_up_caret()
+pub fn perform(command: Command, way: Way) {
+  aim.run_command(way, command == :palette, () => carry_out(command))
+}
+
+fn carry_out(command: Command) {
   match command {
     :zoom_out => editing.look(it => it.zoom_out(it.zoom.depth() - 1))
     :fold_all => editing.look(it => it.set_all_folded(true))
@@ -74,14 +77,14 @@ pub fn perform(command: Command) {
     :undo => editing.undo_step()
     :redo => editing.redo_step()
     else => if copy @rows is some(run) {
-      perform_on(run, command)
+      carry_out_on(run, command)
     } else {
       toasts.show("Choose a bullet first.")
     }
   }
 }
 
-fn perform_on(run: Run, command: Command) {
+fn carry_out_on(run: Run, command: Command) {
   match command {
     :mirror_to => overlay.open(:pick(:mirror_to))
     :move_to => overlay.open(:pick(:move_to))
@@ -112,5 +115,5 @@ action start_empty() {
     accept: "Delete everything",
     is_destructive: true,
   )
-  if is_sure { editing.change(it => it.delete_everything()) } else { focus.reclaim() }
+  if is_sure { editing.change(it => it.delete_everything()) } else { aim.close_dialog() }
 }

@@ -1,10 +1,10 @@
 // The ways for a key, a click or a command to change the notebook. Each makes the change, and then
 // sees to Undo, saving and the focus.
 import widgets/toasts
+import ./aim
 import ./focus
 import ./layout
 import ./notebook
-import ./overlay
 import ./rules/editor { Editor, JoinsMirror }
 import ./rules/nesting { InsideItself }
 import ./rules/places { Place }
@@ -31,7 +31,7 @@ pub fn change(
   }
 
   if not next.outline.same_as(notebook.outline) { notebook.record_step() }
-  keep_aim(edit next)
+  aim.hold(edit next, :this_tab)
   show(next, moves_focus: moves_focus)
   true
 }
@@ -48,13 +48,8 @@ action warn(reason: Text) {
 pub fn look(make: fn(edit Editor), moves_focus: Bool = true) {
   var next = notebook.now()
   make(edit next)
-  keep_aim(edit next)
+  aim.hold(edit next, :this_tab)
   show(next, moves_focus: moves_focus)
-}
-
-// Back, or a cut that's finishing, can move the cursor while a dialog is open.
-fn keep_aim(edit next: Editor) {
-  if overlay.is_aimed() { next.keep_aim(notebook.now()) }
 }
 
 pub fn toggle_hiding(moves_focus: Bool = true) {

@@ -41,19 +41,3 @@ pub fn look_up_caret() {
   field = document.get_element_by_id(field_id(place))?.as<HTMLTextAreaElement>() else return
   track_caret(place, String.slice(field.value, 0, field.selection_end).size)
 }
-
-// The cursor outlasts a click on the bare page, but nothing then marks its row.
-pub fn drop_unseen_caret() {
-  if notebook.cursor is :typing(place, _) and not is_in(place) { notebook.set_cursor(:nowhere) }
-}
-
-// As a dialog or a menu goes, it gives the focus back to wherever that was. That may be a button,
-// or a row that the cursor has since left, so the cursor doesn't follow the focus while this runs.
-pub action reclaim() {
-  restart if running
-
-  await next_draw()
-
-  // If the focus is right already, any selected words and the scrolling stay as they are.
-  if not has_open_dialog() and not is_at_cursor() { go_to_cursor() }
-}

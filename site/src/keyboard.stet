@@ -21,8 +21,7 @@ fn press_command(keys: Str, has_rows: Bool) -> Bool {
 
   // With no row to act on, Tab moves the focus as usual.
   if command.needs_rows and not (has_rows and commands.is_available(command)) { return false }
-  if command == :palette { focus.drop_unseen_caret() }
-  commands.perform(command)
+  commands.perform(command, :key)
   true
 }
 
@@ -36,10 +35,10 @@ fn press_on_rows(keys: Str) -> Bool {
     "up" => editing.look(it => it.select_next(:up))
     "shift+up" => editing.look(it => it.stretch(:up))
     "shift+down" => editing.look(it => it.stretch(:down))
-    "left" => commands.perform(:fold)
-    "right" => commands.perform(:unfold)
-    "space" => commands.perform(:tick)
-    "backspace" | "delete" => commands.perform(:delete)
+    "left" => commands.perform(:fold, :key)
+    "right" => commands.perform(:unfold, :key)
+    "space" => commands.perform(:tick, :key)
+    "backspace" | "delete" => commands.perform(:delete, :key)
     "escape" => editing.look(it => it.cursor = :nowhere)
     else => return false
   }

@@ -1,5 +1,5 @@
-// Which dialog is open over the outline.
-import ./focus
+// Which dialog or menu is open over the outline.
+import widgets/floating { Anchor }
 import ./rules/nesting { Id }
 import ./rules/picking { Purpose }
 
@@ -7,17 +7,18 @@ pub type Overlay = search | pick(Purpose) | text | palette | help | whereabouts(
 
 pub var current: Overlay? = none
 
+// Where a row's menu is, if it's open.
+pub var row_menu: Anchor? = none
+pub live has_row_menu = @row_menu is not none
+
 // The item whose row the picker was opened for, by typing over its words.
 pub fn typed_over_item() -> Id? {
   if @current is some(:pick(purpose)) { purpose.typed_over_item() } else { none }
 }
 
-// Whether what's chosen in the dialog will act on the rows at the cursor.
-pub fn is_aimed() -> Bool { @current is some(:palette | :pick(_)) }
-
 pub fn open(overlay: Overlay) { @current = overlay }
 
-pub fn close() {
-  @current = none
-  focus.reclaim()
-}
+// A dialog calls `aim.close_dialog`, which sees to the focus too.
+pub fn close() { @current = none }
+
+pub fn set_row_menu(anchor: Anchor?) { @row_menu = anchor }

@@ -3,14 +3,13 @@
 import page { Window }
 import router
 import storage
+import ./aim
 import ./last_cut
 import ./notebook
-import ./overlay
 import ./rules/editor { Editor }
 import ./rules/outline { Outline }
 import ./rules/sample
 import ./rules/saved { Saved }
-import ./views/row_menu
 
 const storage_key = "outline"
 const switch_key = "hide_done"
@@ -78,7 +77,7 @@ fn take_outside_change() {
 
   var next = Editor { ..notebook.now(), outline: saved_outline(), erasings: Map() }
   next.settle()
-  if overlay.is_aimed() or row_menu.is_open { next.keep_aim(notebook.now()) }
+  aim.hold(edit next, :other_tab)
   last_cut.forget()
   notebook.start_from(next)
 }

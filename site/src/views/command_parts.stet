@@ -1,7 +1,6 @@
 import widgets/menus { MenuItem }
 import widgets/shortcuts { KeyCaps }
 import ../commands { Command }
-import ../focus
 
 // Pressing it leaves the focus in the row, so that a phone's keyboard stays up.
 pub view CommandButton(command: Command, children: view()) {
@@ -11,7 +10,7 @@ pub view CommandButton(command: Command, children: view()) {
     data-tip={command.label}
     disabled={not commands.is_available(command)}
     on.mousedown.prevent={}
-    on.click={commands.perform(command)}
+    on.click={commands.perform(command, :bar)}
   >
     children()
   </button>
@@ -23,10 +22,7 @@ pub view CommandItem(command: Command) {
   <MenuItem
     aria-label={command.label}
     disabled={not commands.is_available(command)}
-    on.click={
-      commands.perform(command)
-      focus.reclaim()
-    }
+    on.click={commands.perform(command, :menu)}
   >
     {command.label}<span class="end wide-only"><CommandKeys command={command}/></span>
   </MenuItem>

@@ -1,7 +1,7 @@
 import widgets/dialog { Dialog }
 import widgets/shortcuts { Keys }
+import ../aim
 import ../commands { Command }
-import ../overlay
 
 // The keys that aren't commands, since what they do depends on the caret or the selection.
 const other_keys = [
@@ -18,9 +18,10 @@ fn hint(label: Str, keys: Keys) -> shortcuts.Command<Text> {
 pub view HelpDialog() {
   keyed = Command.all.filter(command => not command.keys.is_empty())
 
-  <Dialog class="help" aria-label="Keys and help" on.close={overlay.close()}>
+  <Dialog class="help" aria-label="Keys and help" on.close={aim.close_dialog()}>
     <header class="row">
-      <h2>"Keys and help"</h2><button class="ghost end" on.click={overlay.close()}>"Close"</button>
+      <h2>"Keys and help"</h2>
+      <button class="ghost end" on.click={aim.close_dialog()}>"Close"</button>
     </header>
     <p>
       "A diamond marks a mirror: one branch that appears in several places. None of them is the original. Edit any and they all change, or delete one and the rest stay."

@@ -1,6 +1,7 @@
 // The field in which an item's words are typed, with the keys that depend on where its caret is.
 import page
 import widgets/shortcuts
+import ../aim
 import ../editing
 import ../focus
 import ../layout
@@ -16,7 +17,7 @@ pub view ItemField(place: Place, ...textarea) {
     rows="1"
     value={notebook.outline.text(place.item())}
     on.mousedown={layout.hold_rows_still()}
-    on.focus={arrive(place)}
+    on.focus={aim.follow_focus(place)}
     on.blur={leave(place)}
     // The browser has one Undo for all the fields, and it reaches those behind a dialog.
     on.beforeinput={if focus.has_open_dialog() { event.prevent_default() }}
@@ -29,12 +30,6 @@ pub view ItemField(place: Place, ...textarea) {
     }
     ...
   ></textarea>
-}
-
-fn arrive(place: Place) {
-  if focus.reclaim.running { return }
-  if notebook.cursor is :typing(current, _) and current == place { return }
-  focus.track_caret(place, notebook.outline.text(place.item()).size)
 }
 
 // The picker that `mirror_shorthand` opens is the one dialog that doesn't end an erasing.

@@ -31,7 +31,7 @@ pub view OutlineRow(row: Row) {
   // Whether the cursor is on this item in some other place.
   live is_echo =
     notebook.cursor.place() is some(place) and place.item() == @item and place != row.place
-  live is_selected = (notebook.cursor is :selecting(_, _, _) or row_menu.is_open)
+  live is_selected = (notebook.cursor is :selecting(_, _, _) or overlay.has_row_menu)
     and commands.rows is some(run)
     and run.covers(notebook.outline, row.place)
 

@@ -1,8 +1,8 @@
 import widgets/combobox { Combobox }
 import widgets/dialog { Dialog }
+import ../aim
 import ../commands
 import ../notebook
-import ../overlay
 import ../removing
 import ../rules/picking { Choice, Purpose }
 import ./labels { ItemLabel, Trail }
@@ -22,14 +22,14 @@ pub view PickDialog(purpose: Purpose) {
   }
 
   fn pick(choice: Choice) {
-    overlay.close()
+    aim.close_dialog()
     removing.change_over_blank_row(
       it => picking.apply(edit it, purpose, choice.item),
       typed_over: purpose.typed_over_item(),
     )
   }
 
-  <Dialog class="finder" aria-label={@title} on.close={overlay.close()}>
+  <Dialog class="finder" aria-label={@title} on.close={aim.close_dialog()}>
     <h2>{@title}</h2>
     <Combobox
       aria-label="Find a bullet"

@@ -1,9 +1,9 @@
 // The menu of a row's commands, which all the rows share.
-import widgets/floating { Anchor }
 import widgets/menus { ContextMenu }
 import ../commands { Command }
 import ../editing
 import ../focus
+import ../overlay
 import ../rules/places { Place }
 import ./command_parts { CommandItem }
 
@@ -13,10 +13,6 @@ pub const groups: List<List<Command>> = [
   [:indent, :outdent, :move_up, :move_down, :ungroup],
   [:copy_rows, :cut_rows, :delete],
 ]
-
-var anchor: Anchor? = none
-
-pub live is_open = @anchor is not none
 
 pub action open(place: Place, event: PointerEvent) {
   restart if running
@@ -29,12 +25,12 @@ pub action open(place: Place, event: PointerEvent) {
   })
 
   await next_draw()
-  @anchor = :point(event.client_x, event.client_y)
+  overlay.set_row_menu(:point(event.client_x, event.client_y))
 }
 
 pub view RowMenu() {
-  if @anchor is some(anchor) {
-    <ContextMenu anchor={anchor} popup_label="Bullet" on.close={@anchor = none}>
+  if overlay.row_menu is some(anchor) {
+    <ContextMenu anchor={anchor} popup_label="Bullet" on.close={overlay.set_row_menu(none)}>
       for number, group in groups key number {
         if number > 0 { <hr/> }
         for command in group { <CommandItem command={command}/> }

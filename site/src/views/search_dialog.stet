@@ -1,9 +1,9 @@
 import widgets/combobox { Combobox }
 import widgets/dialog { Dialog }
+import ../aim
 import ../editing
 import ../layout
 import ../notebook
-import ../overlay
 import ../rules/places { Place }
 import ../rules/search
 import ./labels { ItemLabel, Trail }
@@ -24,11 +24,11 @@ pub view SearchDialog() {
   live total = @items.sum(item => notebook.atlas.place_count(item))
 
   fn go_to(place: Place) {
-    overlay.close()
+    aim.close_dialog()
     editing.look(it => it.go_to(place))
   }
 
-  <Dialog class="finder" aria-label="Search" on.close={overlay.close()}>
+  <Dialog class="finder" aria-label="Search" on.close={aim.close_dialog()}>
     <Combobox
       aria-label="Search for"
       placeholder="Search all notes"

@@ -1,5 +1,4 @@
 import ../commands { Command }
-import ../focus
 import ../notebook
 import ../rules/nesting { Id }
 import ./command_parts { CommandKeys }
@@ -25,10 +24,7 @@ pub view SidePanel() {
         <button
           class="plain"
           on.mousedown.prevent={}
-          on.click={
-            focus.drop_unseen_caret()
-            commands.perform(command)
-          }
+          on.click={commands.perform(command, :side_panel)}
         >
           {command.label}<CommandKeys command={command}/>
         </button>

@@ -3,9 +3,9 @@ import icons { Icon }
 import uploads { FileButton }
 import widgets/dialog { Dialog }
 import widgets/toasts
+import ../aim
 import ../clipboard
 import ../notebook
-import ../overlay
 import ../rules/copying
 
 pub view TextDialog() {
@@ -17,11 +17,11 @@ pub view TextDialog() {
     added = await Files.read_text(file)
       else return toasts.show("That file isn’t plain text.", kind: :error)
 
-    overlay.close()
+    aim.close_dialog()
     clipboard.add_at_end(added)
   }
 
-  <Dialog class="text-dialog" aria-label="Your notes as text" on.close={overlay.close()}>
+  <Dialog class="text-dialog" aria-label="Your notes as text" on.close={aim.close_dialog()}>
     <h2>"Your notes as text"</h2>
     <p class="muted">
       "Paste this into any bullet, here or in another browser, and it comes back with its mirrors. The tags in braces tie them together."
@@ -37,7 +37,7 @@ pub view TextDialog() {
       <FileButton accept=".txt,.md,text/*" on.files={for file in value { add_file(file) }}>
         <Icon name={icons.upload}/>"Add a text file"
       </FileButton>
-      <button class="ghost end" on.click={overlay.close()}>"Close"</button>
+      <button class="ghost end" on.click={aim.close_dialog()}>"Close"</button>
     </div>
   </Dialog>
 }

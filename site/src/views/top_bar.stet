@@ -1,7 +1,7 @@
 import icons { Icon }
 import widgets/menus { Menu }
+import ../aim
 import ../commands { Command }
-import ../focus
 import ./command_parts { CommandButton, CommandItem, CommandKeys }
 
 pub const more_commands: List<Command> = [:fold_all, :unfold_all, :palette, :help, :start_empty]
@@ -14,7 +14,7 @@ pub view TopBar() {
       </svg>
       <span class="wide-only">"Mirrored Branches"</span>
     </span>
-    <button class="search" aria-label="Search" on.click={commands.perform(:search)}>
+    <button class="search" aria-label="Search" on.click={commands.perform(:search, :bar)}>
       <Icon name={icons.search}/>
       "Search"
       <span class="wide-only end"><CommandKeys command={:search}/></span>
@@ -23,7 +23,7 @@ pub view TopBar() {
       <CommandButton command={:undo}><Icon name={icons.undo_2}/></CommandButton>
       <CommandButton command={:redo}><Icon name={icons.redo_2}/></CommandButton>
       <CommandButton command={:as_text}><Icon name={icons.file_text}/></CommandButton>
-      <Menu class="ghost icon" aria-label="More" on.pointerdown={focus.drop_unseen_caret()}>
+      <Menu class="ghost icon" aria-label="More" on.pointerdown={aim.prepare_top_menu()}>
         view label() { <Icon name={icons.ellipsis_vertical}/> }
         for command in more_commands { <CommandItem command={command}/> }
       </Menu>

@@ -1,7 +1,7 @@
 import widgets/dialog
+import ../aim
 import ../editing
 import ../notebook
-import ../overlay
 import ../rules/nesting { Id }
 import ./labels { Trail }
 import ./paths_diagram { PathsDiagram }
@@ -23,7 +23,7 @@ pub view Whereabouts(item: Id) {
         class="plain"
         aria-current={if place == notebook.cursor.place() { "location" }}
         on.click={
-          overlay.close()
+          aim.close_dialog()
           editing.look(it => it.go_to(place))
         }
       >
@@ -41,10 +41,10 @@ pub view WhereaboutsDialog(item: Id) {
   task close_when_gone {
     run while @is_gone
 
-    overlay.close()
+    aim.close_dialog()
   }
 
-  <dialog.Dialog aria-label="Where it appears" on.close={overlay.close()}>
+  <dialog.Dialog aria-label="Where it appears" on.close={aim.close_dialog()}>
     if not @is_gone { <Whereabouts item={item}/> }
   </dialog.Dialog>
 }
