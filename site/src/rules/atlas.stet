@@ -21,7 +21,7 @@ pub type Atlas {
   // What it's an atlas of.
   pub readonly source: ProofOnly<Nesting>,
 }
-  claim every item: Id { @items.has(item) == @source.shows(item) }
+  claim every item: Id { @items.has(item) == @source.is_placed(item) }
   claim are_homes(@source, @homes)
   claim are_counts(@source, @homes, @place_counts)
 
@@ -35,7 +35,7 @@ pub fn Atlas.new(nesting: Nesting) -> Atlas {
 }
 
 fn find_homes(nesting: Nesting, items: Set<Id>) -> Homes {
-  proved require every item: Id { items.has(item) == nesting.shows(item) }
+  proved require every item: Id { items.has(item) == nesting.is_placed(item) }
   claim are_homes(nesting, result)
 
   var homes = Homes()
@@ -179,7 +179,7 @@ fn Atlas.routes(self, item: Id, limit: Int) -> List<List<Home>> {
 // These items, and everything that any of them is beneath.
 pub fn Atlas.with_ancestors(self, items: [Id]) -> Set<Id> {
   claim every each: Id {
-    if @source.shows(each) { result.has(each) == leads_to_any(@source, each, items) }
+    if @source.is_placed(each) { result.has(each) == leads_to_any(@source, each, items) }
   }
 
   var found = Set<Id>(), waiting = items.list()
@@ -202,9 +202,9 @@ pub fn Atlas.with_ancestors(self, items: [Id]) -> Set<Id> {
   }
 
   prove every each: Id {
-    if @source.shows(each) and leads_to_any(@source, each, items) { found.has(each) }
+    if @source.is_placed(each) and leads_to_any(@source, each, items) { found.has(each) }
   } by {
-    if @source.shows(each) { closed_set_has_ancestor(@source, @homes, found, items, each) }
+    if @source.is_placed(each) { closed_set_has_ancestor(@source, @homes, found, items, each) }
   }
 
   found

@@ -43,11 +43,11 @@ proof fn homes_are_above(nesting: Nesting, homes: Homes, item: Id) {
   require are_homes(nesting, homes)
   claim every home in homes_of(homes, item) {
     is_home(nesting, item, home)
-      and nesting.shows(item)
+      and nesting.is_placed(item)
       and item != root
       and nesting.level(home.parent) < nesting.level(item)
   } by {
-    children_are_shown(nesting, home.parent)
+    children_are_placed(nesting, home.parent)
   }
 }
 
@@ -80,7 +80,7 @@ spec fn has_counted(
 }
 
 spec fn is_due(nesting: Nesting, homes: Homes, progress: Progress, item: Id) -> Bool {
-  nesting.shows(item) and homes_so_far(homes, progress, item) == homes_of(homes, item).size
+  nesting.is_placed(item) and homes_so_far(homes, progress, item) == homes_of(homes, item).size
 }
 
 // An item gets one turn as a parent, once all of its homes have been passed.
@@ -108,7 +108,7 @@ proof fn has_a_home(nesting: Nesting, homes: Homes, item: Id) {
   has_a_row(nesting, root, item)
   prove every parent: Id {
     every position in 0..nesting.children(parent).size {
-      if nesting.shows_at(item, parent, position) { homes_of(homes, item).size > 0 }
+      if nesting.is_placed_at(item, parent, position) { homes_of(homes, item).size > 0 }
     }
   } by {
     prove homes_of(homes, item).count_of(home_at(nesting, parent, position)) == 1

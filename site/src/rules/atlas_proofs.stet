@@ -1,11 +1,11 @@
 // The proofs behind the claims in atlas.stet. Nothing here is built into the page.
 part of atlas
 
-import ./nesting { children_are_shown }
+import ./nesting { children_are_placed }
 import ./places { has_step, step_to }
 
 spec fn is_home(nesting: Nesting, item: Id, home: Home) -> Bool {
-  nesting.shows_at(item, home.parent, home.position)
+  nesting.is_placed_at(item, home.parent, home.position)
     and home.step == step_to(nesting, home.parent, home.position)
 }
 
@@ -51,11 +51,11 @@ proof fn mirror_has_two_homes(nesting: Nesting, homes: Homes, item: Id) {
     prove list.count_of(list[0]) == 1 and list.count_of(list[1]) == 1 and list[0] != list[1]
     (one, other) = ((list[0].parent, list[0].position), (list[1].parent, list[1].position))
     prove one != other
-      and nesting.shows_at(item, one.0, one.1)
-      and nesting.shows_at(item, other.0, other.1)
+      and nesting.is_placed_at(item, one.0, one.1)
+      and nesting.is_placed_at(item, other.0, other.1)
   } else {
     prove every row: (Id, Int) {
-      if nesting.shows_at(item, row.0, row.1) {
+      if nesting.is_placed_at(item, row.0, row.1) {
         list.size == 1 and row == (list[0].parent, list[0].position)
       }
     } by {
@@ -72,7 +72,7 @@ proof fn closed_set_has_ancestor(
   items: [Id],
   outer: Id,
 ) {
-  require are_homes(nesting, homes) and nesting.shows(outer)
+  require are_homes(nesting, homes) and nesting.is_placed(outer)
   require every item in items { set.has(item) }
   require every item: Id {
     if set.has(item) {
@@ -83,7 +83,7 @@ proof fn closed_set_has_ancestor(
   claim if leads_to_any(nesting, outer, items) { set.has(outer) }
   decreases nesting.height_of(outer)
 
-  children_are_shown(nesting, outer)
+  children_are_placed(nesting, outer)
   if nesting.children(outer).find_where(child => leads_to_any(nesting, child.item, items))
       is some(position) {
     child = nesting.children(outer)[position].item
@@ -119,11 +119,11 @@ spec fn home_on(nesting: Nesting, place: Place, depth: Int) -> Home {
   require place.leads_to(nesting, place.item()) and 0 <= depth < place.steps.size
   claim result.parent == place.item_at(depth) and result.step == place.steps[depth]
   claim is_home(nesting, place.item_at(depth + 1), result)
-  claim nesting.shows(place.item_at(depth + 1)) and place.item_at(depth + 1) != root
+  claim nesting.is_placed(place.item_at(depth + 1)) and place.item_at(depth + 1) != root
   decreases depth
 
   parent = if depth == 0 { root } else { home_on(nesting, place, depth - 1).step.item }
-  proof children_are_shown(nesting, parent)
+  proof children_are_placed(nesting, parent)
   home_at(
     nesting,
     parent,

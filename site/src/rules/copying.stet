@@ -25,7 +25,7 @@ pub spec fn are_rows_of(outline: Outline, tops: [Appearance]) -> Bool {
 }
 
 spec fn are_rows_at(outline: Outline, tops: [Appearance], parent: Id, positions: [Int]) -> Bool {
-  outline.nesting.shows(parent)
+  outline.nesting.is_placed(parent)
     and positions.size == tops.size
     and every at, position in positions {
       outline.children(parent).get(position) == tops[at]

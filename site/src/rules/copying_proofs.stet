@@ -5,7 +5,7 @@ import ./meaning {
   Way, are_items_of, first_line, leads_alike, lines_under, listed_under, is_repeat, no_line,
   parent_line, ways_lead_alike,
 }
-import ./nesting { children_are_shown }
+import ./nesting { children_are_placed }
 
 // Throughout, `items` has the item that each line was written for.
 spec fn are_tagged(outline: Outline, copied: [Line], items: [Id]) -> Bool {
@@ -171,7 +171,7 @@ spec fn position_of(copied: [Line], number: Int) -> Int {
   }
 }
 
-proof fn line_is_shown(
+proof fn line_is_placed(
   outline: Outline,
   tops: [Appearance],
   holder: Id,
@@ -186,12 +186,12 @@ proof fn line_is_shown(
 
   spec parent = parent_of(copied, number)
   spec position = position_of(copied, number)
-  claim outline.nesting.shows(items[number])
+  claim outline.nesting.is_placed(items[number])
     and outline.nesting.level(items[number]) > outline.nesting.level(holder)
   claim if parent == no_line {
-    positions.get(position) is some(at) and outline.nesting.shows_at(items[number], holder, at)
+    positions.get(position) is some(at) and outline.nesting.is_placed_at(items[number], holder, at)
   } else {
-    outline.nesting.shows_at(items[number], items[parent], position)
+    outline.nesting.is_placed_at(items[number], items[parent], position)
       and items[parent] != holder
       and not items[..parent].has(items[parent])
   }
@@ -200,10 +200,10 @@ proof fn line_is_shown(
 
   prove listed_under(copied, items, parent).get(position) == items[number]
   if parent != no_line {
-    line_is_shown(outline, tops, holder, positions, copied, items, parent)
+    line_is_placed(outline, tops, holder, positions, copied, items, parent)
   }
 
-  children_are_shown(outline.nesting, items.get(parent) else holder)
+  children_are_placed(outline.nesting, items.get(parent) else holder)
 }
 
 // No row is written twice, so an item that's written twice has two rows.
@@ -221,8 +221,8 @@ proof fn repeat_is_a_mirror(
   require 0 <= earlier < later < items.size and items[earlier] == items[later]
   claim outline.nesting.mirrors(items[later])
 
-  line_is_shown(outline, tops, holder, positions, copied, items, earlier)
-  line_is_shown(outline, tops, holder, positions, copied, items, later)
+  line_is_placed(outline, tops, holder, positions, copied, items, earlier)
+  line_is_placed(outline, tops, holder, positions, copied, items, later)
 }
 
 proof fn tags_tie_mirrors(outline: Outline, tops: [Appearance], copied: [Line], items: [Id]) {

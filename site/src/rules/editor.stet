@@ -15,12 +15,13 @@ import ./places { Place, Step, step_to, steps_under }
 import ./rows { Fold }
 
 // A caret is a byte offset in its row's text. A selection began at `anchor`, and grows at `head`.
-// It has `skipped` the rows between them that were hidden. Those can't be worked out afresh, since
-// a selected row that's then ticked looks just like one.
+// It skips the rows between them that were hidden. Those can't be worked out afresh, since a
+// selected row that's then ticked looks just like one. They're kept as steps, which stay the same
+// while other rows come and go.
 pub type Cursor =
   | nowhere
   | typing(place: Place, caret: Int)
-  | selecting(anchor: Place, head: Place, skipped: Set<Step>)
+  | selecting(anchor: Place, head: Place, skipped_steps: Set<Step>)
 
 pub type Direction = up | down
 

@@ -51,7 +51,7 @@ pub fn Editor.move(edit self, run: Run, to: Gap) {
     return @follow(Run { ..run, parent: to.parent })
   }
 
-  at = @outline.nesting.move(from, run.start, run.end, into, to.at, skipped: run.skipped)
+  at = @outline.nesting.move(from, run.start, run.end, into, to.at, skipped: run.skipped_offsets)
   @follow(Run { parent: to.parent, start: at, end: at + run.size() })
 }
 
@@ -143,7 +143,7 @@ pub fn Editor.cut(edit self, run: Run) {
     keeps_branch((old @outline).nesting, @outline.nesting, gone.item)
   }
 
-  @outline.nesting.remove(run.parent.item(), run.start, run.end, skipped: run.skipped)
+  @outline.nesting.remove(run.parent.item(), run.start, run.end, skipped: run.skipped_offsets)
   @land_near(Gap { parent: run.parent, at: run.start })
 }
 
@@ -247,7 +247,7 @@ spec fn Editor.arrival_position(self) -> Int {
 }
 
 fn Editor.placed_items(self) -> Set<Id> {
-  claim every item: Id { result.has(item) == @outline.nesting.shows(item) }
+  claim every item: Id { result.has(item) == @outline.nesting.is_placed(item) }
 
   @outline.nesting.items_in([Appearance { item: root }])
 }

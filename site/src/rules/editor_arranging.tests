@@ -6,7 +6,7 @@ test "indenting unfolds the new parent, and keeps the caret" {
   var editor = editing("a /   b / cd", "cd")
   editor.set_folded(place_of(editor, "a"), true)
   editor.indent(run_of(editor))
-  expect written(editor) == "a /   b /   cd" and editor.is_shown(place_of(editor, "cd"))
+  expect written(editor) == "a /   b /   cd" and editor.is_unfolded_in_zoom(place_of(editor, "cd"))
   expect editor.cursor == :typing(place_of(editor, "cd"), 2)
 }
 
@@ -104,7 +104,7 @@ test "a cut mirror that's pasted over its own emptied last place keeps what was 
 // "a" and "b" are selected, and the rows between them aren't.
 fn skipping() -> Editor {
   var editor = editing("top / [ ] a / [x] h /   i / [ ] j / [ ] b / z", "a")
-  editor.select(Run { parent: Place {}, start: 1, end: 5, skipped: Set.of([1, 2]) })
+  editor.select(Run { parent: Place {}, start: 1, end: 5, skipped_offsets: Set.of([1, 2]) })
   editor
 }
 

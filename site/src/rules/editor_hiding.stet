@@ -11,6 +11,8 @@ fn Editor.finished(self) -> Set<Id> {
   if @hides_done { finished_items(@outline, Atlas(@outline.nesting)) } else { Set() }
 }
 
+// Every edit goes by this. The page draws by `layout.drawn_veil`, which keeps a row a moment longer
+// after a click.
 pub fn Editor.veil(self) -> Veil {
   claim every item: Id {
     result.finished.has(item) == (@hides_done and is_finished(@outline, item))
@@ -130,22 +132,22 @@ fn Editor.select_showing(edit self, veil: Veil, anchor: Place, head: Place) {
     places.steps_differ(@outline.nesting, run.parent.item(), earlier, later)
   }
 
-  var skipped = Set<Step>()
+  var skipped_steps = Set<Step>()
   for position in run.start + 1..run.end - 1 {
     invariant every at, step in steps {
-      skipped.has(step) == (run.start < at < position and veil.hides(run.parent, step))
+      skipped_steps.has(step) == (run.start < at < position and veil.hides(run.parent, step))
     }
 
-    if veil.hides(run.parent, steps[position]) { skipped.add(steps[position]) }
+    if veil.hides(run.parent, steps[position]) { skipped_steps.add(steps[position]) }
   }
 
-  @cursor = :selecting(anchor, head, skipped)
+  @cursor = :selecting(anchor, head, skipped_steps)
 }
 
 // A skipped row that has come to show, as when the switch goes off, joins the selection around it.
 pub fn Editor.fill_selection(edit self) {
-  :selecting(anchor, head, skipped) = copy @cursor else return
-  if skipped.is_empty() { return }
+  :selecting(anchor, head, skipped_steps) = copy @cursor else return
+  if skipped_steps.is_empty() { return }
   finished = @finished()
-  @cursor = :selecting(anchor, head, skipped.filter(step => finished.has(step.item)))
+  @cursor = :selecting(anchor, head, skipped_steps.filter(step => finished.has(step.item)))
 }

@@ -91,19 +91,20 @@ fn Editor.uncover(edit self, place: Place) {
   for depth in @zoom.depth() + 1..place.depth() { @set_folded(place.ancestor(depth), false) }
 }
 
-// Mends the zoom and the cursor after rows have gone or been hidden, as by another tab.
+// Mends the zoom and the cursor after rows have gone or been folded away, as by another tab.
 pub fn Editor.settle(edit self) {
   @zoom = @zoom.surviving(@outline.nesting)
   is_sound = match @cursor {
     :nowhere => true
-    :typing(place, _) => place == @zoom or @is_shown(place)
-    :selecting(anchor, head, _) => @is_shown(anchor) and @is_shown(head)
+    :typing(place, _) => place == @zoom or @is_unfolded_in_zoom(place)
+    :selecting(anchor, head, _) => @is_unfolded_in_zoom(anchor) and @is_unfolded_in_zoom(head)
   }
 
   if not is_sound { @cursor = :nowhere }
 }
 
-fn Editor.is_shown(self, place: Place) -> Bool {
+// Whether a row exists beneath the title, with no fold on the way. It may still be hidden as done.
+fn Editor.is_unfolded_in_zoom(self, place: Place) -> Bool {
   if not place.is_beneath(@zoom) or place.surviving(@outline.nesting) != place { return false }
   for depth in @zoom.depth() + 1..place.depth() {
     if @fold(place.ancestor(depth)) == :folded { return false }

@@ -2,14 +2,15 @@ import ./scenes { editing, place_of }
 
 const garden = "Beds /   Roses /     Prune /   Beans / Shed /   Oil"
 
-test "going to a hidden row zooms out and unfolds only what it must" {
+test "going to a row that's folded away zooms out and unfolds only what it must" {
   var editor = editing(garden, "Shed")
   editor.set_all_folded(true)
   editor.zoom_in(place_of(editor, "Beans"))
   editor.go_to(place_of(editor, "Prune"))
-  expect editor.zoom == place_of(editor, "Beds") and editor.is_shown(place_of(editor, "Prune"))
+  expect editor.zoom == place_of(editor, "Beds")
+    and editor.is_unfolded_in_zoom(place_of(editor, "Prune"))
   editor.zoom_out(0)
-  expect not editor.is_shown(place_of(editor, "Oil"))
+  expect not editor.is_unfolded_in_zoom(place_of(editor, "Oil"))
   expect editor.cursor.place() == place_of(editor, "Beds")
 }
 
@@ -27,7 +28,7 @@ test "the caret keeps its column in characters" {
   expect editor.cursor == :typing(place_of(editor, "ééé"), 2)
 }
 
-test "a cursor isn't left in a row that was hidden from another appearance" {
+test "a cursor isn't left in a row that was folded away from another appearance" {
   var editor = editing(`a {#1} /   b /     c / a {mirror of #1}`, "c")
   editor.set_all_folded(false)
   editor.set_folded(place_of(editor, "b", skip: 1), true)

@@ -2,23 +2,23 @@
 part of editor
 
 // The siblings from position `start` up to `end`, with their branches. It leaves out the hidden
-// ones between its first row and its last, whose offsets from `start` are `skipped`.
-pub data Run { parent: Place, start: Int, end: Int, skipped: Set<Int> = Set() }
+// ones between its first row and its last, by their offsets from `start`.
+pub data Run { parent: Place, start: Int, end: Int, skipped_offsets: Set<Int> = Set() }
 
-pub fn Run.size(self) -> Int { @end - @start - @skipped.size }
+pub fn Run.size(self) -> Int { @end - @start - @skipped_offsets.size }
 
 fn Run.has(self, position: Int) -> Bool {
-  @start <= position < @end and not @skipped.has(position - @start)
+  @start <= position < @end and not @skipped_offsets.has(position - @start)
 }
 
 pub fn Run.appearances(self, outline: Outline) -> List<Appearance> {
-  taken_from(outline.children(@parent.item())[@start..@end], @skipped)
+  taken_from(outline.children(@parent.item())[@start..@end], @skipped_offsets)
 }
 
 // Its parent's children, without its own rows.
 spec fn Run.leaves(self, outline: Outline) -> [Appearance] {
   siblings = outline.children(@parent.item())
-  siblings[..@start] + skipped_in(siblings[@start..@end], @skipped) + siblings[@end..]
+  siblings[..@start] + skipped_in(siblings[@start..@end], @skipped_offsets) + siblings[@end..]
 }
 
 pub fn Run.first(self, outline: Outline) -> Place { @parent.child(outline.nesting, @start) }
@@ -54,40 +54,42 @@ fn Cursor.is_beneath(self, branch: Place) -> Bool {
 pub fn Editor.run(self) -> Run? {
   match @cursor {
     :typing(place, _) if place != @zoom => @run_between(place, place)
-    :selecting(anchor, head, skipped) => @without(@run_between(anchor, head), skipped)
+    :selecting(anchor, head, skipped_steps) => {
+      span = @run_between(anchor, head)
+      Run { ..span, skipped_offsets: @steps_to_offsets(span, skipped_steps) }
+    }
     else => none
   }
 }
 
-// Another tab may have moved a skipped row, so this goes by where they are now.
-fn Editor.without(self, run: Run, steps: Set<Step>) -> Run {
-  claim result == Run { ..run, skipped: result.skipped }
-  claim if run.skipped.is_empty() {
-    every position in 0..@child_count(run.parent) {
-      result.has(position)
-        == (run.has(position)
-          and not steps.has(step_to(@outline.nesting, run.parent.item(), position)))
+// Where these rows are in a run. Another tab may have moved one, so this goes by where they are
+// now.
+fn Editor.steps_to_offsets(self, run: Run, steps: Set<Step>) -> Set<Int> {
+  claim every position in 0..@child_count(run.parent) {
+    if run.start <= position < run.end {
+      result.has(position - run.start)
+        == steps.has(step_to(@outline.nesting, run.parent.item(), position))
     }
   }
 
-  if steps.is_empty() { return run }
-  var skipped = Set<Int>()
+  if steps.is_empty() { return Set() }
+  var offsets = Set<Int>()
   spanned = steps_under(@outline.nesting, run.parent.item())[run.start..run.end]
   for offset, step in spanned {
     invariant every at: Int {
-      skipped.has(at) == (0 <= at < offset and steps.has(spanned[at]))
+      offsets.has(at) == (0 <= at < offset and steps.has(spanned[at]))
     }
 
-    if steps.has(step) { skipped.add(offset) }
+    if steps.has(step) { offsets.add(offset) }
   }
 
-  Run { ..run, skipped }
+  offsets
 }
 
-fn Editor.skipped_steps(self, run: Run) -> Set<Step> {
-  if run.skipped.is_empty() { return Set() }
+fn Editor.offsets_to_steps(self, run: Run, offsets: Set<Int>) -> Set<Step> {
+  if offsets.is_empty() { return Set() }
   steps = steps_under(@outline.nesting, run.parent.item())
-  Set.of(run.skipped.map(offset => steps[run.start + offset]))
+  Set.of(offsets.map(offset => steps[run.start + offset]))
 }
 
 // Puts the cursor back as it was `before` a change that came from behind a dialog. If it would now
@@ -132,8 +134,11 @@ pub fn Editor.run_between(self, one: Place, other: Place) -> Run {
 }
 
 pub fn Editor.select(edit self, run: Run) {
-  @cursor =
-    :selecting(@child(run.parent, run.start), @child(run.parent, run.end - 1), @skipped_steps(run))
+  @cursor = :selecting(
+    @child(run.parent, run.start),
+    @child(run.parent, run.end - 1),
+    @offsets_to_steps(run, run.skipped_offsets),
+  )
 }
 
 pub fn Editor.select_row(edit self, place: Place) {

@@ -19,7 +19,7 @@ pub fn Editor.ungroup(edit self, run: Run) {
   // Each heading's children take its place, with their folds. No other row moves.
   claim @outline.children(parent)
     == siblings[..run.start]
-      + before.nesting.ungrouped(siblings[run.start..run.end], run.skipped)
+      + before.nesting.ungrouped(siblings[run.start..run.end], run.skipped_offsets)
       + siblings[run.end..]
   claim every other: Id {
     other == parent or @outline.children(other) == before.children(other)
@@ -48,7 +48,7 @@ pub fn Editor.ungroup(edit self, run: Run) {
 
   selection = @selection_after_ungrouping(run)
   @give_all_words_back(headings)
-  @outline.nesting.ungroup(run.parent.item(), run.start, run.end, run.skipped)
+  @outline.nesting.ungroup(run.parent.item(), run.start, run.end, run.skipped_offsets)
   match selection {
     some(lifted) => @select(lifted)
     none => @land_near(Gap { parent: run.parent, at: run.start })
@@ -72,10 +72,10 @@ fn Editor.selection_after_ungrouping(self, run: Run) -> Run? {
   }
 
   (first, last) = (try is_selected.find(true), try is_selected.find_last_where(each => each))
-  var skipped = Set<Int>()
+  var skipped_offsets = Set<Int>()
   for offset in 0..last - first {
-    if not is_selected[first + offset] { skipped.add(offset) }
+    if not is_selected[first + offset] { skipped_offsets.add(offset) }
   }
 
-  Run { parent: run.parent, start: run.start + first, end: run.start + last + 1, skipped }
+  Run { parent: run.parent, start: run.start + first, end: run.start + last + 1, skipped_offsets }
 }

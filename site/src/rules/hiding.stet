@@ -1,14 +1,16 @@
 // Which rows "Hide done" keeps out of sight.
 import ./atlas { Atlas }
-import ./nesting { Id, Nesting, branch_is_shown }
+import ./nesting { Id, Nesting, branch_is_placed }
 import ./outline { Mark, Outline }
 import ./places { Place, Step, step_to, steps_under }
 
 // Whether an item is a ticked to-do in the outline, with no open one beneath it.
 pub spec fn is_finished(outline: Outline, item: Id) -> Bool {
-  outline.nesting.shows(item) and outline.contents.get(item)?.mark == :done and every inner: Id {
-    not (outline.nesting.holds(item, inner) and outline.contents.get(inner)?.mark == :open)
-  }
+  outline.nesting.is_placed(item)
+    and outline.contents.get(item)?.mark == :done
+    and every inner: Id {
+      not (outline.nesting.holds(item, inner) and outline.contents.get(inner)?.mark == :open)
+    }
 }
 
 pub fn finished_items(outline: Outline, atlas: Atlas) -> Set<Id> {
@@ -18,12 +20,12 @@ pub fn finished_items(outline: Outline, atlas: Atlas) -> Set<Id> {
 
   prove every item: Id {
     every inner: Id {
-      if outline.nesting.shows(item) and outline.nesting.holds(item, inner) {
-        outline.nesting.shows(inner)
+      if outline.nesting.is_placed(item) and outline.nesting.holds(item, inner) {
+        outline.nesting.is_placed(inner)
       }
     }
   } by {
-    if outline.nesting.shows(item) { branch_is_shown(outline.nesting, item) }
+    if outline.nesting.is_placed(item) { branch_is_placed(outline.nesting, item) }
   }
 
   unfinished = atlas.with_ancestors(marked(outline, atlas, :open))
@@ -32,7 +34,7 @@ pub fn finished_items(outline: Outline, atlas: Atlas) -> Set<Id> {
 
 fn marked(outline: Outline, atlas: Atlas, mark: Mark) -> List<Id> {
   claim every item: Id {
-    result.has(item) == (atlas.source.shows(item) and outline.contents.get(item)?.mark == mark)
+    result.has(item) == (atlas.source.is_placed(item) and outline.contents.get(item)?.mark == mark)
   }
 
   atlas.items.keys().filter(item => outline.contents.get(item)?.mark == mark)
@@ -48,7 +50,7 @@ pub fn Veil.hides(self, parent: Place, step: Step) -> Bool {
 }
 
 // Whether a row is hidden, by itself or with a row between it and the title.
-pub fn Veil.covers(self, title: Place, row: Place) -> Bool {
+pub fn Veil.hides_way_to(self, title: Place, row: Place) -> Bool {
   for depth in title.depth()..row.depth() {
     if @hides(row.ancestor(depth), row.steps[depth]) { return true }
   }

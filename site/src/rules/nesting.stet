@@ -49,18 +49,18 @@ pub spec fn Nesting.covers(self, tops: [Appearance], item: Id) -> Bool {
 }
 
 // Whether an item is anywhere in the outline. One that has lost its last appearance isn't.
-pub spec fn Nesting.shows(self, item: Id) -> Bool { item == root or @holds(root, item) }
+pub spec fn Nesting.is_placed(self, item: Id) -> Bool { item == root or @holds(root, item) }
 
 // Whether the outline has this row, and it's an appearance of the item.
-pub spec fn Nesting.shows_at(self, item: Id, parent: Id, position: Int) -> Bool {
-  @shows(parent) and @children(parent).get(position)?.item == item
+pub spec fn Nesting.is_placed_at(self, item: Id, parent: Id, position: Int) -> Bool {
+  @is_placed(parent) and @children(parent).get(position)?.item == item
 }
 
 // Whether an item has two appearances or more.
 pub spec fn Nesting.mirrors(self, item: Id) -> Bool {
   any one: (Id, Int) {
     any other: (Id, Int) {
-      one != other and @shows_at(item, one.0, one.1) and @shows_at(item, other.0, other.1)
+      one != other and @is_placed_at(item, one.0, one.1) and @is_placed_at(item, other.0, other.1)
     }
   }
 }

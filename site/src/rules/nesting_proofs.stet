@@ -39,10 +39,10 @@ pub spec fn Nesting.level(self, item: Id) -> Int {
   max(height(@lifts, root) - height(@lifts, item), 0)
 }
 
-pub proof fn children_are_shown(nesting: Nesting, parent: Id) {
-  require nesting.shows(parent)
+pub proof fn children_are_placed(nesting: Nesting, parent: Id) {
+  require nesting.is_placed(parent)
   claim every child in nesting.children(parent) {
-    nesting.shows(child.item)
+    nesting.is_placed(child.item)
       and child.item != root
       and nesting.level(parent) < nesting.level(child.item)
   }
@@ -51,33 +51,35 @@ pub proof fn children_are_shown(nesting: Nesting, parent: Id) {
   holder_is_higher(nesting, root)
 }
 
-pub proof fn branch_is_shown(nesting: Nesting, outer: Id) {
-  require nesting.shows(outer)
+pub proof fn branch_is_placed(nesting: Nesting, outer: Id) {
+  require nesting.is_placed(outer)
   claim every inner: Id {
-    if nesting.holds(outer, inner) { nesting.shows(inner) }
+    if nesting.holds(outer, inner) { nesting.is_placed(inner) }
   }
 
   decreases height(nesting.lifts, outer)
 
-  children_are_shown(nesting, outer)
+  children_are_placed(nesting, outer)
   prove every child in nesting.children(outer) {
     every inner: Id {
-      if nesting.holds(child.item, inner) { nesting.shows(inner) }
+      if nesting.holds(child.item, inner) { nesting.is_placed(inner) }
     }
   } by {
-    branch_is_shown(nesting, child.item)
+    branch_is_placed(nesting, child.item)
   }
 }
 
 pub proof fn has_a_row(nesting: Nesting, outer: Id, item: Id) {
-  require nesting.shows(outer) and nesting.holds(outer, item)
+  require nesting.is_placed(outer) and nesting.holds(outer, item)
   claim any parent: Id {
-    any position in 0..nesting.children(parent).size { nesting.shows_at(item, parent, position) }
+    any position in 0..nesting.children(parent).size {
+      nesting.is_placed_at(item, parent, position)
+    }
   }
 
   decreases height(nesting.lifts, outer)
 
-  children_are_shown(nesting, outer)
+  children_are_placed(nesting, outer)
   if nesting.children(outer).first_where(child => nesting.holds(child.item, item)) is some(child) {
     has_a_row(nesting, child.item, item)
   }

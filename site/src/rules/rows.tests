@@ -11,7 +11,7 @@ test "with nothing folded, there's a row for every place" (steps: List<Growth>) 
   expect Set.of(rows.map(row => row.id)).size == rows.size
 }
 
-test "a folded appearance hides its children" {
+test "a folded appearance has no rows for its children" {
   outline = outline_of("- A \{#1}\n  - B\n- A \{mirror of #1}")
   expect under(outline.nesting, Place {}).map(row => row.fold) == [:unfolded, :leaf, :folded]
 }

@@ -40,7 +40,8 @@ pub live would_loop =
 
 // A row that has been hidden meanwhile is as good as gone.
 fn exists(row: Place) -> Bool {
-  row.surviving(notebook.outline.nesting) == row and not layout.veil.covers(notebook.zoom, row)
+  row.surviving(notebook.outline.nesting) == row
+    and not layout.drawn_veil.hides_way_to(notebook.zoom, row)
 }
 
 pub fn note_alt(is_down: Bool) { @is_mirroring = is_down }

@@ -14,10 +14,11 @@ const page_size = 100
 pub view SearchDialog() {
   var query = ""
   var limit = page_size
+  live finished = layout.drawn_veil.finished
   live items = if search.is_blank(@query) {
     []
   } else {
-    search.finished_last(search.matches(notebook.outline, notebook.atlas, @query), layout.finished)
+    search.finished_last(search.matches(notebook.outline, notebook.atlas, @query), @finished)
   }
 
   live paths = search.paths(notebook.atlas, @items, @limit)

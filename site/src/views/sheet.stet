@@ -107,7 +107,7 @@ view Heading() {
 view HidingSwitch() {
   live nesting = notebook.outline.nesting
   live hidden = @nesting.children(notebook.zoom.item()).size
-    - layout.veil.showing_under(@nesting, notebook.zoom).size
+    - layout.drawn_veil.showing_under(@nesting, notebook.zoom).size
 
   <div class="hiding">
     <button
