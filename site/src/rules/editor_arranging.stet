@@ -4,7 +4,10 @@ part of editor
 import ./lines { Line }
 import ./losses { Losses }
 import ./meaning { has_mirrors_of, has_moved_rows, is_tidy, reads_as }
-import ./nesting { Id, items_of, keeps_branch, never_inside_itself, root, skipped_in, taken_from }
+import ./nesting {
+  Id, items_of, keeps_branch, keeps_other_children, never_inside_itself, root, skipped_in,
+  taken_from,
+}
 import ./pasting
 
 // The space before child number `at`.
@@ -104,24 +107,14 @@ pub fn Editor.shift(edit self, run: Run, direction: Direction) {
 }
 
 pub fn Editor.delete(edit self, run: Run) {
-  // Only the words of a deleted row that was emptied change, and they go back to what they were.
   spec deleted = run.appearances(old @outline)
-  claim every item, content in (old @outline).contents {
-    @outline.contents.get(item)
-      == if deleted.any(row => row.item == item) {
-        restored(content, (old @erasings).get(item))
-      } else {
-        content
-      }
-  }
+  claim gives_words_back(old self, @outline, deleted)
 
   // Whatever was remembered, it overwrites no words, and changes no checkbox.
   claim keeps_words(old @outline, @outline)
 
   claim @outline.children(run.parent.item()) == run.leaves(old @outline)
-  claim every other: Id {
-    other == run.parent.item() or @outline.children(other) == (old @outline).children(other)
-  }
+  claim keeps_other_children((old @outline).nesting, @outline.nesting, [run.parent.item()])
 
   claim every gone in deleted {
     keeps_branch((old @outline).nesting, @outline.nesting, gone.item)
@@ -135,9 +128,7 @@ pub fn Editor.delete(edit self, run: Run) {
 pub fn Editor.cut(edit self, run: Run) {
   claim identical(@outline.contents, (old @outline).contents)
   claim @outline.children(run.parent.item()) == run.leaves(old @outline)
-  claim every other: Id {
-    other == run.parent.item() or @outline.children(other) == (old @outline).children(other)
-  }
+  claim keeps_other_children((old @outline).nesting, @outline.nesting, [run.parent.item()])
 
   claim every gone in run.appearances(old @outline) {
     keeps_branch((old @outline).nesting, @outline.nesting, gone.item)
@@ -210,6 +201,8 @@ spec fn loses_only_blank_row(before: Editor, after: Outline) -> Bool {
   gap = before.insertion_gap()
   (parent, start) = (gap.parent.item(), before.arrival_position())
   (siblings, now) = (before.outline.children(parent), after.children(parent))
+
+  // A paste makes new items with children, so this is only about the items that were there.
   keeps_words(before.outline, after)
     and (every item, _ in before.outline.contents {
       item == parent or after.children(item) == before.outline.children(item)
@@ -338,9 +331,7 @@ fn Editor.make_room(edit self) -> Gap {
     gone.item != parent and (old @outline).is_bare(gone.item)
   }
 
-  claim every other: Id {
-    other == parent or @outline.children(other) == (old @outline).children(other)
-  }
+  claim keeps_other_children((old @outline).nesting, @outline.nesting, [parent])
 
   gap = @insertion_gap()
   :typing(place, _) = copy @cursor else return gap

@@ -102,6 +102,19 @@ fn Editor.set_words(edit self, item: Id, text: Str) {
   _ = @erasings.swap_remove(item)
 }
 
+// Whether each of the rows that are `going` has got its words back if it was emptied, and no other
+// words or checkbox have changed.
+spec fn gives_words_back(before: Editor, after: Outline, going: [Appearance]) -> Bool {
+  every item, content in before.outline.contents {
+    after.contents.get(item)
+      == if going.any(row => row.item == item) {
+        restored(content, before.erasings.get(item))
+      } else {
+        content
+      }
+  }
+}
+
 spec fn restored(content: Content, erasing: Erasing?) -> Content {
   if content.text.is_empty() and erasing is some(erased) {
     Content { text: outline.one_line(erased.words), mark: content.mark }
@@ -118,14 +131,7 @@ fn Editor.give_words_back(edit self, item: Id) {
 
 fn Editor.give_all_words_back(edit self, going: [Appearance]) {
   claim identical(@outline.nesting, (old @outline).nesting)
-  claim every item, content in (old @outline).contents {
-    @outline.contents.get(item)
-      == if going.any(row => row.item == item) {
-        restored(content, (old @erasings).get(item))
-      } else {
-        content
-      }
-  }
+  claim gives_words_back(old self, @outline, going)
 
   for at, row in going {
     invariant every item, content in (old @outline).contents {

@@ -177,12 +177,7 @@ spec fn takes_children(before: Outline, after: Outline, upper: Place, lower: Pla
     and (if kept != parent and kept != merged {
       after.children(kept) == before.children(kept) + adopted and after.children(parent) == left
     })
-    and every other: Id {
-      other == kept
-        or other == merged
-        or other == parent
-        or after.children(other) == before.children(other)
-    }
+    and keeps_other_children(before.nesting, after.nesting, [kept, merged, parent])
 }
 
 fn Editor.merge(edit self, upper: Place, lower: Place) {
@@ -211,19 +206,13 @@ spec fn loses_only_row(before: Outline, after: Outline, place: Place) -> Bool {
   row = place.position(before.nesting) else return false
   parent = place.parent().item()
   after.children(parent) == before.children(parent).without(row)
-    and (every other: Id {
-      other == parent or after.children(other) == before.children(other)
-    })
+    and keeps_other_children(before.nesting, after.nesting, [parent])
     and keeps_branch(before.nesting, after.nesting, place.item())
     and keeps_words(before, after)
 }
 
 fn Editor.remove_row(edit self, place: Place) {
-  claim every item, content in (old @outline).contents {
-    @outline.contents.get(item)
-      == if item == place.item() { restored(content, (old @erasings).get(item)) } else { content }
-  }
-
+  claim gives_words_back(old self, @outline, [Appearance { item: place.item() }])
   claim loses_only_row(old @outline, @outline, place)
 
   @give_words_back(place.item())

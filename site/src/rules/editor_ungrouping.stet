@@ -21,19 +21,8 @@ pub fn Editor.ungroup(edit self, run: Run) {
     == siblings[..run.start]
       + before.nesting.ungrouped(siblings[run.start..run.end], run.skipped_offsets)
       + siblings[run.end..]
-  claim every other: Id {
-    other == parent or @outline.children(other) == before.children(other)
-  }
-
-  // Only the words of a heading that was emptied change, and they go back to what they were.
-  claim every item, content in before.contents {
-    @outline.contents.get(item)
-      == if run.headings(before).any(row => row.item == item) {
-        restored(content, (old @erasings).get(item))
-      } else {
-        content
-      }
-  }
+  claim keeps_other_children(before.nesting, @outline.nesting, [parent])
+  claim gives_words_back(old self, @outline, run.headings(before))
 
   // Nothing that was under a heading is lost, either here or in the heading's other places.
   claim keeps_words(before, @outline)

@@ -73,6 +73,13 @@ pub spec fn keeps_branch(before: Nesting, after: Nesting, top: Id) -> Bool {
   }
 }
 
+// Whether every item but these has the same children in both, with the same folds.
+pub spec fn keeps_other_children(before: Nesting, after: Nesting, changed: [Id]) -> Bool {
+  every other: Id {
+    changed.has(other) or after.children(other) == before.children(other)
+  }
+}
+
 // A list of rows, without their folds.
 pub spec fn items_of(rows: [Appearance]) -> [Id] { rows.map(row => row.item) }
 
@@ -150,9 +157,7 @@ pub fn Nesting.insert(edit self, parent: Id, at: Int, added: [Appearance]) {
   claim fails == (old self).covers(added, parent)
   claim if fails { identical(self, old self) }
   claim if succeeds { @children(parent) == before[..at] + added + before[at..] }
-  claim every other: Id {
-    other == parent or @children(other) == (old self).children(other)
-  }
+  claim keeps_other_children(old self, self, [parent])
 
   inside = @items_in(added)
   if inside.has(parent) { fail InsideItself {} }
@@ -178,9 +183,7 @@ pub fn Nesting.remove(edit self, parent: Id, start: Int, end: Int, skipped: Set<
   spec before = (old self).children(parent)
   claim @children(parent)
     == before[..start] + skipped_in(before[start..end], skipped) + before[end..]
-  claim every other: Id {
-    other == parent or @children(other) == (old self).children(other)
-  }
+  claim keeps_other_children(old self, self, [parent])
 
   // Wherever else a removed item appears, it still has all that it had, at every depth.
   claim every gone in before[start..end] { keeps_branch(old self, self, gone.item) }
@@ -208,9 +211,7 @@ pub fn Nesting.ungroup(edit self, parent: Id, start: Int, end: Int, skipped: Set
   spec before = (old self).children(parent)
   claim @children(parent)
     == before[..start] + (old self).ungrouped(before[start..end], skipped) + before[end..]
-  claim every other: Id {
-    other == parent or @children(other) == (old self).children(other)
-  }
+  claim keeps_other_children(old self, self, [parent])
 
   claim every row in before { keeps_branch(old self, self, row.item) }
 
@@ -285,9 +286,7 @@ pub fn Nesting.move(
 
   claim if succeeds { result == at - moved_from_before }
   claim if succeeds and from != to { @children(from) == left }
-  claim every other: Id {
-    other == from or other == to or @children(other) == (old self).children(other)
-  }
+  claim keeps_other_children(old self, self, [from, to])
 
   // A gap among the moved rows is where they already are.
   gap = if from == to and start < at < end { start } else { at }

@@ -151,10 +151,7 @@ proof fn closed_set_has_branch(nesting: Nesting, set: Set<Id>, outer: Id) {
 
 // A change to one item's children can't affect a branch that's lower than that item.
 proof fn lower_branch_is_kept(before: Nesting, after: Nesting, changed: Id, top: Id) {
-  require every other: Id {
-    other == changed or after.children(other) == before.children(other)
-  }
-
+  require keeps_other_children(before, after, [changed])
   require height(before.lifts, top) < height(before.lifts, changed)
   claim keeps_branch(before, after, top)
   decreases height(before.lifts, top)

@@ -5,7 +5,7 @@ import ./meaning {
   Way, has_labeled_items, has_moved_rows, is_outside, item_at, label_at, leads_alike, line_at,
   lines_under, reads_as, ways_lead_alike,
 }
-import ./nesting { covers_children }
+import ./nesting { covers_children, keeps_other_children }
 
 spec fn only_adds(before: Outline, after: Outline) -> Bool {
   every item, content in before.contents {
@@ -298,9 +298,7 @@ proof fn sound_paste_is_paste(done: Paste) {
 // The parent isn't inside the pasted branches, so putting them under it doesn't change them.
 proof fn placing_changes_no_way(before: Outline, after: Outline, parent: Id, tops: [Appearance]) {
   require not before.nesting.covers(tops, parent)
-  require every other: Id {
-    other == parent or after.children(other) == before.children(other)
-  }
+  require keeps_other_children(before.nesting, after.nesting, [parent])
 
   claim every way: Way {
     item_at(after, items_of(tops), way) == item_at(before, items_of(tops), way)
@@ -317,9 +315,7 @@ proof fn placing_keeps_way(
   way: Way,
 ) {
   require not before.nesting.covers(tops, parent)
-  require every other: Id {
-    other == parent or after.children(other) == before.children(other)
-  }
+  require keeps_other_children(before.nesting, after.nesting, [parent])
 
   spec found = item_at(before, items_of(tops), way)
   claim item_at(after, items_of(tops), way) == found
