@@ -2,6 +2,7 @@
 part editor_arranging
 part editor_erasing
 part editor_hiding
+part editor_inserting
 part editor_moving
 part editor_selecting
 part editor_typing
