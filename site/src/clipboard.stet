@@ -66,7 +66,7 @@ pub fn paste(event: TextEvent) {
   event.prevent_default()
   was_cut = last_cut.matches(event.text)
   var losses = Losses {}
-  removing.change_over_blank_row(it => losses = it.paste(event.text, was_cut: was_cut))
+  removing.make_way_for(it => losses = it.paste(event.text, was_cut: was_cut))
   warn_of(losses)
 }
 

@@ -2,7 +2,8 @@
 import random
 import test_tabs { BrowserTab, css, open_tab, role, wait }
 import ./driving {
-  field, open_on_touch_screen, open_with, pick, press_all, shown, top_count, words_at_caret,
+  cut_row, field, open_on_touch_screen, open_with, pick, press_all, shown, top_count,
+  words_at_caret,
 }
 
 with test_tabs
@@ -310,6 +311,35 @@ test "however an emptied bullet is removed from a mirrored branch, the page says
   remove(tab, Removal.all[each(0..Removal.all.size)])
   expect tab.count(css(".toast"), showing: "from a branch that’s in 2 places") == 1
   expect not tab.has_text(css(".toast"), "Untitled")
+}
+
+test "an emptied bullet isn't said to be deleted if what replaces it brings it back" {
+  tab = open_tab("/")
+  if each(true, false) {
+    tab.focus(field([1, 3, 7]))
+    press_all(tab, "ctrl+a ( (")
+    pick(tab, "Questions for Noor")
+  } else {
+    text = cut_row(tab, [9, 11])
+    wait(10s)
+    tab.focus(field([1, 3, 7]))
+    press_all(tab, "ctrl+a backspace")
+    tab.paste(field([1, 3, 7]), text)
+  }
+
+  expect tab.count(field([1, 3, 7])) == 0 and tab.count(css(".toast"), showing: "Deleted") == 0
+  expect shown(tab)[6..8] == ["Questions for Noor", "Ask Noor about delivery zones"]
+}
+
+test "moving an emptied mirror out of a mirrored branch deletes nothing, and doesn't say it has" {
+  tab = open_with(
+    "a \{#90}\n  b \{#91}\na \{mirror of #90}\na \{mirror of #90}\nc\n  b \{mirror of #91}"
+  )
+  tab.reload()
+  tab.focus(field([16, 17]))
+  press_all(tab, "end backspace ctrl+g")
+  pick(tab, "c")
+  expect shown(tab) == ["a", "a", "a", "c", "", ""] and tab.texts(css(".toast")) == []
 }
 
 test "a cut from a mirrored branch says so too, but a row that never had words goes quietly" {

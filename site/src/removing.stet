@@ -3,7 +3,7 @@ import widgets/toasts
 import ./editing
 import ./notebook
 import ./rules/editor { Editor, JoinsMirror, Run }
-import ./rules/nesting { Appearance, Id, InsideItself }
+import ./rules/nesting { Appearance, InsideItself }
 import ./rules/places { Place }
 import ./views/words
 
@@ -45,33 +45,39 @@ pub fn erase_emptied_mirror(place: Place) {
   toasts.show("Deleted this mirror{reach_under(place.parent())}. Its other places {fate}.")
 }
 
-// Makes a join, a paste or a pick, any of which may take away a row that has been emptied. A
-// pick may take the row that was `typed_over` too, unless another tab has deleted it.
-pub fn change_over_blank_row(
-  make: fn(edit Editor) fails InsideItself | JoinsMirror,
-  typed_over: Id? = none,
-) {
-  var emptied =
-    notebook.now().erasings.keys().filter(item => notebook.outline.text(item).is_empty())
-  if typed_over is some(item)
-      and notebook.atlas.items.has(item)
-      and not notebook.outline.text(item).is_empty() {
-    emptied.push(item)
-  }
+// Makes a join, in which a row that has been emptied just goes.
+pub fn join(make: fn(edit Editor) fails InsideItself | JoinsMirror) {
+  var gone: Place? = none
+  editing.change(it => {
+    make(edit it)
+    gone = it.erased_row
+  })
 
-  counts = emptied.map(item => (item, notebook.atlas.place_count(item)))
-  editing.change(make)
+  if gone is some(row) { report_erased(row) }
+}
 
-  for (item, places_before) in counts {
-    lost = places_before - notebook.atlas.place_count(item)
-    if lost > 1 {
-      toasts.show("Deleted {words.quoted(notebook.outline, item)}{reach(lost)}.")
-    }
+// Brings a paste or a pick to the cursor, where it takes the place of a row that has been emptied.
+pub fn make_way_for(bring: fn(edit Editor) fails InsideItself) {
+  var gone: Place? = none
+  editing.change(it => {
+    bring(edit it)
+    gone = it.replaced_row()
+  })
+
+  if gone is some(row) { report_erased(row) }
+}
+
+// Whoever erased the row saw it go, so it's only news if it went from its parent's other places
+// too.
+fn report_erased(row: Place) {
+  reach = reach_under(row.parent())
+  if not reach.is_empty() {
+    toasts.show("Deleted {words.quoted(notebook.outline, row.item())}{reach}.")
   }
 }
 
-fn reach_under(parent: Place) -> Text { reach(notebook.atlas.place_count(parent.item())) }
-
-fn reach(place_count: Int) -> Text {
-  if place_count > 1 { " from a branch that’s in {words.place_count(place_count)}" } else { "" }
+// This is empty if the parent has just one place.
+fn reach_under(parent: Place) -> Text {
+  count = notebook.atlas.place_count(parent.item())
+  if count > 1 { " from a branch that’s in {words.place_count(count)}" } else { "" }
 }

@@ -33,6 +33,10 @@ pub data Editor {
   cursor: Cursor = :nowhere,
   erasings: Map<Id, Erasing> = Map(),
   hides_done: Bool = false,
+
+  // The emptied row that a join, a paste or a pick has just taken away, so that the page can say
+  // so. The page starts each edit with none.
+  erased_row: Place? = none,
 }
 
 fn Editor.child(self, parent: Place, position: Int) -> Place {

@@ -123,10 +123,14 @@ spec fn restored(content: Content, erasing: Erasing?) -> Content {
   }
 }
 
+// Whether an item is blank from an erasing, and not just blank.
+fn Editor.is_emptied(self, item: Id) -> Bool {
+  @erasings.has(item) and @outline.text(item).is_empty()
+}
+
 // This is for an item that's losing one of its rows.
 fn Editor.give_words_back(edit self, item: Id) {
-  erasing = copy @erasings.get(item) else return
-  if @outline.text(item).is_empty() { @set_words(item, erasing.words) }
+  if @is_emptied(item) { @set_words(item, copy @erasings[item].words) }
 }
 
 fn Editor.give_all_words_back(edit self, going: [Appearance]) {

@@ -55,6 +55,29 @@ test "a paste doesn't replace an emptied mirror that has children" {
   expect written(editor) == ` {#1} /   c / d /  {mirror of #1}`
 }
 
+test "a join says which row it took away, if that had been emptied" {
+  (text, key) = (each("a / b / c", "a / - / c"), each("delete above", "delete", "backspace below"))
+  var editor = editing(text, "a")
+  row = editor.child(Place {}, 1)
+  editor.erase_to(row, "", 0)
+  match key {
+    "delete above" => editor.erase_forward(place_of(editor, "a"))
+    "delete" => editor.erase_forward(row)
+    else => editor.erase_backward(place_of(editor, "c"))
+  }
+
+  expect written(editor) == "a / c"
+  expect editor.erased_row == if text == "a / b / c" { row } else { none }
+}
+
+test "a pick says which row it replaced, unless that has come back with it" {
+  (picked, is_replaced) = each(("c", true), ("p", false))
+  var editor = editing(`a {#1} / p /   a {mirror of #1} / c`, "a")
+  row = place_of(editor, "a")
+  editor.mirror_over(editor.typed_over(row), place_of(editor, picked).item())
+  expect editor.replaced_row() == if is_replaced { row } else { none }
+}
+
 test "a bracket that a composing keyboard sends twice is still typed over the words" {
   var editor = editing("ab", "ab")
   place = place_of(editor, "ab")

@@ -115,11 +115,27 @@ pub fn Editor.mirror_here(edit self, item: Id) {
         + siblings[(old self).insertion_gap().at..]
   }
 
+  claim if succeeds {
+    gives_words_back(
+      old self,
+      @outline,
+      siblings[(old self).arrival_position()..(old self).insertion_gap().at],
+    )
+  }
+
   var next = self
   gap = next.make_room()
   next.outline.nesting.insert(gap.parent.item(), gap.at, [Appearance { item }])
   next.type_at_end(next.child(gap.parent, gap.at))
   self = next
+}
+
+// The emptied row that a paste or a pick has just replaced. It doesn't count if its bullet has come
+// straight back, among the rows that arrived or beneath them.
+pub fn Editor.replaced_row(self) -> Place? {
+  row = try @erased_row
+  arrived = @run() else panic("a paste or a pick leaves the cursor on its rows")
+  if @outline.nesting.items_in(arrived.appearances(@outline)).has(row.item()) { none } else { row }
 }
 
 // Where rows go when they're brought to the cursor.
@@ -143,6 +159,7 @@ fn Editor.make_room(edit self) -> Gap {
   }
 
   claim keeps_other_children((old @outline).nesting, @outline.nesting, [parent])
+  claim gives_words_back(old self, @outline, siblings[start..end])
 
   gap = @insertion_gap()
   :typing(place, _) = copy @cursor else return gap

@@ -215,6 +215,7 @@ fn Editor.remove_row(edit self, place: Place) {
   claim gives_words_back(old self, @outline, [Appearance { item: place.item() }])
   claim loses_only_row(old @outline, @outline, place)
 
+  if @is_emptied(place.item()) { @erased_row = place }
   @give_words_back(place.item())
   position = @position(place)
   @outline.nesting.remove(place.parent().item(), position, position + 1)

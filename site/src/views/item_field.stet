@@ -77,8 +77,8 @@ fn press(place: Place, key: KeyEvent) -> Bool {
   match shortcuts.keys_of(key) else return false {
     "enter" | "shift+enter" => editing.change(it => it.split(place, start, end))
     "backspace" | "delete" if is_emptied_mirror(place) => removing.erase_emptied_mirror(place)
-    "backspace" if is_at_start => removing.change_over_blank_row(it => it.erase_backward(place))
-    "delete" if is_at_end => removing.change_over_blank_row(it => it.erase_forward(place))
+    "backspace" if is_at_start => removing.join(it => it.erase_backward(place))
+    "delete" if is_at_end => removing.join(it => it.erase_forward(place))
     "left" if is_at_start => editing.look(it => it.go_up(place, Int.max_value()))
     "right" if is_at_end => editing.look(it => it.go_down(place, 0))
     "up" if is_at_start or not wraps(place) => editing.look(it => it.go_up(place, column))

@@ -2,6 +2,7 @@ import widgets/combobox { Combobox }
 import widgets/dialog { Dialog }
 import ../aim
 import ../commands
+import ../editing
 import ../notebook
 import ../removing
 import ../rules/picking { Choice, Purpose }
@@ -23,10 +24,10 @@ pub view PickDialog(purpose: Purpose) {
 
   fn pick(choice: Choice) {
     aim.close_dialog()
-    removing.change_over_blank_row(
-      it => picking.apply(edit it, purpose, choice.item),
-      typed_over: purpose.typed_over_item(),
-    )
+    match purpose {
+      :mirror_to | :move_to => editing.change(it => picking.apply(edit it, purpose, choice.item))
+      :mirror_here(_) => removing.make_way_for(it => picking.apply(edit it, purpose, choice.item))
+    }
   }
 
   <Dialog class="finder" aria-label={@title} on.close={aim.close_dialog()}>
