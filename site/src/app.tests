@@ -1,8 +1,48 @@
 import random
-import test_tabs { css, open_tab }
-import ./driving { shown, top_count }
+import test_tabs { css, open_tab, role }
+import ./driving { field, pick, press_all, said_by_tops, shown, top_count, type_here, words_in }
 
 with test_tabs
+
+test "README.md's example runs as shown" {
+  set_time_limit(120s)
+  tab = open_tab("/")
+  tab.click("More")
+  tab.click(role(:menuitem, "Start with an empty outline…"))
+  tab.click("Delete everything")
+  for (pressed, typed) in [
+    ("", "Launch"),
+    ("enter", "Monday meeting"),
+    ("enter tab", "Checklist"),
+    ("enter tab", "[] Proofread"),
+    ("enter", "Test payments"),
+  ] {
+    press_all(tab, pressed)
+    type_here(tab, typed)
+  }
+
+  tab.click(field([17, 18]))
+  tab.press("ctrl+d")
+  pick(tab, "Launch")
+  expect words_in(tab, ".line.mirror") == ["Checklist", "Checklist"]
+  expect said_by_tops(tab) == ["2 open", "2 open"] and top_count(tab) == "2 open"
+
+  tab.click(css(".line:has(#text-{each(16, 17)}_0-18_0-19_0) input"))
+  expect tab.count(css(`[aria-label="Done: Proofread"]:checked`)) == 2
+  expect tab.texts(css(".tally")) == List.filled(5, Text("1 open"))
+
+  tab.click("Copy out as text…")
+  tab.click("Copy all")
+  expect tab.copied() == """
+    - Launch
+      - Checklist \{#18}
+        - [x] Proofread
+        - [ ] Test payments
+    - Monday meeting
+      - Checklist \{mirror of #18}
+
+    """
+}
 
 test "the sample's counts take each to-do once" {
   tab = open_tab("/")
